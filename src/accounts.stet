@@ -1,11 +1,15 @@
-// Signing up and logging in. An account is never deleted, since released episodes credit it.
-import server/http { Anyone, NoLimit, Request, Response, SignedIn }
+// Signing up, logging in and appointing editors. An account is never deleted, since released
+// episodes credit it.
+import error
+import server/http { Anyone, NoLimit, Request, Response, SignedIn, Staff }
 import server/members
 import server/verbs { Verbs }
-import ./state { database }
+import ./state { actor_role, admin_role, database, editor_role }
 
 pub fn add_routes(edit router: http.Router<Text>) {
   router.write("POST /logout", log_out)
+  router.write("PUT /editors/:name", appoint_editor)
+  router.write("DELETE /editors/:name", remove_editor)
 
   // These hash a password, so they get a longer time limit.
   router.with(members.slow, group => {
@@ -25,4 +29,22 @@ fn log_in(_: Anyone<NoLimit>, request: Request) -> Response {
 
 fn log_out(caller: SignedIn<Text>, request: Request) -> Response {
   members.log_out(request, caller, database)
+}
+
+fn appoint_editor(caller: Staff<Text>, request: Request, name: Str) -> Response {
+  set_role(caller, request, name, editor_role)
+}
+
+fn remove_editor(caller: Staff<Text>, request: Request, name: Str) -> Response {
+  set_role(caller, request, name, actor_role)
+}
+
+fn set_role(caller: Staff<Text>, request: Request, name: Str, role: Int) -> Response {
+  if caller.role < admin_role { fail error.forbidden("only the admin chooses editors") }
+
+  database.write(request, caller, (_, tx) => {
+    id = error.found(tx.members.by_name(name)).id
+    members.set_role(edit tx, id, role, members.as_staff(caller), database)
+    http.empty(204)
+  })
 }

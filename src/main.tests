@@ -1,25 +1,50 @@
 // These tests run the real server on a simulated network, disk and clock.
-import server/scenarios { TestClient, anonymous, as_user }
+import server/scenarios { anonymous }
+import ./clients { log_in, sign_up, Studio }
+
+with scenarios
 
 fn with_server(scene: fn()) {
   scenarios.run(main, settings: ["ADMIN_NAME=admin", "ADMIN_PASSWORD=admin password"], scene)
 }
 
-fn sign_up(name: Str) -> TestClient {
-  as_user(name).with_login(anonymous().post("/join", "name={name}&password={name}+password", :form))
-}
-
-fn log_in(name: Str) -> TestClient {
-  as_user(name)
-    .with_login(anonymous().post("/login", "name={name}&password={name}+password", :form))
-}
-
-test "only an editor starts a serial" with scenarios {
+test "only an editor starts a serial" {
   with_server(() => {
-    body = `{"title":"Mji wa Siri"}`
-    expect log_in("admin").post("/serials", body).text_at("title") == "Mji wa Siri"
-    expect log_in("admin").post("/serials", `{"title":" "}`).status() == 400
-    expect sign_up("amina").post("/serials", body).status() == 403
+    (admin, body) = (log_in("admin").client, `{"title":"Mji wa Siri"}`)
+    expect admin.post("/serials", body).text_at("title") == "Mji wa Siri"
+    expect admin.post("/serials", `{"title":" "}`).status() == 400
+    expect sign_up("amina").client.post("/serials", body).status() == 403
     expect anonymous().post("/serials", body).status() == 401
+  })
+}
+
+test "only the admin appoints and removes editors" {
+  with_server(() => {
+    (admin, wanjiru) = (log_in("admin").client, sign_up("wanjiru").client)
+    _ = sign_up("amina")
+    expect wanjiru.put("/editors/wanjiru", "").status() == 403
+    expect admin.put("/editors/nobody", "").status() == 404
+    expect admin.put("/editors/wanjiru", "").status() == 204
+    expect wanjiru.post("/serials", `{"title":"Siri"}`).status() == 201
+    expect wanjiru.put("/editors/amina", "").status() == 403
+    expect admin.delete("/editors/admin").status() == 403
+    expect admin.delete("/editors/wanjiru").status() == 204
+    expect wanjiru.post("/serials", `{"title":"Siri"}`).status() == 403
+  })
+}
+
+test "an actor sees a serial only while they're hired for it" {
+  with_server(() => {
+    (studio, other) = (Studio("Mji wa Siri"), Studio("Pwani"))
+    amina = studio.hire("amina", `["sw","sw"]`)
+    expect studio.editor.get("/serials").int_at("serials.size") == 2
+    seen = amina.client.get("/serials")
+    expect seen.int_at("serials.size") == 1 and seen.text_at("serials.0.title") == "Mji wa Siri"
+    expect amina.client.get("{studio.path}/actors").json_at("actors.0.languages") == `["sw"]`
+    expect amina.client.get("{other.path}/actors").status() == 404
+
+    expect studio.editor.delete("{studio.path}/actors/{amina.id}").status() == 204
+    expect amina.client.get("{studio.path}/actors").status() == 404
+    expect amina.client.get("/serials").int_at("serials.size") == 0
   })
 }

@@ -3,6 +3,9 @@ import unicode
 
 pub type Title = Text where is_label(it, 200), "must be 1 to 200 bytes on one line"
 
+// English and Swahili, by their ISO 639 codes.
+pub type Language = en | sw
+
 // Whether the text is one line that isn't blank, of at most this size.
 pub fn is_label(text: Str, max_bytes: Int) -> Bool {
   text.size <= max_bytes

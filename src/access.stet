@@ -1,0 +1,17 @@
+// Who may do what. Routes that are only for editors say so by taking a `Staff` caller.
+import error
+import server/http { SignedIn }
+import ./state { editor_role, Serial, State }
+
+pub fn is_editor(caller: SignedIn<Text>) -> Bool { caller.role >= editor_role }
+
+pub fn may_see(state: State, caller: SignedIn<Text>, serial: Str) -> Bool {
+  is_editor(caller) or state.actors.has((serial, caller.id))
+}
+
+// Every route under a serial that actors may call begins with this. A serial that the caller may
+// not see gets 404, as if it didn't exist.
+pub fn enter(state: State, caller: SignedIn<Text>, serial: Str) -> Serial {
+  if not may_see(state, caller, serial) { fail error.not_found() }
+  error.found(state.serials.get(serial))
+}

@@ -1,0 +1,29 @@
+// The people who call the server in scenes.
+import server/scenarios { TestClient, anonymous, as_user }
+
+pub data Person { id: Text, client: TestClient }
+
+fn sign_in_by(path: Str, name: Str) -> Person {
+  reply = anonymous().post(path, "name={name}&password={name}+password", :form)
+  Person { id: reply.text_at("id"), client: as_user(name).with_login(reply) }
+}
+
+pub fn sign_up(name: Str) -> Person { sign_in_by("/join", name) }
+
+pub fn log_in(name: Str) -> Person { sign_in_by("/login", name) }
+
+// An editor at work on one serial, which is at `path`.
+pub data Studio { editor: TestClient, path: Text }
+
+pub fn Studio.new(title: Str = "Mji wa Siri") -> Studio {
+  editor = log_in("admin").client
+  id = editor.post("/serials", "\{\"title\":\"{title}\"}").text_at("id")
+  Studio { editor, path: "/serials/{id}" }
+}
+
+pub fn Studio.hire(self, name: Str, languages: Str = `["en","sw"]`) -> Person {
+  actor = sign_up(name)
+  body = "\{\"name\":\"{name}\",\"languages\":{languages}}"
+  expect @editor.post("{@path}/actors", body).text_at("id") == actor.id
+  actor
+}
