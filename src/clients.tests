@@ -1,5 +1,7 @@
 // The people who call the server in scenes.
-import server/scenarios { TestClient, anonymous, as_user }
+import json
+import server/scenarios { Reply, TestClient, anonymous, as_user }
+import ./script { Line, Scene, Script }
 
 pub data Person { id: Text, client: TestClient }
 
@@ -26,4 +28,22 @@ pub fn Studio.hire(self, name: Str, languages: Str = `["en","sw"]`) -> Person {
   body = "\{\"name\":\"{name}\",\"languages\":{languages}}"
   expect @editor.post("{@path}/actors", body).text_at("id") == actor.id
   actor
+}
+
+// Reads a line in Swahili that's written as "id speaker text".
+pub fn line(short: Str) -> Line {
+  [id, speaker, text] = short.words().list() else panic("a line has three words")
+  Line { id, speaker, language: :sw, text }
+}
+
+// Reads a script whose scenes are parted by "|", and whose lines are parted by commas.
+pub fn script_of(short: Str) -> Script {
+  scenes = short.split('|').map(scene => Scene { lines: scene.split(',').map(line) })
+  Script { title: "Siri", scenes }
+}
+
+pub fn Studio.episode(self, number: Int) -> Text { "{@path}/episodes/{number}" }
+
+pub fn Studio.submit(self, number: Int, short: Str) -> Reply {
+  @editor.put(@episode(number), json.encode(script_of(short)))
 }

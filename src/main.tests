@@ -1,6 +1,7 @@
 // These tests run the real server on a simulated network, disk and clock.
+import json
 import server/scenarios { anonymous }
-import ./clients { log_in, sign_up, Studio }
+import ./clients { log_in, script_of, sign_up, Studio }
 
 with scenarios
 
@@ -46,5 +47,43 @@ test "an actor sees a serial only while they're hired for it" {
     expect studio.editor.delete("{studio.path}/actors/{amina.id}").status() == 204
     expect amina.client.get("{studio.path}/actors").status() == 404
     expect amina.client.get("/serials").int_at("serials.size") == 0
+  })
+}
+
+test "an editor submits, revises and withdraws a script" {
+  with_server(() => {
+    studio = Studio()
+    amina = studio.hire("amina").client
+    expect studio.submit(1, "a JUMA Hodi, b Zawadi Karibu | c Juma Asante").status() == 201
+    expect amina.get(studio.episode(1)).body
+      == json.encode(script_of("a juma Hodi, b zawadi Karibu | c juma Asante"))
+    expect studio.submit(1, "a Juma Jambo").status() == 200
+    expect amina.get(studio.episode(1)).body == json.encode(script_of("a juma Jambo"))
+    expect sign_up("stranger").client.get(studio.episode(1)).status() == 404
+
+    expect amina.delete(studio.episode(1)).status() == 403
+    expect studio.editor.delete(studio.episode(1)).status() == 204
+    expect amina.get(studio.episode(1)).status() == 404
+  })
+}
+
+test "a bad script is refused" {
+  with_server(() => {
+    studio = Studio()
+    good = json.encode(script_of("a Juma Hodi"))
+    for bad in [
+      good.replace(`"sw"`, `"fr"`),
+      good.replace("Hodi", " "),
+      good.replace("Juma", ""),
+      `{"title":"Siri","scenes":[]}`,
+      `{"title":"Siri","scenes":[{"lines":[]}]}`,
+    ] {
+      expect studio.editor.put(studio.episode(1), bad).status() == 400
+    }
+
+    expect studio.submit(1, "a Juma Hodi | a Juma Hodi").text_at("error") == "repeated_line_id"
+    expect studio.editor.put(studio.episode(0), good).status() == 404
+    expect studio.editor.put("/serials/none/episodes/1", good).status() == 404
+    expect studio.editor.get(studio.episode(1)).status() == 404
   })
 }

@@ -6,8 +6,42 @@ pub type Title = Text where is_label(it, 200), "must be 1 to 200 bytes on one li
 // English and Swahili, by their ISO 639 codes.
 pub type Language = en | sw
 
+pub type LineId = Text
+  where is_line_id(it), "must be 1 to 40 letters, digits, hyphens or underscores"
+
+// A character's name, as someone typed it.
+pub type Speaker = Text
+  where is_speaker(it), "must be 1 to 60 bytes, with a letter or a digit and no slash"
+
+// A character's name, as `character_named` spells it.
+pub type Character = Text
+
+// Gives a name one spelling, since a character who was spelled two ways could get two voices. It
+// ignores case, spacing, invisible marks and the style of an apostrophe, as in Ng'ang'a.
+pub fn character_named(typed: Str) -> Character {
+  var plain = ""
+  for char in typed.chars {
+    if unicode.is_default_ignorable(char) { continue }
+    plain.push_char(if char is '’' | '‘' | 'ʼ' { '\'' } else { char })
+  }
+
+  unicode.name_key(unicode.words(plain).join(" "))
+}
+
+// A speaker and a line's id each have to work as one segment of a path.
+fn is_speaker(text: Str) -> Bool {
+  if not is_label(text, 60) or text.has('/') { return false }
+  name = character_named(text)
+  name.size <= 60 and name.char_list().any(char => unicode.is_letter(char) or char.is_digit())
+}
+
+fn is_line_id(text: Str) -> Bool {
+  1 <= text.size <= 40
+    and text.bytes.all(byte => byte.is_letter() or byte.is_digit() or byte is '-' | '_')
+}
+
 // Whether the text is one line that isn't blank, of at most this size.
-pub fn is_label(text: Str, max_bytes: Int) -> Bool {
+fn is_label(text: Str, max_bytes: Int) -> Bool {
   text.size <= max_bytes
     and not unicode.trim(text).is_empty()
     and not text.char_list().any(char => char.is_unsafe_to_print())
@@ -17,3 +51,16 @@ expect is_label("Mji wa Siri", 11)
 expect not is_label("Mji wa Siri", 10)
 expect not is_label(" ", 10)
 expect not is_label("a\nb", 10)
+
+expect character_named(" MAMA  Njeri ") == "mama njeri"
+expect character_named("Ng’ang’a") == "ng'ang'a"
+expect character_named("Ju\u{200d}ma") == "juma"
+expect character_named("Wanjiku\u{303}") == character_named("WANJIKŨ")
+expect is_speaker("Askari 2") and not is_speaker("..") and not is_speaker("Juma/Zawadi")
+expect is_line_id("s1-07") and not is_line_id("") and not is_line_id("a b")
+
+// An actor sends back the speaker that they were given.
+test "a character's name is accepted as a speaker, and names the same character" (typed: Text) {
+  name = character_named(typed)
+  expect not is_speaker(typed) or (is_speaker(name) and character_named(name) == name)
+}

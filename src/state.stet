@@ -2,6 +2,7 @@
 import server/saved_state { Tx }
 import server/store
 import ./names { Language, Title }
+import ./script { Script }
 
 // A member's role, which includes the lower ones. Signing up gives the lowest.
 pub const actor_role = 0
@@ -17,6 +18,9 @@ pub data Actor { name: Text, languages: List<Language> }
 pub type State {
   pub serials: store.Table<Text, Serial> = store.Table(),
   pub actors: store.Table<(Text, Text), Actor> = store.Table(),  // by member id
+
+  // The episodes that aren't released yet, by number.
+  pub drafts: store.Table<(Text, Int), Script> = store.Table(),
 }
 
 pub State is store.Tables
@@ -29,21 +33,32 @@ pub State is saved_state.Stored {
   // This runs after every change, whichever route made it. If a rule is broken, nothing is saved.
   fn rules(before: State, after: State, edit tx: Tx) {
     // A new table won't compile until it's listed here.
-    State { serials, actors } = after
+    State { serials, actors, drafts } = after
     by_editor = tx.role >= editor_role
 
     serials_by_editors = serials.all_changes(before.serials, (_, _, _) => by_editor)
       and actors.all_changes(before.actors, (_, _, _) => by_editor)
+      and drafts.all_changes(before.drafts, (_, _, _) => by_editor)
     tx.guard_rule("only an editor changes a serial", serials_by_editors)
 
-    within_quota = actors.all_changes(before.actors, ((serial, _), _, _) => {
+    few_actors = actors.all_changes(before.actors, ((serial, _), _, _) => {
       actors.count_under(serial) <= 200
     })
 
     tx.guard_rule(
       "a serial has at most 200 actors",
-      within_quota,
+      few_actors,
       message: "The serial has too many actors.",
+    )
+
+    few_drafts = drafts.all_changes(before.drafts, ((serial, _), _, _) => {
+      drafts.count_under(serial) <= 100
+    })
+
+    tx.guard_rule(
+      "a serial has at most 100 drafts",
+      few_drafts,
+      message: "The serial has too many unreleased episodes.",
     )
   }
 }

@@ -29,3 +29,17 @@ test "only an editor hires, and at most 200 actors" {
   expect broken_rule(State {}, "0", actor_role, state => add_actors(edit state, 1))
     == "only an editor changes a serial"
 }
+
+fn add_drafts(edit state: State, count: Int) {
+  for number in 1..=count {
+    state.drafts.put(("s", number), Script { title: "Siri", scenes: [] })
+  }
+}
+
+test "only an editor submits a script, and at most 100 wait for release" {
+  expect broken_rule(State {}, "ed", editor_role, state => add_drafts(edit state, 100)) == ""
+  expect broken_rule(State {}, "ed", editor_role, state => add_drafts(edit state, 101))
+    == "The serial has too many unreleased episodes."
+  expect broken_rule(State {}, "amina", actor_role, state => add_drafts(edit state, 1))
+    == "only an editor changes a serial"
+}

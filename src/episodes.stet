@@ -1,0 +1,64 @@
+// The routes for episodes and their scripts.
+import error
+import json { Json }
+import server/http { Request, Response, SignedIn, Staff }
+import server/verbs { Verbs }
+import ./access
+import ./script { EpisodeNumber, Script, ScriptError, SentScript }
+import ./state { database }
+
+pub fn add_routes(edit router: http.Router<Text>) {
+  router.with(http.Options { max_body: 1 << 20 }, group => {
+    group.write("PUT /serials/:serial/episodes/:episode", submit)
+  })
+
+  router.read("GET /serials/:serial/episodes/:episode", show)
+  router.write("DELETE /serials/:serial/episodes/:episode", withdraw)
+}
+
+data Submitted is Json { episode: Int }
+
+fn submit(
+  editor: Staff<Text>,
+  request: Request,
+  serial: Str,
+  episode: EpisodeNumber,
+  sent: SentScript,
+) -> Response {
+  script = sent.to_script() catch problem { fail refusal(problem) }
+  database.write(request, editor, (state, _) => {
+    _ = error.found(state.serials.get(serial))
+    is_new = not state.drafts.has((serial, episode))
+    state.drafts.put((serial, episode), script)
+    http.json_of(if is_new { 201 } else { 200 }, Submitted { episode })
+  })
+}
+
+fn refusal(problem: ScriptError) -> error.Error {
+  match problem {
+    :too_many_lines => error.bad_request("a script has at most 1,000 lines", code: "too_many_lines")
+    :too_many_characters =>
+      error.bad_request("a script has at most 100 characters", code: "too_many_characters")
+    :repeated_line_id => error.bad_request("two lines have the same id", code: "repeated_line_id")
+  }
+}
+
+fn show(caller: SignedIn<Text>, request: Request, serial: Str, episode: EpisodeNumber) -> Script {
+  database.read(request, state => {
+    _ = access.enter(state, caller, serial)
+    error.found(state.drafts.get((serial, episode)))
+  })
+}
+
+fn withdraw(
+  editor: Staff<Text>,
+  request: Request,
+  serial: Str,
+  episode: EpisodeNumber,
+) -> Response {
+  database.write(request, editor, (state, _) => {
+    if not state.drafts.has((serial, episode)) { fail error.not_found() }
+    state.drafts.remove((serial, episode))
+    http.empty(204)
+  })
+}

@@ -1,0 +1,50 @@
+// An episode's script, and how one is read from what an editor sends.
+import json { Json }
+import unicode
+import ./names { Character, character_named, Language, LineId, Speaker, Title }
+
+pub const max_lines = 1_000
+pub const max_characters = 100
+
+pub type EpisodeNumber = Int where 1 <= it <= 10_000
+
+// The editor chooses a line's id, which stays with it from one version of the script to the next.
+// The other fields are its wording.
+pub data Line is Json { id: Text, speaker: Character, language: Language, text: Text }
+pub data Scene is Json { lines: List<Line> }
+pub data Script is Json { title: Text, scenes: List<Scene> }
+
+pub fn Script.lines(self) -> List<Line> { @scenes.flat_map(scene => scene.lines) }
+
+type Words = Text
+  where it.size <= 2_000 and not unicode.trim(it).is_empty(),
+    "must be 1 to 2,000 bytes, and not blank"
+
+pub data SentLine is Json { id: LineId, speaker: Speaker, language: Language, text: Words }
+
+type SentLines = List<SentLine> where not it.is_empty(), "can't be empty"
+pub data SentScene is Json { lines: SentLines }
+
+type SentScenes = List<SentScene> where not it.is_empty(), "can't be empty"
+pub data SentScript is Json { title: Title, scenes: SentScenes }
+
+pub type ScriptError = too_many_lines | too_many_characters | repeated_line_id
+
+pub fn SentLine.to_line(self) -> Line {
+  Line { id: @id, speaker: character_named(@speaker), language: @language, text: @text }
+}
+
+pub fn SentScript.to_script(self) -> Script {
+  if @scenes.sum(scene => scene.lines.size) > max_lines { fail ScriptError.too_many_lines }
+
+  scenes = @scenes.map(scene => Scene { lines: scene.lines.map(line => line.to_line()) })
+  script = Script { title: @title, scenes }
+  var ids = Set<Text>(), speakers = Set<Character>()
+  for line in script.lines() {
+    if not ids.add(line.id) { fail ScriptError.repeated_line_id }
+    speakers.add(line.speaker)
+  }
+
+  if speakers.size > max_characters { fail ScriptError.too_many_characters }
+  script
+}

@@ -1,0 +1,19 @@
+// A script of one scene, whose lines go round this many characters.
+fn sent(line_count: Int, character_count: Int) -> SentScript {
+  lines = List.filled_by(line_count, i => {
+    SentLine { id: "{i}", speaker: "Voice {i % character_count}", language: :sw, text: "Haya." }
+  })
+
+  SentScript { title: "Siri", scenes: [SentScene { lines }] }
+}
+
+test "a script has at most 1,000 lines and 100 characters" {
+  expect sent(1_000, 100).to_script().lines().size == 1_000
+  expect sent(1_001, 100).to_script() fails :too_many_lines
+  expect sent(1_000, 101).to_script() fails :too_many_characters
+}
+
+test "a line's id can't be used again, even in another scene" {
+  scene = sent(1, 1).scenes[0]
+  expect SentScript { title: "Siri", scenes: [scene, scene] }.to_script() fails :repeated_line_id
+}
