@@ -3,6 +3,9 @@ import unicode
 
 pub type Title = Text where is_label(it, 200), "must be 1 to 200 bytes on one line"
 
+// The id of an actor's account.
+pub type ActorId = Text
+
 // English and Swahili, by their ISO 639 codes.
 pub type Language = en | sw
 

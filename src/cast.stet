@@ -1,0 +1,102 @@
+// Who plays whom in one serial, and which characters meet.
+import server/store
+import ./names { ActorId, Character }
+
+// The characters who speak in one scene.
+pub type Ensemble = List<Character>
+
+// A character who has no voice is open for an actor to claim.
+pub type Voices = Map<Character, ActorId>
+
+// `scenes` has every episode, by number. Released ones stay, since characters who have met once are
+// likely to meet again.
+pub type Cast {
+  pub readonly voices: Voices = Map(),
+  pub readonly scenes: Map<Int, List<Ensemble>> = Map(),
+}
+  // No actor plays two characters in the same scene.
+  // allow(slow-guard): only the store reads a Cast, and a scene has at most 100 characters.
+  claim every _, episode in @scenes { is_apart(@voices, episode) }
+
+pub Cast is store.Row, Equal
+
+pub fn is_apart(voices: Voices, scenes: [Ensemble]) -> Bool {
+  scenes.all(scene => {
+    scene.all(one => { scene.all(other => not is_doubled(voices, one, other)) })
+  })
+}
+
+// Whether these are two characters with one actor.
+pub fn is_doubled(voices: Voices, one: Character, other: Character) -> Bool {
+  one != other and voices.has(one) and voices.get(one) == voices.get(other)
+}
+
+pub fn Cast.plays(self, actor: Str, character: Str) -> Bool {
+  @voices.get(character) is some(voice) and voice == actor
+}
+
+// Everyone who speaks in the serial, in order of name.
+pub fn Cast.characters(self) -> List<Character> {
+  var found = Set<Character>()
+  for _, episode in @scenes {
+    for scene in episode { found.extend(scene) }
+  }
+
+  found.keys().sorted()
+}
+
+// The other characters who share a scene with this one, in order of name.
+pub fn Cast.met_by(self, character: Character) -> List<Character> {
+  var found = Set<Character>()
+  for _, episode in @scenes {
+    for scene in episode {
+      if scene.has(character) { found.extend(scene) }
+    }
+  }
+
+  found.keys().filter(other => other != character).sorted()
+}
+
+pub fn Cast.has_character(self, character: Character) -> Bool {
+  @scenes.any((_, episode) => episode.any(scene => scene.has(character)))
+}
+
+// Whether the actor plays someone else in one of this character's scenes.
+pub fn Cast.would_double(self, actor: ActorId, character: Character) -> Bool {
+  @scenes.any((_, episode) => episode.any(scene => {
+    scene.has(character) and scene.any(other => other != character and @plays(actor, other))
+  }))
+}
+
+pub type Refusal = already_cast | shares_scene
+
+// Gives an open part to an actor. It does nothing if the part is theirs already.
+pub fn Cast.assign(edit self, character: Character, actor: ActorId) {
+  claim if succeeds { @plays(actor, character) }
+  claim succeeds
+    == ((old self).plays(actor, character)
+      or not ((old @voices).has(character) or (old self).would_double(actor, character)))
+  claim if fails { identical(self, old self) }
+  claim every other: Character {
+    other == character or @voices.get(other) == (old @voices).get(other)
+  }
+
+  claim identical(@scenes, old @scenes)
+
+  if @plays(actor, character) { return }
+  if @voices.has(character) { fail Refusal.already_cast }
+  if @would_double(actor, character) { fail Refusal.shares_scene }
+  @voices[character] = actor
+}
+
+pub fn Cast.vacate(edit self, character: Character) { @voices.swap_remove(character) }
+
+pub fn Cast.vacate_parts_of(edit self, actor: Str) { @voices.retain((_, voice) => voice != actor) }
+
+// Adds an episode's scenes, or replaces them.
+pub fn Cast.set_scenes(edit self, episode: Int, scenes: List<Ensemble>) {
+  if not is_apart(@voices, scenes) { fail Refusal.shares_scene }
+  @scenes[episode] = scenes
+}
+
+pub fn Cast.remove_scenes(edit self, episode: Int) { @scenes.swap_remove(episode) }

@@ -1,0 +1,34 @@
+// Juma meets Zawadi in episode 1, and Askari in episode 2. Bibi meets nobody.
+fn two_episodes() -> Cast {
+  var cast = Cast {}
+  cast.set_scenes(1, [["zawadi", "juma"], ["bibi"]])
+  cast.set_scenes(2, [["juma", "askari"], ["zawadi"]])
+  cast
+}
+
+test "the cast knows who meets whom" {
+  var cast = two_episodes()
+  expect cast.characters() == ["askari", "bibi", "juma", "zawadi"]
+  expect cast.met_by("juma") == ["askari", "zawadi"] and cast.met_by("bibi") == []
+
+  cast.set_scenes(1, [["juma", "bibi"]])
+  expect cast.met_by("juma") == ["askari", "bibi"]
+  cast.remove_scenes(2)
+  expect cast.met_by("juma") == ["bibi"] and not cast.has_character("askari")
+}
+
+test "an actor may play several parts, if they never meet" {
+  var cast = two_episodes()
+  for part in ["zawadi", "askari", "bibi", "bibi"] { cast.assign(part, "amina") }
+  expect cast.assign("juma", "amina") fails :shares_scene
+  expect cast.assign("bibi", "otieno") fails :already_cast
+
+  cast.vacate("zawadi")
+  expect cast.assign("juma", "amina") fails :shares_scene
+  cast.vacate("askari")
+  expect cast.assign("juma", "amina") succeeds
+
+  cast.assign("askari", "otieno")
+  cast.vacate_parts_of("amina")
+  expect cast.voices == Map.of_pairs([("askari", "otieno")])
+}
