@@ -15,3 +15,16 @@ pub fn enter(state: State, caller: SignedIn<Text>, serial: Str) -> Serial {
   if not may_see(state, caller, serial) { fail error.not_found() }
   error.found(state.serials.get(serial))
 }
+
+// An editor can see every serial, but has to be hired like anyone else to act in one.
+pub fn check_hired(state: State, serial: Str, member: Str) {
+  if not state.actors.has((serial, member)) {
+    fail error.forbidden("you aren't one of this serial's actors", code: "not_hired")
+  }
+}
+
+pub fn check_plays(state: State, serial: Str, actor: Str, character: Str) {
+  if not state.cast_of(serial).plays(actor, character) {
+    fail error.forbidden("you don't play this character", code: "not_your_part")
+  }
+}

@@ -20,6 +20,8 @@ pub type Cast {
 
 pub Cast is store.Row, Equal
 
+pub fn Cast.new() -> Cast { Cast {} }
+
 pub fn is_apart(voices: Voices, scenes: [Ensemble]) -> Bool {
   scenes.all(scene => {
     scene.all(one => { scene.all(other => not is_doubled(voices, one, other)) })
@@ -66,6 +68,13 @@ pub fn Cast.would_double(self, actor: ActorId, character: Character) -> Bool {
   @scenes.any((_, episode) => episode.any(scene => {
     scene.has(character) and scene.any(other => other != character and @plays(actor, other))
   }))
+}
+
+// The number of speakers in every scene, added up.
+pub fn Cast.appearance_count(self) -> Int {
+  var count = 0
+  for _, episode in @scenes { count += episode.sum(scene => scene.size) }
+  count
 }
 
 pub type Refusal = already_cast | shares_scene

@@ -47,3 +47,13 @@ pub fn Studio.episode(self, number: Int) -> Text { "{@path}/episodes/{number}" }
 pub fn Studio.submit(self, number: Int, short: Str) -> Reply {
   @editor.put(@episode(number), json.encode(script_of(short)))
 }
+
+pub fn Studio.part(self, character: Str) -> Text { "{@path}/characters/{character}" }
+
+pub fn Studio.claim_part(self, actor: Person, character: Str) -> Reply {
+  actor.client.put("{@part(character)}/actor", "")
+}
+
+pub fn Studio.actor_of(self, character: Str) -> Text? {
+  json.decode<Text?>(@editor.get(@part(character)).json_at("actor"))
+}

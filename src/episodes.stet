@@ -30,6 +30,10 @@ fn submit(
     _ = error.found(state.serials.get(serial))
     is_new = not state.drafts.has((serial, episode))
     state.drafts.put((serial, episode), script)
+    state.edit_cast(serial, cast => cast.set_scenes(episode, script.ensembles())) catch _ {
+      fail error.conflict("an actor would play two characters in a scene", code: "shares_scene")
+    }
+
     http.json_of(if is_new { 201 } else { 200 }, Submitted { episode })
   })
 }
@@ -59,6 +63,7 @@ fn withdraw(
   database.write(request, editor, (state, _) => {
     if not state.drafts.has((serial, episode)) { fail error.not_found() }
     state.drafts.remove((serial, episode))
+    state.edit_cast(serial, cast => cast.remove_scenes(episode))
     http.empty(204)
   })
 }

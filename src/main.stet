@@ -10,6 +10,7 @@ import server/http
 import server/members
 import server/saved_state
 import ./accounts
+import ./casting
 import ./episodes
 import ./serials
 import ./state { admin_role, database, editor_role }
@@ -18,6 +19,7 @@ fn add_routes(edit router: http.Router<Text>) {
   accounts.add_routes(edit router)
   serials.add_routes(edit router)
   episodes.add_routes(edit router)
+  casting.add_routes(edit router)
   router.health("/healthz", () => true)
 }
 

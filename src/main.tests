@@ -1,5 +1,6 @@
 // These tests run the real server on a simulated network, disk and clock.
 import json
+import tasks
 import server/scenarios { anonymous }
 import ./clients { log_in, script_of, sign_up, Studio }
 
@@ -85,5 +86,49 @@ test "a bad script is refused" {
     expect studio.editor.put(studio.episode(0), good).status() == 404
     expect studio.editor.put("/serials/none/episodes/1", good).status() == 404
     expect studio.editor.get(studio.episode(1)).status() == 404
+  })
+}
+
+test "actors claim parts that never meet, and give them up" {
+  with_server(() => {
+    studio = Studio()
+    (amina, otieno) = (studio.hire("amina"), studio.hire("otieno"))
+    _ = studio.submit(1, "a Juma Hodi, b Zawadi Karibu | c Bibi Polepole")
+    expect amina.client.get(studio.part("JUMA")).body
+      == `{"character":"juma","actor":null,"meets":["zawadi"]}`
+
+    expect studio.claim_part(amina, "Juma").text_at("actor") == amina.id
+    expect studio.claim_part(amina, "bibi").status() == 200
+    expect studio.claim_part(amina, "zawadi").text_at("error") == "shares_scene"
+    expect studio.claim_part(otieno, "bibi").text_at("error") == "already_cast"
+    expect studio.claim_part(otieno, "nobody").status() == 404
+    expect studio.claim_part(log_in("admin"), "zawadi").text_at("error") == "not_hired"
+    expect studio.claim_part(sign_up("stranger"), "zawadi").status() == 404
+
+    expect otieno.client.delete("{studio.part("bibi")}/actor").status() == 403
+    expect amina.client.delete("{studio.part("bibi")}/actor").status() == 204
+    expect studio.claim_part(otieno, "bibi").status() == 200
+    expect studio.editor.delete("{studio.part("juma")}/actor").status() == 204
+    expect studio.actor_of("juma") is none and studio.actor_of("bibi") == otieno.id
+
+    // A dismissed actor's parts are open again.
+    _ = studio.editor.delete("{studio.path}/actors/{otieno.id}")
+    expect amina.client.get("{studio.path}/characters").json_at("characters.0")
+      == `{"character":"bibi","actor":null}`
+  })
+}
+
+test "of claims that race, only those that fit together succeed" {
+  with_server(() => {
+    studio = Studio()
+    (amina, otieno) = (studio.hire("amina"), studio.hire("otieno"))
+    _ = studio.submit(1, "a Juma Hodi, b Zawadi Karibu")
+    claims = [(amina, "juma"), (amina, "zawadi"), (otieno, "juma"), (otieno, "zawadi")]
+    statuses = simulate(only: [], () => {
+      tasks.map(claims, ((actor, part)) => studio.claim_part(actor, part).status())
+    })
+
+    expect statuses.sorted() == [200, 200, 409, 409]
+    expect studio.actor_of("juma") != studio.actor_of("zawadi")
   })
 }

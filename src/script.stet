@@ -1,6 +1,7 @@
 // An episode's script, and how one is read from what an editor sends.
 import json { Json }
 import unicode
+import ./cast { Ensemble }
 import ./names { Character, character_named, Language, LineId, Speaker, Title }
 
 pub const max_lines = 1_000
@@ -15,6 +16,20 @@ pub data Scene is Json { lines: List<Line> }
 pub data Script is Json { title: Text, scenes: List<Scene> }
 
 pub fn Script.lines(self) -> List<Line> { @scenes.flat_map(scene => scene.lines) }
+
+// Who speaks in each scene.
+pub fn Script.ensembles(self) -> List<Ensemble> { @scenes.map(scene => scene.speakers()) }
+
+fn Scene.speakers(self) -> Ensemble {
+  claim every line in @lines { result.has(line.speaker) }
+  claim every speaker in result {
+    any line in @lines { line.speaker == speaker }
+  }
+
+  var speakers = List<Character>()
+  for line in @lines { speakers.push_unique(line.speaker) }
+  speakers
+}
 
 type Words = Text
   where it.size <= 2_000 and not unicode.trim(it).is_empty(),

@@ -74,6 +74,7 @@ fn dismiss(editor: Staff<Text>, request: Request, serial: Str, actor: Str) -> Re
   database.write(request, editor, (state, tx) => {
     if not state.actors.has((serial, actor)) { fail error.not_found() }
     state.actors.remove((serial, actor))
+    state.edit_cast(serial, cast => cast.vacate_parts_of(actor))
     tx.withhold_stored_responses(actor)
     http.empty(204)
   })

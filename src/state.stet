@@ -1,7 +1,9 @@
-// The stored data, and the rules that every change to it follows.
+// The stored data. rules.stet has the rules that every change to it follows.
 import server/saved_state { Tx }
 import server/store
+import ./cast { Cast }
 import ./names { Language, Title }
+import ./rules
 import ./script { Script }
 
 // A member's role, which includes the lower ones. Signing up gives the lowest.
@@ -18,6 +20,7 @@ pub data Actor { name: Text, languages: List<Language> }
 pub type State {
   pub serials: store.Table<Text, Serial> = store.Table(),
   pub actors: store.Table<(Text, Text), Actor> = store.Table(),  // by member id
+  pub casts: store.Table<Text, Frozen<Cast>> = store.Table(),
 
   // The episodes that aren't released yet, by number.
   pub drafts: store.Table<(Text, Int), Script> = store.Table(),
@@ -29,36 +32,16 @@ pub const database = saved_state.Database<State>.new()
 
 pub State is saved_state.Stored {
   keeps_members = true
+  fn rules(before: State, after: State, edit tx: Tx) { rules.enforce(before, after, edit tx) }
+}
 
-  // This runs after every change, whichever route made it. If a rule is broken, nothing is saved.
-  fn rules(before: State, after: State, edit tx: Tx) {
-    // A new table won't compile until it's listed here.
-    State { serials, actors, drafts } = after
-    by_editor = tx.role >= editor_role
+// A serial's cast is empty until it has a script.
+pub fn State.cast_of(self, serial: Str) -> Frozen<Cast> {
+  @casts.get(serial) else Frozen.of(Cast.new())
+}
 
-    serials_by_editors = serials.all_changes(before.serials, (_, _, _) => by_editor)
-      and actors.all_changes(before.actors, (_, _, _) => by_editor)
-      and drafts.all_changes(before.drafts, (_, _, _) => by_editor)
-    tx.guard_rule("only an editor changes a serial", serials_by_editors)
-
-    few_actors = actors.all_changes(before.actors, ((serial, _), _, _) => {
-      actors.count_under(serial) <= 200
-    })
-
-    tx.guard_rule(
-      "a serial has at most 200 actors",
-      few_actors,
-      message: "The serial has too many actors.",
-    )
-
-    few_drafts = drafts.all_changes(before.drafts, ((serial, _), _, _) => {
-      drafts.count_under(serial) <= 100
-    })
-
-    tx.guard_rule(
-      "a serial has at most 100 drafts",
-      few_drafts,
-      message: "The serial has too many unreleased episodes.",
-    )
-  }
+pub fn State.edit_cast<E>(edit self, serial: Str, make_edit: fn(edit Cast) fails E) fails E {
+  var cast = copy @cast_of(serial).value
+  make_edit(edit cast)
+  @casts.put(serial, Frozen.of(cast))
 }

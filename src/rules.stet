@@ -1,0 +1,92 @@
+// The rules that every change follows, whichever route made it. If one is broken, nothing is saved.
+import server/saved_state { Tx }
+import ./cast { Voices }
+import ./state { editor_role, State }
+
+pub fn enforce(before: State, after: State, edit tx: Tx) {
+  // A new table won't compile until it's listed here. Give it a rule too.
+  State { serials: _, actors: _, casts: _, drafts: _ } = after
+
+  enforce_permissions(before, after, edit tx)
+  enforce_casting(before, after, edit tx)
+  enforce_quotas(before, after, edit tx)
+}
+
+fn enforce_permissions(before: State, after: State, edit tx: Tx) {
+  by_editor = tx.role >= editor_role
+  only_editors = after.serials.all_changes(before.serials, (_, _, _) => by_editor)
+    and after.actors.all_changes(before.actors, (_, _, _) => by_editor)
+    and after.drafts.all_changes(before.drafts, (_, _, _) => by_editor)
+  tx.guard_rule("only an editor changes a serial", only_editors)
+
+  only_own_parts = by_editor or after.casts.all_changes(before.casts, (serial, _, _) => {
+    (was, now) = (before.cast_of(serial), after.cast_of(serial))
+    parts_of_others(was.voices, tx.user_id) == parts_of_others(now.voices, tx.user_id)
+  })
+
+  tx.guard_rule("an actor claims and gives up only their own parts", only_own_parts)
+}
+
+fn parts_of_others(voices: Voices, actor: Str) -> Voices {
+  var others = copy voices
+  others.retain((_, voice) => voice != actor)
+  others
+}
+
+fn enforce_casting(before: State, after: State, edit tx: Tx) {
+  // A Cast keeps apart the characters in the scenes that it knows of, so it has to know them all.
+  knows_new_scenes = after.drafts.all_changes(before.drafts, ((serial, episode), _, draft) => {
+    draft is not some(script) or after.cast_of(serial).scenes.get(episode) == script.ensembles()
+  })
+
+  keeps_old_scenes = after.casts.all_changes(before.casts, (serial, _, _) => {
+    now = after.cast_of(serial)
+    before.cast_of(serial).scenes.all((episode, scenes) => {
+      now.scenes.get(episode) == scenes
+        or after.drafts.get((serial, episode)) != before.drafts.get((serial, episode))
+    })
+  })
+
+  tx.guard_rule("the cast knows every scene", knows_new_scenes and keeps_old_scenes)
+
+  only_hired = after.casts.all_changes(before.casts, (serial, _, _) => is_all_hired(after, serial))
+    and after.actors.all_changes(before.actors, ((serial, _), _, _) => is_all_hired(after, serial))
+  tx.guard_rule("only a serial's actors have its parts", only_hired)
+}
+
+fn is_all_hired(state: State, serial: Str) -> Bool {
+  state.cast_of(serial).voices.all((_, actor) => state.actors.has((serial, actor)))
+}
+
+// A request may break one of these, and then gets 409 with its message.
+fn enforce_quotas(before: State, after: State, edit tx: Tx) {
+  few_actors = after.actors.all_changes(before.actors, ((serial, _), _, _) => {
+    after.actors.count_under(serial) <= 200
+  })
+
+  tx.guard_rule(
+    "a serial has at most 200 actors",
+    few_actors,
+    message: "The serial has too many actors.",
+  )
+
+  few_drafts = after.drafts.all_changes(before.drafts, ((serial, _), _, _) => {
+    after.drafts.count_under(serial) <= 100
+  })
+
+  tx.guard_rule(
+    "a serial has at most 100 drafts",
+    few_drafts,
+    message: "The serial has too many unreleased episodes.",
+  )
+
+  small_cast = after.casts.all_changes(before.casts, (serial, _, _) => {
+    after.cast_of(serial).appearance_count() <= 100_000
+  })
+
+  tx.guard_rule(
+    "a serial has at most 100,000 appearances",
+    small_cast,
+    message: "The serial is too long.",
+  )
+}

@@ -1,0 +1,101 @@
+// These tests break each rule on purpose. The routes never do, so nothing else would notice if a
+// rule were weakened or removed.
+import server/saved_state
+import ./clients { script_of }
+import ./state { Actor, actor_role, Serial }
+
+// Returns the name of the rule that this edit breaks, or "" if it breaks none.
+fn broken_rule(before: State, user_id: Str, role: Int, make_edit: fn(edit State)) -> Text {
+  var after = copy before, tx = saved_state.fake_tx(user_id, Moment.epoch(), role)
+  make_edit(edit after)
+  saved_state.run_rules(before, after, edit tx)
+  tx.broken_rule?.text() else ""
+}
+
+fn add_serial(edit state: State) { state.serials.put("s", Serial { title: "Siri" }) }
+
+test "only an editor changes a serial" {
+  expect broken_rule(State {}, "ed", editor_role, add_serial) == ""
+  expect broken_rule(State {}, "amina", actor_role, add_serial) == "only an editor changes a serial"
+}
+
+fn add_actors(edit state: State, count: Int) {
+  for i in 0..count {
+    state.actors.put(("s", "{i}"), Actor { name: "{i}", languages: [:sw] })
+  }
+}
+
+test "only an editor hires, and at most 200 actors" {
+  expect broken_rule(State {}, "ed", editor_role, state => add_actors(edit state, 200)) == ""
+  expect broken_rule(State {}, "ed", editor_role, state => add_actors(edit state, 201))
+    == "The serial has too many actors."
+  expect broken_rule(State {}, "0", actor_role, state => add_actors(edit state, 1))
+    == "only an editor changes a serial"
+}
+
+fn add_draft(edit state: State, number: Int, short: Str) {
+  state.drafts.put(("s", number), script_of(short))
+  state.edit_cast("s", cast => cast.set_scenes(number, script_of(short).ensembles()))
+}
+
+fn add_drafts(edit state: State, count: Int) {
+  for number in 1..=count { add_draft(edit state, number, "a juma Hodi") }
+}
+
+test "only an editor submits a script, and at most 100 wait for release" {
+  expect broken_rule(State {}, "ed", editor_role, state => add_drafts(edit state, 100)) == ""
+  expect broken_rule(State {}, "ed", editor_role, state => add_drafts(edit state, 101))
+    == "The serial has too many unreleased episodes."
+  expect broken_rule(State {}, "amina", actor_role, state => add_drafts(edit state, 1))
+    == "only an editor changes a serial"
+}
+
+// Actor "0" plays Juma, and Zawadi is open.
+fn in_production() -> State {
+  var state = State {}
+  add_actors(edit state, 2)
+  add_draft(edit state, 1, "a juma Hodi, b zawadi Karibu")
+  state.edit_cast("s", cast => cast.assign("juma", "0"))
+  state
+}
+
+fn broken_by_editor(make_edit: fn(edit State)) -> Text {
+  broken_rule(in_production(), "ed", editor_role, make_edit)
+}
+
+fn broken_by_actor(id: Str, make_edit: fn(edit State)) -> Text {
+  broken_rule(in_production(), id, actor_role, make_edit)
+}
+
+test "an actor claims and gives up only their own parts" {
+  rule = "an actor claims and gives up only their own parts"
+  for (id, broken) in [("1", ""), ("0", rule)] {
+    expect broken_by_actor(id, state => state.edit_cast("s", cast => cast.assign("zawadi", "1")))
+      == broken
+  }
+
+  for (id, broken) in [("0", ""), ("1", rule)] {
+    expect broken_by_actor(id, state => state.edit_cast("s", cast => cast.vacate("juma"))) == broken
+  }
+}
+
+test "the cast knows every scene" {
+  rule = "the cast knows every scene"
+  expect broken_by_editor(state => state.drafts.put(("s", 1), script_of("a bibi Hodi"))) == rule
+  expect broken_by_editor(state => state.edit_cast("s", cast => cast.remove_scenes(1))) == rule
+}
+
+test "only a serial's actors have its parts" {
+  rule = "only a serial's actors have its parts"
+  expect broken_by_editor(state => state.actors.remove(("s", "1"))) == ""
+  expect broken_by_editor(state => state.actors.remove(("s", "0"))) == rule
+  expect broken_by_editor(state => state.edit_cast("s", cast => cast.assign("zawadi", "2"))) == rule
+}
+
+test "a serial has at most 100,000 appearances" {
+  for (count, broken) in [(99_998, ""), (99_999, "The serial is too long.")] {
+    scenes = List.filled<List<Text>>(count, ["bibi"])
+    expect broken_by_editor(state => state.edit_cast("s", cast => cast.set_scenes(2, scenes)))
+      == broken
+  }
+}
