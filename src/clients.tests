@@ -57,3 +57,13 @@ pub fn Studio.claim_part(self, actor: Person, character: Str) -> Reply {
 pub fn Studio.actor_of(self, character: Str) -> Text? {
   json.decode<Text?>(@editor.get(@part(character)).json_at("actor"))
 }
+
+pub fn Studio.report(self, actor: Person, episode: Int, short: Str, reference: Str) -> Reply {
+  body = json.object().put("line", line(short)).put("reference", reference).finish()
+  actor.client.post("{@episode(episode)}/takes", body)
+}
+
+// `which` is a line's id and a take's number, as in "a/1".
+pub fn Studio.judge(self, episode: Int, which: Str, verdict: Str) -> Reply {
+  @editor.put("{@episode(episode)}/takes/{which}", json.object().put("verdict", verdict).finish())
+}

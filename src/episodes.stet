@@ -29,7 +29,7 @@ fn submit(
   database.write(request, editor, (state, _) => {
     _ = error.found(state.serials.get(serial))
     is_new = not state.drafts.has((serial, episode))
-    state.drafts.put((serial, episode), script)
+    state.drafts.put((serial, episode), Frozen.of(script))
     state.edit_cast(serial, cast => cast.set_scenes(episode, script.ensembles())) catch _ {
       fail error.conflict("an actor would play two characters in a scene", code: "shares_scene")
     }
@@ -50,7 +50,7 @@ fn refusal(problem: ScriptError) -> error.Error {
 fn show(caller: SignedIn<Text>, request: Request, serial: Str, episode: EpisodeNumber) -> Script {
   database.read(request, state => {
     _ = access.enter(state, caller, serial)
-    error.found(state.drafts.get((serial, episode)))
+    state.draft(serial, episode).value
   })
 }
 
@@ -61,8 +61,9 @@ fn withdraw(
   episode: EpisodeNumber,
 ) -> Response {
   database.write(request, editor, (state, _) => {
-    if not state.drafts.has((serial, episode)) { fail error.not_found() }
+    _ = state.draft(serial, episode)
     state.drafts.remove((serial, episode))
+    _ = state.takes.remove_range(:under((serial, episode)))
     state.edit_cast(serial, cast => cast.remove_scenes(episode))
     http.empty(204)
   })

@@ -3,6 +3,9 @@ import unicode
 
 pub type Title = Text where is_label(it, 200), "must be 1 to 200 bytes on one line"
 
+// Where a recording is kept, such as a URL. The service never opens it.
+pub type Reference = Text where is_label(it, 500), "must be 1 to 500 bytes on one line"
+
 // The id of an actor's account.
 pub type ActorId = Text
 

@@ -5,7 +5,7 @@ import ./state { editor_role, State }
 
 pub fn enforce(before: State, after: State, edit tx: Tx) {
   // A new table won't compile until it's listed here. Give it a rule too.
-  State { serials: _, actors: _, casts: _, drafts: _ } = after
+  State { serials: _, actors: _, casts: _, drafts: _, takes: _ } = after
 
   enforce_permissions(before, after, edit tx)
   enforce_casting(before, after, edit tx)
@@ -25,6 +25,18 @@ fn enforce_permissions(before: State, after: State, edit tx: Tx) {
   })
 
   tx.guard_rule("an actor claims and gives up only their own parts", only_own_parts)
+
+  only_own_takes = by_editor
+    or after.takes.all_changes(before.takes, ((serial, episode, line), _, _) => {
+      (was, now) = (before.takes_of(serial, episode, line), after.takes_of(serial, episode, line))
+      added = now.list.last() else return false
+      now.list[..now.list.size - 1] == was.list
+        and added.verdict is :pending
+        and added.actor == tx.user_id
+        and after.cast_of(serial).plays(tx.user_id, added.line.speaker)
+    })
+
+  tx.guard_rule("an actor only adds takes of their own parts", only_own_takes)
 }
 
 fn parts_of_others(voices: Voices, actor: Str) -> Voices {

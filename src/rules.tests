@@ -1,8 +1,9 @@
 // These tests break each rule on purpose. The routes never do, so nothing else would notice if a
 // rule were weakened or removed.
 import server/saved_state
-import ./clients { script_of }
+import ./clients { line, script_of }
 import ./state { Actor, actor_role, Serial }
+import ./takes { Takes, Verdict }
 
 // Returns the name of the rule that this edit breaks, or "" if it breaks none.
 fn broken_rule(before: State, user_id: Str, role: Int, make_edit: fn(edit State)) -> Text {
@@ -34,7 +35,7 @@ test "only an editor hires, and at most 200 actors" {
 }
 
 fn add_draft(edit state: State, number: Int, short: Str) {
-  state.drafts.put(("s", number), script_of(short))
+  state.drafts.put(("s", number), Frozen.of(script_of(short)))
   state.edit_cast("s", cast => cast.set_scenes(number, script_of(short).ensembles()))
 }
 
@@ -79,9 +80,34 @@ test "an actor claims and gives up only their own parts" {
   }
 }
 
+fn add_take(edit state: State, short: Str, actor: Str, verdict: Verdict) {
+  var takes = Takes()
+  takes.judge(takes.report(line(short), actor, "1.wav"), verdict)
+  state.takes.put(("s", 1, line(short).id), Frozen.of(takes))
+}
+
+test "an actor only adds takes of their own parts" {
+  rule = "an actor only adds takes of their own parts"
+  expect broken_by_actor("0", state => add_take(edit state, "a juma Hodi", "0", :pending)) == ""
+  expect broken_by_actor("0", state => add_take(edit state, "a juma Hodi", "0", :accepted)) == rule
+  expect broken_by_actor("0", state => add_take(edit state, "a juma Hodi", "1", :pending)) == rule
+  expect broken_by_actor("1", state => add_take(edit state, "a juma Hodi", "1", :pending)) == rule
+
+  var recorded = in_production()
+  add_take(edit recorded, "a juma Hodi", "0", :rejected)
+  expect broken_rule(recorded, "0", actor_role, state => state.takes.remove(("s", 1, "a"))) == rule
+  expect broken_rule(
+    recorded,
+    "0",
+    actor_role,
+    state => add_take(edit state, "a juma Hodi", "0", :pending),
+  ) == rule
+}
+
 test "the cast knows every scene" {
   rule = "the cast knows every scene"
-  expect broken_by_editor(state => state.drafts.put(("s", 1), script_of("a bibi Hodi"))) == rule
+  expect broken_by_editor(state => state.drafts.put(("s", 1), Frozen.of(script_of("a bibi Hodi"))))
+    == rule
   expect broken_by_editor(state => state.edit_cast("s", cast => cast.remove_scenes(1))) == rule
 }
 

@@ -17,6 +17,14 @@ pub data Script is Json { title: Text, scenes: List<Scene> }
 
 pub fn Script.lines(self) -> List<Line> { @scenes.flat_map(scene => scene.lines) }
 
+pub fn Script.line(self, id: Str) -> Line? {
+  for scene in @scenes {
+    if scene.lines.first_where(line => line.id == id) is some(line) { return line }
+  }
+
+  none
+}
+
 // Who speaks in each scene.
 pub fn Script.ensembles(self) -> List<Ensemble> { @scenes.map(scene => scene.speakers()) }
 

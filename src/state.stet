@@ -1,10 +1,12 @@
 // The stored data. rules.stet has the rules that every change to it follows.
+import error
 import server/saved_state { Tx }
 import server/store
 import ./cast { Cast }
 import ./names { Language, Title }
 import ./rules
 import ./script { Script }
+import ./takes { Takes }
 
 // A member's role, which includes the lower ones. Signing up gives the lowest.
 pub const actor_role = 0
@@ -23,7 +25,10 @@ pub type State {
   pub casts: store.Table<Text, Frozen<Cast>> = store.Table(),
 
   // The episodes that aren't released yet, by number.
-  pub drafts: store.Table<(Text, Int), Script> = store.Table(),
+  pub drafts: store.Table<(Text, Int), Frozen<Script>> = store.Table(),
+
+  // The takes for those episodes, by number and line id.
+  pub takes: store.Table<(Text, Int, Text), Frozen<Takes>> = store.Table(),
 }
 
 pub State is store.Tables
@@ -44,4 +49,12 @@ pub fn State.edit_cast<E>(edit self, serial: Str, make_edit: fn(edit Cast) fails
   var cast = copy @cast_of(serial).value
   make_edit(edit cast)
   @casts.put(serial, Frozen.of(cast))
+}
+
+pub fn State.draft(self, serial: Str, episode: Int) -> Frozen<Script> {
+  error.found(@drafts.get((serial, episode)))
+}
+
+pub fn State.takes_of(self, serial: Str, episode: Int, line: Str) -> Frozen<Takes> {
+  @takes.get((serial, episode, line)) else Frozen.of(Takes())
 }
