@@ -1,6 +1,7 @@
 // The people who call the server in scenes.
 import json
 import server/scenarios { Reply, TestClient, anonymous, as_user }
+import ./playlist { Track }
 import ./script { Line, Scene, Script }
 
 pub data Person { id: Text, client: TestClient }
@@ -66,4 +67,19 @@ pub fn Studio.report(self, actor: Person, episode: Int, short: Str, reference: S
 // `which` is a line's id and a take's number, as in "a/1".
 pub fn Studio.judge(self, episode: Int, which: Str, verdict: Str) -> Reply {
   @editor.put("{@episode(episode)}/takes/{which}", json.object().put("verdict", verdict).finish())
+}
+
+// Reports a take and accepts it. Its reference is the actor's name and the line's text.
+pub fn Studio.record(self, actor: Person, episode: Int, short: Str) {
+  number = @report(actor, episode, short, "{actor.client.name}/{line(short).text}").int_at("number")
+  expect @judge(episode, "{line(short).id}/{number}", "accepted").status() == 200
+}
+
+pub fn Studio.playlist(self, episode: Int) -> Reply { @editor.get("{@episode(episode)}/playlist") }
+
+// The playlist's status and then its references, with "-" for one that's missing.
+pub fn Studio.heard(self, episode: Int) -> Text {
+  playlist = @playlist(episode)
+  tracks = json.decode<List<Track>>(playlist.json_at("tracks"))
+  "{playlist.text_at("status")}: {tracks.map(track => track.reference else "-").join(" ")}"
 }

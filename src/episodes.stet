@@ -4,6 +4,7 @@ import json { Json }
 import server/http { Request, Response, SignedIn, Staff }
 import server/verbs { Verbs }
 import ./access
+import ./playlist { is_ready, Track, tracks_of }
 import ./script { EpisodeNumber, Script, ScriptError, SentScript }
 import ./state { database }
 
@@ -14,6 +15,7 @@ pub fn add_routes(edit router: http.Router<Text>) {
 
   router.read("GET /serials/:serial/episodes/:episode", show)
   router.write("DELETE /serials/:serial/episodes/:episode", withdraw)
+  router.read("GET /serials/:serial/episodes/:episode/playlist", show_playlist)
 }
 
 data Submitted is Json { episode: Int }
@@ -66,5 +68,23 @@ fn withdraw(
     _ = state.takes.remove_range(:under((serial, episode)))
     state.edit_cast(serial, cast => cast.remove_scenes(episode))
     http.empty(204)
+  })
+}
+
+type Status = recording | ready
+data PlaylistView is Json { episode: Int, title: Text, status: Status, tracks: List<Track> }
+
+fn show_playlist(
+  caller: SignedIn<Text>,
+  request: Request,
+  serial: Str,
+  episode: EpisodeNumber,
+) -> PlaylistView {
+  database.read(request, state => {
+    _ = access.enter(state, caller, serial)
+    script = state.draft(serial, episode)
+    tracks = tracks_of(script, state.cast_of(serial).voices, state.episode_takes(serial, episode))
+    status: Status = if is_ready(tracks) { :ready } else { :recording }
+    PlaylistView { episode, title: script.title, status, tracks }
   })
 }

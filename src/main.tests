@@ -2,7 +2,8 @@
 import json
 import tasks
 import server/scenarios { anonymous }
-import ./clients { log_in, script_of, sign_up, Studio }
+import ./clients { line, log_in, script_of, sign_up, Studio }
+import ./playlist { Track }
 
 with scenarios
 
@@ -175,5 +176,53 @@ test "a take of an old wording or an old voice can't be reported or accepted" {
     _ = studio.report(amina, 1, "a Juma Jambo", "2.wav")
     _ = amina.client.delete("{studio.part("juma")}/actor")
     expect studio.judge(1, "a/2", "accepted").text_at("error") == "take_outdated"
+  })
+}
+
+test "an episode is ready only while every line has an accepted take of its wording" {
+  with_server(() => {
+    studio = Studio()
+    (amina, otieno) = (studio.hire("amina"), studio.hire("otieno"))
+    _ = studio.submit(1, "z Juma Hodi, a Zawadi Karibu | m Juma Asante")
+    _ = studio.claim_part(amina, "juma")
+    _ = studio.claim_part(otieno, "zawadi")
+    studio.record(amina, 1, "m Juma Asante")
+    studio.record(otieno, 1, "a Zawadi Karibu")
+    _ = studio.report(amina, 1, "z Juma Hodi", "first")
+    expect studio.heard(1) == "recording: - otieno/Karibu amina/Asante"
+    _ = studio.judge(1, "z/1", "accepted")
+    expect studio.heard(1) == "ready: first otieno/Karibu amina/Asante"
+    last = Track {
+      scene: 2,
+      line: line("m juma Asante"),
+      actor: amina.id,
+      reference: "amina/Asante",
+    }
+
+    expect studio.playlist(1).json_at("tracks.2") == json.encode(last)
+
+    // A line that moves keeps its take, and one that's reworded doesn't.
+    _ = studio.submit(1, "m Juma Asante, z Juma Hodi | a Zawadi Karibuni")
+    expect studio.heard(1) == "recording: amina/Asante first -"
+    _ = studio.submit(1, "z Juma Hodi, a Zawadi Karibu")
+    expect studio.heard(1) == "ready: first otieno/Karibu"
+    _ = studio.judge(1, "z/1", "rejected")
+    expect studio.heard(1) == "recording: - otieno/Karibu"
+  })
+}
+
+test "a playlist never mixes a character's old voice with the new one" {
+  with_server(() => {
+    studio = Studio()
+    (amina, otieno) = (studio.hire("amina"), studio.hire("otieno"))
+    _ = studio.submit(1, "a Juma Hodi | b Juma Asante")
+    _ = studio.claim_part(amina, "juma")
+    studio.record(amina, 1, "a Juma Hodi")
+    _ = studio.editor.delete("{studio.part("juma")}/actor")
+    _ = studio.claim_part(otieno, "juma")
+    studio.record(otieno, 1, "b Juma Asante")
+    expect studio.heard(1) == "recording: - otieno/Asante"
+    studio.record(otieno, 1, "a Juma Hodi")
+    expect studio.heard(1) == "ready: otieno/Hodi otieno/Asante"
   })
 }

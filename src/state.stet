@@ -4,6 +4,7 @@ import server/saved_state { Tx }
 import server/store
 import ./cast { Cast }
 import ./names { Language, Title }
+import ./playlist { EpisodeTakes }
 import ./rules
 import ./script { Script }
 import ./takes { Takes }
@@ -57,4 +58,8 @@ pub fn State.draft(self, serial: Str, episode: Int) -> Frozen<Script> {
 
 pub fn State.takes_of(self, serial: Str, episode: Int, line: Str) -> Frozen<Takes> {
   @takes.get((serial, episode, line)) else Frozen.of(Takes())
+}
+
+pub fn State.episode_takes(self, serial: Str, episode: Int) -> EpisodeTakes {
+  Map.of(@takes.all().under((serial, episode)).to_list(), (((_, _, line), takes)) => (line, takes))
 }
