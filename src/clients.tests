@@ -83,3 +83,7 @@ pub fn Studio.heard(self, episode: Int) -> Text {
   tracks = json.decode<List<Track>>(playlist.json_at("tracks"))
   "{playlist.text_at("status")}: {tracks.map(track => track.reference else "-").join(" ")}"
 }
+
+pub fn Studio.release(self, episode: Int) -> Reply {
+  @editor.post("{@episode(episode)}/release", "")
+}

@@ -1,10 +1,9 @@
-// The routes for episodes and their scripts.
+// The routes for episodes' scripts.
 import error
 import json { Json }
 import server/http { Request, Response, SignedIn, Staff }
 import server/verbs { Verbs }
 import ./access
-import ./playlist { is_ready, Track, tracks_of }
 import ./script { EpisodeNumber, Script, ScriptError, SentScript }
 import ./state { database }
 
@@ -15,7 +14,6 @@ pub fn add_routes(edit router: http.Router<Text>) {
 
   router.read("GET /serials/:serial/episodes/:episode", show)
   router.write("DELETE /serials/:serial/episodes/:episode", withdraw)
-  router.read("GET /serials/:serial/episodes/:episode/playlist", show_playlist)
 }
 
 data Submitted is Json { episode: Int }
@@ -30,6 +28,7 @@ fn submit(
   script = sent.to_script() catch problem { fail refusal(problem) }
   database.write(request, editor, (state, _) => {
     _ = error.found(state.serials.get(serial))
+    state.check_unreleased(serial, episode)
     is_new = not state.drafts.has((serial, episode))
     state.drafts.put((serial, episode), Frozen.of(script))
     state.edit_cast(serial, cast => cast.set_scenes(episode, script.ensembles())) catch _ {
@@ -52,6 +51,7 @@ fn refusal(problem: ScriptError) -> error.Error {
 fn show(caller: SignedIn<Text>, request: Request, serial: Str, episode: EpisodeNumber) -> Script {
   database.read(request, state => {
     _ = access.enter(state, caller, serial)
+    if state.releases.get((serial, episode)) is some(release) { return release.script() }
     state.draft(serial, episode).value
   })
 }
@@ -64,27 +64,8 @@ fn withdraw(
 ) -> Response {
   database.write(request, editor, (state, _) => {
     _ = state.draft(serial, episode)
-    state.drafts.remove((serial, episode))
-    _ = state.takes.remove_range(:under((serial, episode)))
+    state.remove_draft(serial, episode)
     state.edit_cast(serial, cast => cast.remove_scenes(episode))
     http.empty(204)
-  })
-}
-
-type Status = recording | ready
-data PlaylistView is Json { episode: Int, title: Text, status: Status, tracks: List<Track> }
-
-fn show_playlist(
-  caller: SignedIn<Text>,
-  request: Request,
-  serial: Str,
-  episode: EpisodeNumber,
-) -> PlaylistView {
-  database.read(request, state => {
-    _ = access.enter(state, caller, serial)
-    script = state.draft(serial, episode)
-    tracks = tracks_of(script, state.cast_of(serial).voices, state.episode_takes(serial, episode))
-    status: Status = if is_ready(tracks) { :ready } else { :recording }
-    PlaylistView { episode, title: script.title, status, tracks }
   })
 }

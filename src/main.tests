@@ -1,7 +1,7 @@
 // These tests run the real server on a simulated network, disk and clock.
 import json
 import tasks
-import server/scenarios { anonymous }
+import server/scenarios { anonymous, power_loss, start }
 import ./clients { line, log_in, script_of, sign_up, Studio }
 import ./playlist { Track }
 
@@ -224,5 +224,62 @@ test "a playlist never mixes a character's old voice with the new one" {
     expect studio.heard(1) == "recording: - otieno/Asante"
     studio.record(otieno, 1, "a Juma Hodi")
     expect studio.heard(1) == "ready: otieno/Hodi otieno/Asante"
+  })
+}
+
+test "only a ready episode is released, and nothing changes it afterward" {
+  with_server(() => {
+    studio = Studio()
+    (amina, otieno) = (studio.hire("amina"), studio.hire("otieno"))
+    _ = studio.submit(2, "a Juma Kesho")
+    _ = studio.submit(1, "a Juma Hodi, b Zawadi Karibu | c Juma Asante")
+    _ = studio.claim_part(amina, "juma")
+    _ = studio.claim_part(otieno, "zawadi")
+    for short in ["a Juma Hodi", "c Juma Asante"] { studio.record(amina, 1, short) }
+    expect studio.release(1).text_at("error") == "not_ready"
+    studio.record(otieno, 1, "b Zawadi Karibu")
+    script = studio.editor.get(studio.episode(1)).body
+    expect amina.client.post("{studio.episode(1)}/release", "").status() == 403
+    released = studio.release(1)
+    expect studio.heard(1) == "released: amina/Hodi otieno/Karibu amina/Asante"
+
+    for reply in [
+      studio.release(1),
+      studio.submit(1, "a Juma Jambo"),
+      studio.editor.delete(studio.episode(1)),
+      studio.report(amina, 1, "a Juma Hodi", "again"),
+      studio.judge(1, "a/1", "rejected"),
+    ] {
+      expect reply.status() == 409 and reply.text_at("error") == "released"
+    }
+
+    // Juma and Zawadi have met, so one actor can't take over both.
+    _ = studio.editor.delete("{studio.path}/actors/{amina.id}")
+    expect studio.claim_part(otieno, "juma").text_at("error") == "shares_scene"
+    expect studio.claim_part(studio.hire("kamau"), "juma").status() == 200
+
+    power_loss()
+    start([])
+    expect studio.playlist(1).body == released.body
+    expect studio.editor.get(studio.episode(1)).body == script
+    expect otieno.client.get("{studio.path}/episodes").json_at("episodes")
+      == `[{"episode":1,"title":"Siri","status":"released"},`
+        + `{"episode":2,"title":"Siri","status":"recording"}]`
+  })
+}
+
+test "when a release races an edit, exactly one succeeds" {
+  with_server(() => {
+    studio = Studio()
+    amina = studio.hire("amina")
+    _ = studio.submit(1, "a Juma Hodi")
+    _ = studio.claim_part(amina, "juma")
+    studio.record(amina, 1, "a Juma Hodi")
+    statuses = simulate(only: [], () => tasks.map_index(2, i => {
+      if i == 0 { studio.release(1).status() } else { studio.submit(1, "a Juma Jambo").status() }
+    }))
+
+    expect (statuses == [201, 409] and studio.heard(1) == "released: amina/Hodi")
+      or (statuses == [409, 200] and studio.heard(1) == "recording: -")
   })
 }

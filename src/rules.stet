@@ -5,10 +5,11 @@ import ./state { editor_role, State }
 
 pub fn enforce(before: State, after: State, edit tx: Tx) {
   // A new table won't compile until it's listed here. Give it a rule too.
-  State { serials: _, actors: _, casts: _, drafts: _, takes: _ } = after
+  State { serials: _, actors: _, casts: _, drafts: _, takes: _, releases: _ } = after
 
   enforce_permissions(before, after, edit tx)
   enforce_casting(before, after, edit tx)
+  enforce_releases(before, after, edit tx)
   enforce_quotas(before, after, edit tx)
 }
 
@@ -17,6 +18,7 @@ fn enforce_permissions(before: State, after: State, edit tx: Tx) {
   only_editors = after.serials.all_changes(before.serials, (_, _, _) => by_editor)
     and after.actors.all_changes(before.actors, (_, _, _) => by_editor)
     and after.drafts.all_changes(before.drafts, (_, _, _) => by_editor)
+    and after.releases.all_changes(before.releases, (_, _, _) => by_editor)
   tx.guard_rule("only an editor changes a serial", only_editors)
 
   only_own_parts = by_editor or after.casts.all_changes(before.casts, (serial, _, _) => {
@@ -68,6 +70,21 @@ fn enforce_casting(before: State, after: State, edit tx: Tx) {
 
 fn is_all_hired(state: State, serial: Str) -> Bool {
   state.cast_of(serial).voices.all((_, actor) => state.actors.has((serial, actor)))
+}
+
+fn enforce_releases(before: State, after: State, edit tx: Tx) {
+  is_final = after.releases.all_old_rows(before.releases, _ => false)
+  tx.guard_rule("a released episode never changes", is_final)
+
+  not_both = after.drafts.all_changes(
+    before.drafts,
+    (key, _, _) => not (after.drafts.has(key) and after.releases.has(key)),
+  )
+    and after.releases.all_changes(
+      before.releases,
+      (key, _, _) => not (after.drafts.has(key) and after.releases.has(key)),
+    )
+  tx.guard_rule("a released episode has no draft", not_both)
 }
 
 // A request may break one of these, and then gets 409 with its message.

@@ -2,6 +2,8 @@
 // rule were weakened or removed.
 import server/saved_state
 import ./clients { line, script_of }
+import ./release { Release }
+import ./script { Script }
 import ./state { Actor, actor_role, Serial }
 import ./takes { Takes, Verdict }
 
@@ -116,6 +118,28 @@ test "only a serial's actors have its parts" {
   expect broken_by_editor(state => state.actors.remove(("s", "1"))) == ""
   expect broken_by_editor(state => state.actors.remove(("s", "0"))) == rule
   expect broken_by_editor(state => state.edit_cast("s", cast => cast.assign("zawadi", "2"))) == rule
+}
+
+fn add_release(edit state: State, number: Int, title: Str) {
+  release = Release(Script { title, scenes: [] }, Map(), Map(), Moment.epoch())
+  state.releases.put(("s", number), Frozen.of(release))
+}
+
+test "only an editor releases an episode, and then it never changes" {
+  expect broken_by_editor(state => add_release(edit state, 2, "Siri")) == ""
+  expect broken_by_actor("0", state => add_release(edit state, 2, "Siri"))
+    == "only an editor changes a serial"
+  expect broken_by_editor(state => add_release(edit state, 1, "Siri"))
+    == "a released episode has no draft"
+
+  var released = State {}
+  add_release(edit released, 1, "Siri")
+  rule = "a released episode never changes"
+  expect broken_rule(released, "ed", editor_role, state => add_release(edit state, 1, "Pwani"))
+    == rule
+  expect broken_rule(released, "ed", editor_role, state => state.releases.remove(("s", 1))) == rule
+  expect broken_rule(released, "ed", editor_role, state => add_drafts(edit state, 1))
+    == "a released episode has no draft"
 }
 
 test "a serial has at most 100,000 appearances" {

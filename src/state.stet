@@ -5,6 +5,7 @@ import server/store
 import ./cast { Cast }
 import ./names { Language, Title }
 import ./playlist { EpisodeTakes }
+import ./release { Release }
 import ./rules
 import ./script { Script }
 import ./takes { Takes }
@@ -30,6 +31,9 @@ pub type State {
 
   // The takes for those episodes, by number and line id.
   pub takes: store.Table<(Text, Int, Text), Frozen<Takes>> = store.Table(),
+
+  // By number. An episode moves here from `drafts`.
+  pub releases: store.Table<(Text, Int), Frozen<Release>> = store.Table(),
 }
 
 pub State is store.Tables
@@ -52,7 +56,14 @@ pub fn State.edit_cast<E>(edit self, serial: Str, make_edit: fn(edit Cast) fails
   @casts.put(serial, Frozen.of(cast))
 }
 
+pub fn State.check_unreleased(self, serial: Str, episode: Int) {
+  if @releases.has((serial, episode)) {
+    fail error.conflict("the episode has been released", code: "released")
+  }
+}
+
 pub fn State.draft(self, serial: Str, episode: Int) -> Frozen<Script> {
+  @check_unreleased(serial, episode)
   error.found(@drafts.get((serial, episode)))
 }
 
@@ -62,4 +73,10 @@ pub fn State.takes_of(self, serial: Str, episode: Int, line: Str) -> Frozen<Take
 
 pub fn State.episode_takes(self, serial: Str, episode: Int) -> EpisodeTakes {
   Map.of(@takes.all().under((serial, episode)).to_list(), (((_, _, line), takes)) => (line, takes))
+}
+
+// Removes an unreleased episode's script and its takes.
+pub fn State.remove_draft(edit self, serial: Str, episode: Int) {
+  @drafts.remove((serial, episode))
+  _ = @takes.remove_range(:under((serial, episode)))
 }

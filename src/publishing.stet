@@ -1,0 +1,104 @@
+// The routes for playlists, and for releasing an episode.
+import error
+import json { Json }
+import server/http { Request, Response, SignedIn, Staff }
+import server/verbs { Verbs }
+import ./access
+import ./playlist { is_ready, Track, tracks_of }
+import ./release { Release }
+import ./script { EpisodeNumber, Script }
+import ./state { database, State }
+
+pub fn add_routes(edit router: http.Router<Text>) {
+  router.read("GET /serials/:serial/episodes", list)
+  router.read("GET /serials/:serial/episodes/:episode/playlist", show_playlist)
+  router.write("POST /serials/:serial/episodes/:episode/release", publish)
+}
+
+type Status = recording | ready | released
+
+fn status_of_draft(tracks: [Track]) -> Status {
+  if is_ready(tracks) { :ready } else { :recording }
+}
+
+fn draft_tracks(state: State, serial: Str, episode: Int, script: Script) -> List<Track> {
+  tracks_of(script, state.cast_of(serial).voices, state.episode_takes(serial, episode))
+}
+
+data EpisodeView is Json { episode: Int, title: Text, status: Status }
+data EpisodeList is Json { episodes: List<EpisodeView> }
+
+fn list(caller: SignedIn<Text>, request: Request, serial: Str) -> EpisodeList {
+  database.read(request, state => {
+    _ = access.enter(state, caller, serial)
+    var episodes = List<EpisodeView>()
+    for ((_, episode), release) in state.releases.all().under(serial).to_list() {
+      episodes.push(EpisodeView { episode, title: release.title, status: :released })
+    }
+
+    for ((_, episode), script) in state.drafts.all().under(serial).to_list() {
+      status = status_of_draft(draft_tracks(state, serial, episode, script))
+      episodes.push(EpisodeView { episode, title: script.title, status })
+    }
+
+    EpisodeList { episodes: episodes.sorted_by(view => view.episode) }
+  })
+}
+
+data PlaylistView {
+  episode: Int,
+  title: Text,
+  status: Status,
+  released_at: Moment?,
+  tracks: List<Track>,
+}
+
+PlaylistView is Json { writes_null = true }
+
+fn released_view(episode: Int, release: Release) -> PlaylistView {
+  PlaylistView {
+    episode,
+    title: release.title,
+    status: :released,
+    released_at: release.at,
+    tracks: release.tracks,
+  }
+}
+
+fn show_playlist(
+  caller: SignedIn<Text>,
+  request: Request,
+  serial: Str,
+  episode: EpisodeNumber,
+) -> PlaylistView {
+  database.read(request, state => {
+    _ = access.enter(state, caller, serial)
+    if state.releases.get((serial, episode)) is some(release) {
+      return released_view(episode, release)
+    }
+
+    script = state.draft(serial, episode)
+    tracks = draft_tracks(state, serial, episode, script)
+    PlaylistView {
+      episode,
+      title: script.title,
+      status: status_of_draft(tracks),
+      released_at: none,
+      tracks,
+    }
+  })
+}
+
+fn publish(editor: Staff<Text>, request: Request, serial: Str, episode: EpisodeNumber) -> Response {
+  database.write(request, editor, (state, tx) => {
+    script = state.draft(serial, episode)
+    takes = state.episode_takes(serial, episode)
+    release = Release(script, state.cast_of(serial).voices, takes, tx.now) catch _ {
+      fail error.conflict("a line has no accepted take of its wording and voice", code: "not_ready")
+    }
+
+    state.remove_draft(serial, episode)
+    state.releases.insert((serial, episode), Frozen.of(release))
+    http.json_of(201, released_view(episode, release))
+  })
+}
