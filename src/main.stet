@@ -12,6 +12,7 @@ import server/saved_state
 import ./accounts
 import ./casting
 import ./episodes
+import ./jobs
 import ./publishing
 import ./recording
 import ./serials
@@ -23,6 +24,7 @@ fn add_routes(edit router: http.Router<Text>) {
   episodes.add_routes(edit router)
   casting.add_routes(edit router)
   recording.add_routes(edit router)
+  jobs.add_routes(edit router)
   publishing.add_routes(edit router)
   router.health("/healthz", () => true)
 }

@@ -59,3 +59,14 @@ pub fn Takes.judge(edit self, position: Size, verdict: Verdict) {
 
   @list[position].verdict = verdict
 }
+
+pub type Progress = to_record | in_review | accepted
+
+pub fn Takes.progress(self, line: Line, voices: Voices) -> Progress {
+  if @has_current(:accepted, line, voices) { return :accepted }
+  if @has_current(:pending, line, voices) { :in_review } else { :to_record }
+}
+
+fn Takes.has_current(self, verdict: Verdict, line: Line, voices: Voices) -> Bool {
+  @list.any(one => one.verdict == verdict and one.is_current(line, voices))
+}

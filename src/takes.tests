@@ -41,3 +41,16 @@ test "a take is current only with the same wording and the same actor" {
   expect not first.is_current(hodi(), Map.of_pairs([("juma", "otieno")]))
   expect not first.is_current(hodi(), Map())
 }
+
+test "a line's progress follows its best current take" {
+  voices = Map.of_pairs<Text, Text>([("juma", "amina")])
+  var takes = Takes()
+  takes.judge(takes.report(hodi(), "otieno", "old voice"), :accepted)
+  takes.judge(takes.report(hodi(), "amina", "noisy"), :rejected)
+  expect takes.progress(hodi(), voices) == :to_record
+  good = takes.report(hodi(), "amina", "good")
+  _ = takes.report(hodi(), "amina", "spare")
+  expect takes.progress(hodi(), voices) == :in_review
+  takes.judge(good, :accepted)
+  expect takes.progress(hodi(), voices) == :accepted
+}
