@@ -1,0 +1,104 @@
+// Chooses which parts to recast, when a script brings one actor's characters together.
+import ./cast { Ensemble, is_doubled, Voices }
+import ./names { Character }
+
+// What it would cost to recast a part. Stakes compare by `recorded_lines`, and the other fields
+// break ties.
+pub data Stake {
+  recorded_lines: Int = 0,     // unreleased lines that would have to be recorded again
+  released_episodes: Int = 0,  // those in which listeners have heard this voice in this part
+  unreleased_lines: Int = 0,
+}
+
+pub Stake is Ordered
+
+pub type Stakes = Map<Character, Stake>
+
+// A character who's left out has nothing at stake.
+pub fn stake_of(stakes: Stakes, character: Character) -> Stake {
+  stakes.get(character) else Stake {}
+}
+
+// The actor keeps one part, and loses the other.
+pub data Clash { kept: Character, lost: Character }
+
+// Goes through the parts from the highest stake down, and keeps each that clashes with none that's
+// been kept. Of parts with equal stakes, it keeps the one that speaks first.
+pub fn find_clashes(voices: Voices, scenes: [Ensemble], stakes: Stakes) -> List<Clash> {
+  // Of two parts that clash, at least one is lost.
+  claim every scene in scenes {
+    every one in scene {
+      every other in scene {
+        if is_doubled(voices, one, other) { is_lost(result, one) or is_lost(result, other) }
+      }
+    }
+  }
+
+  claim every clash in result {
+    is_fair(clash, voices, scenes, stakes) and not is_lost(result, clash.kept)
+  }
+
+  var kept = List<Character>(), clashes = List<Clash>()
+  ranked = by_stake(scenes, stakes)
+  for done, part in ranked {
+    invariant every other in kept { ranked[..done].has(other) and not is_lost(clashes, other) }
+    invariant every other in ranked[..done] { kept.has(other) or is_lost(clashes, other) }
+    invariant every one in kept {
+      every other in kept {
+        not (is_doubled(voices, one, other) and meet_in(scenes, one, other))
+      }
+    }
+
+    invariant every clash in clashes {
+      is_fair(clash, voices, scenes, stakes)
+        and kept.has(clash.kept)
+        and ranked[..done].has(clash.lost)
+    }
+
+    rival =
+      kept.first_where(other => is_doubled(voices, part, other) and meet_in(scenes, part, other))
+    if rival is some(other) {
+      clashes.push(Clash { kept: other, lost: part })
+    } else {
+      kept.push(part)
+    }
+  }
+
+  clashes
+}
+
+// Returns each speaker once, from the highest stake down.
+fn by_stake(scenes: [Ensemble], stakes: Stakes) -> List<Character> {
+  claim every scene in scenes {
+    every speaker in scene { result.has(speaker) }
+  }
+
+  claim every later in 0..result.size {
+    every earlier in 0..later {
+      result[earlier] != result[later]
+        and stake_of(stakes, result[earlier]).recorded_lines
+          >= stake_of(stakes, result[later]).recorded_lines
+    }
+  }
+
+  var speakers = Set<Character>()
+  for scene in scenes { speakers.extend(scene) }
+  var ranked = speakers.keys()
+  ranked.sort_with((one, other) => stake_of(stakes, one) > stake_of(stakes, other))
+  ranked
+}
+
+fn meet_in(scenes: [Ensemble], one: Character, other: Character) -> Bool {
+  scenes.any(scene => scene.has(one) and scene.has(other))
+}
+
+pub fn is_lost(clashes: [Clash], character: Character) -> Bool {
+  clashes.any(clash => clash.lost == character)
+}
+
+// The two parts have one actor and meet, and the lost one needs no more rerecording than the other.
+pub spec fn is_fair(clash: Clash, voices: Voices, scenes: [Ensemble], stakes: Stakes) -> Bool {
+  is_doubled(voices, clash.lost, clash.kept)
+    and (any scene in scenes { scene.has(clash.lost) and scene.has(clash.kept) })
+    and stake_of(stakes, clash.lost).recorded_lines <= stake_of(stakes, clash.kept).recorded_lines
+}
