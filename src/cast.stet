@@ -1,5 +1,6 @@
 // Who plays whom in one serial, and which characters meet.
 import server/store
+import ./clashes { Clash, find_clashes, is_fair, is_lost, Stakes }
 import ./names { ActorId, Character }
 
 // The characters who speak in one scene.
@@ -102,10 +103,35 @@ pub fn Cast.vacate(edit self, character: Character) { @voices.swap_remove(charac
 
 pub fn Cast.vacate_parts_of(edit self, actor: Str) { @voices.retain((_, voice) => voice != actor) }
 
-// Adds an episode's scenes, or replaces them.
-pub fn Cast.set_scenes(edit self, episode: Int, scenes: List<Ensemble>) {
-  if not is_apart(@voices, scenes) { fail Refusal.shares_scene }
+// Adds an episode's scenes, or replaces them. Where they bring an actor's parts together, it opens
+// the one with less at stake.
+pub fn Cast.set_scenes(
+  edit self,
+  episode: Int,
+  scenes: List<Ensemble>,
+  stakes: Stakes = Map(),
+) -> ignorable List<Clash> {
+  claim @scenes.get(episode) == scenes
+  claim every other: Int {
+    other == episode or @scenes.get(other) == (old @scenes).get(other)
+  }
+
+  claim every clash in result {
+    is_fair(clash, old @voices, scenes, stakes) and @voices.has(clash.kept)
+  }
+
+  claim every part: Character {
+    if is_lost(result, part) {
+      not @voices.has(part)
+    } else {
+      @voices.get(part) == (old @voices).get(part)
+    }
+  }
+
+  clashes = find_clashes(@voices, scenes, stakes)
+  @voices.retain((part, _) => not is_lost(clashes, part))
   @scenes[episode] = scenes
+  clashes
 }
 
 pub fn Cast.remove_scenes(edit self, episode: Int) { @scenes.swap_remove(episode) }

@@ -1,3 +1,5 @@
+import ./clashes { Stake }
+
 // Juma meets Zawadi in episode 1, and Askari in episode 2. Bibi meets nobody.
 fn two_episodes() -> Cast {
   var cast = Cast {}
@@ -31,4 +33,13 @@ test "an actor may play several parts, if they never meet" {
   cast.assign("askari", "otieno")
   cast.vacate_parts_of("amina")
   expect cast.voices == Map.of_pairs([("askari", "otieno")])
+}
+
+test "a new scene opens the part with less at stake" {
+  var cast = two_episodes()
+  for part in ["zawadi", "bibi"] { cast.assign(part, "amina") }
+  stakes = Map.of_pairs<Text, Stake>([("bibi", Stake { recorded_lines: 1 })])
+  expect cast.set_scenes(3, [["zawadi", "bibi"]], stakes)
+    == [Clash { kept: "bibi", lost: "zawadi" }]
+  expect cast.voices == Map.of_pairs([("bibi", "amina")])
 }

@@ -4,6 +4,7 @@ import json { Json }
 import server/http { Request, Response, SignedIn, Staff }
 import server/verbs { Verbs }
 import ./access
+import ./recasting { Recast }
 import ./script { EpisodeNumber, Script, ScriptError, SentScript }
 import ./state { database }
 
@@ -16,7 +17,7 @@ pub fn add_routes(edit router: http.Router<Text>) {
   router.write("DELETE /serials/:serial/episodes/:episode", withdraw)
 }
 
-data Submitted is Json { episode: Int }
+data Submitted is Json { episode: Int, recast: List<Recast> }
 
 fn submit(
   editor: Staff<Text>,
@@ -30,12 +31,8 @@ fn submit(
     _ = error.found(state.serials.get(serial))
     state.check_unreleased(serial, episode)
     is_new = not state.drafts.has((serial, episode))
-    state.drafts.put((serial, episode), Frozen.of(script))
-    state.edit_cast(serial, cast => cast.set_scenes(episode, script.ensembles())) catch _ {
-      fail error.conflict("an actor would play two characters in a scene", code: "shares_scene")
-    }
-
-    http.json_of(if is_new { 201 } else { 200 }, Submitted { episode })
+    recast = recasting.save_script(edit state, serial, episode, script)
+    http.json_of(if is_new { 201 } else { 200 }, Submitted { episode, recast })
   })
 }
 

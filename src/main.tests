@@ -2,8 +2,9 @@
 import json
 import tasks
 import server/scenarios { anonymous, power_loss, start }
-import ./clients { line, log_in, script_of, sign_up, Studio }
+import ./clients { line, log_in, Person, script_of, sign_up, Studio }
 import ./playlist { Track }
+import ./recasting { Recast }
 
 with scenarios
 
@@ -308,5 +309,62 @@ test "each episode is split into a job for each character" {
       == `{"scene":2,"line":{"id":"d","speaker":"juma","language":"sw","text":"Kwaheri"},`
         + `"progress":"to_record"}`
     expect amina.client.get("{studio.episode(2)}/jobs/Zawadi").status() == 404
+  })
+}
+
+// Amina plays Bibi and Askari, who haven't met. Episode 1 is ready, with two of Bibi's lines and
+// one of Askari's.
+fn doubling_studio() -> (Studio, Person) {
+  studio = Studio()
+  amina = studio.hire("amina")
+  _ = studio.submit(1, "a Bibi Polepole, b Bibi Ndiyo | c Askari Simama")
+  for part in ["bibi", "askari"] { _ = studio.claim_part(amina, part) }
+  for short in ["a Bibi Polepole", "b Bibi Ndiyo", "c Askari Simama"] {
+    studio.record(amina, 1, short)
+  }
+
+  (studio, amina)
+}
+
+test "when two of an actor's parts meet, the one with less to rerecord is recast" {
+  with_server(() => {
+    (studio, amina) = doubling_studio()
+    expect studio.submit(2, "a Askari Nani | b Bibi Mimi").int_at("recast.size") == 0
+    reply = studio.submit(3, "a Askari Nani, b Bibi Mimi, c Askari Pita")
+    expect json.decode<List<Recast>>(reply.json_at("recast"))
+      == [Recast { character: "askari", meets: "bibi", from: amina.id, recorded_lines_lost: 1 }]
+    expect studio.actor_of("askari") is none and studio.actor_of("bibi") == amina.id
+    expect studio.heard(1) == "recording: amina/Polepole amina/Ndiyo -"
+
+    // If the meeting was a mistake, Amina can have the part back, with its takes.
+    _ = studio.editor.delete(studio.episode(3))
+    expect studio.claim_part(amina, "askari").status() == 200
+    expect studio.heard(1) == "ready: amina/Polepole amina/Ndiyo amina/Simama"
+  })
+}
+
+test "takes that await a verdict count as rerecording, and rejected or reworded ones don't" {
+  with_server(() => {
+    (studio, amina) = doubling_studio()
+    _ = studio.judge(1, "a/1", "rejected")
+    _ = studio.judge(1, "c/1", "pending")
+    reply = studio.submit(1, "a Bibi Polepole, b Bibi Hapana, c Askari Simama")
+    expect reply.text_at("recast.0.character") == "bibi"
+    expect reply.int_at("recast.0.recorded_lines_lost") == 0
+    expect studio.actor_of("askari") == amina.id
+  })
+}
+
+test "a recast leaves released episodes alone, and a tie spares the voice that's been heard more" {
+  with_server(() => {
+    (studio, amina) = doubling_studio()
+    released = studio.release(1).body
+    _ = studio.submit(2, "a Askari Nani")
+    studio.record(amina, 2, "a Askari Nani")
+    _ = studio.release(2)
+
+    reply = studio.submit(3, "a Bibi Hodi, b Askari Nani, c Bibi Mimi")
+    expect reply.text_at("recast.0.character") == "bibi"
+    expect studio.playlist(1).body == released
   })
 }

@@ -3,7 +3,7 @@ import error
 import server/saved_state { Tx }
 import server/store
 import ./cast { Cast }
-import ./names { Language, Title }
+import ./names { ActorId, Character, Language, Title }
 import ./playlist { EpisodeTakes }
 import ./release { Release }
 import ./rules
@@ -20,6 +20,20 @@ pub data Serial { title: Title }
 // Someone who is hired for a serial.
 pub data Actor { name: Text, languages: List<Language> }
 
+// `credits` finds the episodes in which an actor played a character.
+pub data ReleaseIndexes { credits: store.Index<(Text, Character, ActorId)> }
+
+pub ReleaseIndexes is store.Indexes<(Text, Int), Frozen<Release>> {
+  fn add_keys(edit self, key: (Text, Int), release: Frozen<Release>) {
+    var credited = Set<Character>()
+    for track in release.tracks {
+      if track.actor is some(actor) and credited.add(track.line.speaker) {
+        @credits.add((key.0, track.line.speaker, actor))
+      }
+    }
+  }
+}
+
 // Every key begins with the id of a serial.
 pub type State {
   pub serials: store.Table<Text, Serial> = store.Table(),
@@ -33,7 +47,8 @@ pub type State {
   pub takes: store.Table<(Text, Int, Text), Frozen<Takes>> = store.Table(),
 
   // By number. An episode moves here from `drafts`.
-  pub releases: store.Table<(Text, Int), Frozen<Release>> = store.Table(),
+  pub releases: store.Table<(Text, Int), Frozen<Release>, store.InMemory, ReleaseIndexes> =
+    store.Table(),
 }
 
 pub State is store.Tables
@@ -73,6 +88,11 @@ pub fn State.takes_of(self, serial: Str, episode: Int, line: Str) -> Frozen<Take
 
 pub fn State.episode_takes(self, serial: Str, episode: Int) -> EpisodeTakes {
   Map.of(@takes.all().under((serial, episode)).to_list(), (((_, _, line), takes)) => (line, takes))
+}
+
+// The number of released episodes in which the actor played the character.
+pub fn State.times_heard(self, serial: Str, character: Str, actor: Str) -> Int {
+  @releases.count_by(it => it.credits, (serial, character, actor))
 }
 
 // Removes an unreleased episode's script and its takes.
