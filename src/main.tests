@@ -331,8 +331,15 @@ test "when two of an actor's parts meet, the one with less to rerecord is recast
     (studio, amina) = doubling_studio()
     expect studio.submit(2, "a Askari Nani | b Bibi Mimi").int_at("recast.size") == 0
     reply = studio.submit(3, "a Askari Nani, b Bibi Mimi, c Askari Pita")
-    expect json.decode<List<Recast>>(reply.json_at("recast"))
-      == [Recast { character: "askari", meets: "bibi", from: amina.id, recorded_lines_lost: 1 }]
+    expect json.decode<List<Recast>>(reply.json_at("recast")) == [
+      Recast {
+        character: "askari",
+        meets: "bibi",
+        from: amina.id,
+        to: none,
+        recorded_lines_lost: 1,
+      },
+    ]
     expect studio.actor_of("askari") is none and studio.actor_of("bibi") == amina.id
     expect studio.heard(1) == "recording: amina/Polepole amina/Ndiyo -"
 
@@ -366,5 +373,65 @@ test "a recast leaves released episodes alone, and a tie spares the voice that's
     reply = studio.submit(3, "a Bibi Hodi, b Askari Nani, c Bibi Mimi")
     expect reply.text_at("recast.0.character") == "bibi"
     expect studio.playlist(1).body == released
+  })
+}
+
+test "a recast part goes to the least busy actor who's free for it and speaks its language" {
+  with_server(() => {
+    (studio, _) = doubling_studio()
+    _ = studio.hire("alice", `["en"]`)
+    (baraka, kamau) = (studio.hire("baraka"), studio.hire("kamau"))
+    _ = studio.submit(2, "a Askari Nani, b Juma Mimi | c Mzee Haya")
+    _ = studio.claim_part(baraka, "juma")
+    _ = studio.claim_part(kamau, "mzee")
+    otieno = studio.hire("otieno", `["sw"]`)
+
+    expect studio.submit(3, "a Askari Nani, b Bibi Mimi").text_at("recast.0.to") == otieno.id
+    expect otieno.client.get("{studio.path}/jobs?mine=true").int_at("jobs.size") == 3
+    studio.record(otieno, 1, "c Askari Simama")
+    expect studio.heard(1) == "ready: amina/Polepole amina/Ndiyo otieno/Simama"
+  })
+}
+
+test "two recast parts that meet each other get different actors" {
+  with_server(() => {
+    (studio, amina) = doubling_studio()
+    otieno = studio.hire("otieno")
+    _ = studio.submit(2, "a Juma Hodi")
+    _ = studio.claim_part(amina, "juma")
+    expect studio.submit(3, "a Juma Hodi, b Askari Nani, c Bibi Mimi").int_at("recast.size") == 2
+    expect ["bibi", "askari", "juma"].map(part => studio.actor_of(part) else "open")
+      == [amina.id, otieno.id, "open"]
+  })
+}
+
+test "a recast part goes back to a voice that listeners know" {
+  with_server(() => {
+    (studio, amina) = doubling_studio()
+    (_, otieno) = (studio.hire("kamau"), studio.hire("otieno"))
+    _ = studio.submit(2, "a Juma Hodi")
+    _ = studio.claim_part(otieno, "juma")
+    studio.record(otieno, 2, "a Juma Hodi")
+    _ = studio.release(2)
+    _ = otieno.client.delete("{studio.part("juma")}/actor")
+    _ = studio.claim_part(amina, "juma")
+    expect studio.submit(3, "a Juma Hodi, b Bibi Karibu").text_at("recast.0.to") == otieno.id
+  })
+}
+
+test "a claim that races a script never leaves one actor with both parts" {
+  with_server(() => {
+    (studio, amina) = doubling_studio()
+    _ = studio.submit(2, "a Juma Hodi")
+    statuses = simulate(only: [], () => tasks.map_index(2, i => {
+      if i == 0 {
+        studio.claim_part(amina, "juma").status()
+      } else {
+        studio.submit(3, "a Juma Hodi, b Bibi Karibu").status()
+      }
+    }))
+
+    expect statuses == [200, 201] or statuses == [409, 201]
+    expect studio.actor_of("bibi") == amina.id and studio.actor_of("juma") is none
   })
 }

@@ -1,17 +1,22 @@
 // Saves a script, and recasts the parts that it brings together.
 import json { Json }
+import ./cast { Cast }
 import ./clashes { Stake, stake_of, Stakes }
-import ./names { ActorId, Character }
+import ./names { ActorId, Character, Language }
 import ./script { Script }
 import ./state { State }
 
-// `character` has been taken from the actor `from`, who also plays `meets`.
-pub data Recast is Json {
+// `character` has been taken from the actor `from`, who also plays `meets`. If `to` is none, the
+// part is open.
+pub data Recast {
   character: Character,
   meets: Character,
   from: ActorId,
+  to: ActorId?,
   recorded_lines_lost: Int,
 }
+
+pub Recast is Json { writes_null = true }
 
 pub fn save_script(
   edit state: State,
@@ -23,28 +28,41 @@ pub fn save_script(
 
   // The script goes in first, so that a take whose wording it changes isn't counted as a stake.
   state.drafts.put((serial, episode), Frozen.of(script))
-  stakes = stakes_in(state, serial)
+  Survey { stakes, languages } = survey(state, serial)
   before = state.cast_of(serial)
-  var cast = copy before.value
-  clashes = cast.set_scenes(episode, ensembles, stakes)
+  var cast = copy before.value, recasts = List<Recast>()
+  for clash in cast.set_scenes(episode, ensembles, stakes) {
+    character = clash.lost
+    to = stand_in(state, serial, cast, character, languages[character])
+    if to is some(actor) {
+      cast.assign(character, actor) catch _ { panic("a stand-in is free to play an open part") }
+    }
+
+    recasts.push(Recast {
+      character,
+      meets: clash.kept,
+      from: before.voices[character],
+      to,
+      recorded_lines_lost: stake_of(stakes, character).recorded_lines,
+    })
+  }
+
   state.casts.put(serial, Frozen.of(cast))
-  clashes.map(clash => Recast {
-    character: clash.lost,
-    meets: clash.kept,
-    from: before.voices[clash.lost],
-    recorded_lines_lost: stake_of(stakes, clash.lost).recorded_lines,
-  })
+  recasts
 }
 
-// Returns the stake of each character who has an actor and an unreleased line.
-fn stakes_in(state: State, serial: Str) -> Stakes {
+// What the unreleased episodes say about each character who has an actor and a line in them.
+data Survey { stakes: Stakes = Map(), languages: Map<Character, List<Language>> = Map() }
+
+fn survey(state: State, serial: Str) -> Survey {
   cast = state.cast_of(serial)
-  var stakes = Map<Character, Stake>()
+  var found = Survey {}
   for ((_, episode), script) in state.drafts.all().under(serial).to_list() {
     for scene in script.scenes {
       for line in scene.lines {
         actor = cast.voices.get(line.speaker) else continue
-        edit stake = stakes.get_or_insert_by(line.speaker, () => {
+        found.languages.get_or_insert(line.speaker, []).push_unique(line.language)
+        edit stake = found.stakes.get_or_insert_by(line.speaker, () => {
           Stake { released_episodes: state.times_heard(serial, line.speaker, actor) }
         })
 
@@ -56,5 +74,30 @@ fn stakes_in(state: State, serial: Str) -> Stakes {
     }
   }
 
-  stakes
+  found
+}
+
+// Picks an actor who speaks the part's languages, and plays nobody that it meets. It prefers a
+// voice that listeners know in the part, and then the actor with the fewest parts, who is the least
+// likely to be recast again.
+fn stand_in(
+  state: State,
+  serial: Str,
+  cast: Cast,
+  character: Character,
+  languages: [Language],
+) -> ActorId? {
+  busy = Set.of(cast.met_by(character).filter_map(other => cast.voices.get(other)))
+  var part_counts = Map<ActorId, Int>()
+  for _, actor in cast.voices { part_counts.increment(actor) }
+
+  suitable = state.actors.all().under(serial).to_list().filter((((_, id), actor)) => {
+    not busy.has(id) and languages.all(language => actor.languages.has(language))
+  })
+
+  ((_, chosen), _) = try suitable.min_by((((_, id), actor)) => {
+    (-state.times_heard(serial, character, id), part_counts.get(id) else 0, actor.name[..])
+  })
+
+  chosen
 }
