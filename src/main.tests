@@ -1,6 +1,8 @@
 // These tests run the real server on a simulated network, disk and clock.
 import json
 import tasks
+import server/access_test { Customer }
+import server/request_search
 import server/scenarios { anonymous, power_loss, start }
 import ./clients { line, log_in, Person, script_of, sign_up, Studio }
 import ./playlist { Track }
@@ -434,4 +436,68 @@ test "a claim that races a script never leaves one actor with both parts" {
     expect statuses == [200, 201] or statuses == [409, 201]
     expect studio.actor_of("bibi") == amina.id and studio.actor_of("juma") is none
   })
+}
+
+// This runs many times, with a crash, a power loss or a disk fault at each write and sync in turn.
+test "whatever fails, a script is saved with its recast, and what was acknowledged is kept" {
+  with_server(() => {
+    (studio, amina) = doubling_studio()
+    otieno = studio.hire("otieno")
+    _ = studio.submit(2, "a Bibi Kesho")
+    studio.record(amina, 2, "a Bibi Kesho")
+    replies = simulate(() => tasks.map_index(2, i => {
+      if i == 0 { studio.submit(3, "a Askari Nani, b Bibi Mimi") } else { studio.release(2) }
+    }))
+
+    is_saved = studio.editor.get(studio.episode(3)).status() == 200
+    if replies[0].end is :status(201) { expect is_saved }
+    expect studio.actor_of("askari") == if is_saved { otieno.id } else { amina.id }
+
+    if replies[1].end is :status(201) { expect studio.playlist(2).body == replies[1].body }
+    _ = studio.release(2)
+    expect studio.heard(2) == "released: amina/Kesho"
+  })
+}
+
+// A customer here is a serial and its actors. Editors serve every serial. The next two tests find
+// each route by themselves.
+fn set_up_customer(name: Str) -> Customer {
+  studio = Studio("{name}'s serial")
+  (lead, spare) = (studio.hire(name), studio.hire("{name}spare"))
+  (hero, extra) = ("{name}hero", "{name}extra")
+  _ = studio.submit(1, "a {hero} {name}Hodi")
+  _ = studio.submit(2, "a {hero} {name}Kesho | b {extra} {name}Haya")
+  for part in [hero, extra] { _ = studio.claim_part(lead, part) }
+  studio.record(lead, 1, "a {hero} {name}Hodi")
+  _ = studio.release(1)
+  _ = studio.submit(3, "a {hero} {name}Nani, b {extra} {name}Mimi")
+  studio.record(lead, 2, "a {hero} {name}Kesho")
+  Customer {
+    people: [lead.client],
+    staff: [studio.editor],
+    staff_only: [
+      "/editors/:name",
+      "POST /serials",
+      "POST /serials/:serial/actors",
+      "DELETE /serials/:serial/actors/:actor",
+      "PUT DELETE /serials/:serial/episodes/:episode",
+      "PUT /serials/:serial/episodes/:episode/takes/:line/:number",
+      "POST /serials/:serial/episodes/:episode/release",
+    ],
+    leavers: [
+      (spare.client, studio.editor.new_request("DELETE", "{studio.path}/actors/{spare.id}", "")),
+    ],
+  }
+}
+
+test "no route shows or changes a serial for another serial's actors" {
+  set_time_limit(5m)
+
+  // The test would have the admin appoint the actor who leaves, and an editor rightly sees every
+  // serial. "only the admin appoints and removes editors" covers that route.
+  access_test.run(with_server, set_up_customer, [:untested("PUT /editors/:name")])
+}
+
+test "no sequence of requests breaks a rule or panics" (seed: request_search.Seed) {
+  request_search.run(with_server, seed, set_up_customer)
 }
