@@ -7,6 +7,7 @@ import server/scenarios { anonymous, power_loss, start }
 import ./clients { line, log_in, Person, script_of, sign_up, Studio }
 import ./playlist { Track }
 import ./recasting { Recast }
+import ./rehearsal
 
 with scenarios
 
@@ -500,4 +501,9 @@ test "no route shows or changes a serial for another serial's actors" {
 
 test "no sequence of requests breaks a rule or panics" (seed: request_search.Seed) {
   request_search.run(with_server, seed, set_up_customer)
+}
+
+test "the server agrees with a plain model" (seed: u64) {
+  set_time_limit(120s)
+  with_server(() => rehearsal.rehearse(seed, step_count: 80))
 }
