@@ -13,10 +13,9 @@ pub type Voices = Map<Character, ActorId>
 // likely to meet again.
 pub type Cast {
   pub readonly voices: Voices = Map(),
-  pub readonly scenes: Map<Int, List<Ensemble>> = Map(),
+  pub readonly scenes: Map<Int, Frozen<List<Ensemble>>> = Map(),
 }
   // No actor plays two characters in the same scene.
-  // allow(slow-guard): only the store reads a Cast, and a scene has at most 100 characters.
   claim every _, episode in @scenes { is_apart(@voices, episode) }
 
 pub Cast is store.Row, Equal
@@ -27,6 +26,45 @@ pub fn is_apart(voices: Voices, scenes: [Ensemble]) -> Bool {
   scenes.all(scene => {
     scene.all(one => { scene.all(other => not is_doubled(voices, one, other)) })
   })
+}
+
+pub data SavedCast { voices: Voices, scenes: Map<Int, Frozen<List<Ensemble>>> }
+
+// The store tests each Cast that it saves or loads. This has it make one pass over each scene,
+// where the claim on Cast would try every pair.
+pub Cast is StandIn {
+  fn stand_in(self) -> SavedCast { SavedCast { voices: @voices, scenes: @scenes } }
+
+  fn from_stand_in(take saved: SavedCast) -> Cast? {
+    SavedCast { voices, scenes } = take saved
+    if not scenes.all((_, episode) => episode.all(scene => is_scene_apart(voices, scene))) {
+      return none
+    }
+
+    Cast { voices, scenes }
+  }
+}
+
+fn is_scene_apart(voices: Voices, scene: Ensemble) -> Bool {
+  claim result == every one in scene {
+    every other in scene { not is_doubled(voices, one, other) }
+  }
+
+  var parts = Map<ActorId, Character>()
+  for done, character in scene {
+    invariant parts.size <= done
+    invariant every earlier in scene[..done] {
+      if voices.get(earlier) is some(voice) { parts.get(voice) == earlier }
+    }
+
+    invariant every voice, part in parts { scene.has(part) and voices.get(part) == voice }
+
+    actor = voices.get(character) else continue
+    if parts.get(actor) is some(other) and other != character { return false }
+    parts[actor] = character
+  }
+
+  true
 }
 
 // Whether these are two characters with one actor.
@@ -111,7 +149,7 @@ pub fn Cast.set_scenes(
   scenes: List<Ensemble>,
   stakes: Stakes = Map(),
 ) -> ignorable List<Clash> {
-  claim @scenes.get(episode) == scenes
+  claim @scenes.get(episode) is some(saved) and saved.value == scenes
   claim every other: Int {
     other == episode or @scenes.get(other) == (old @scenes).get(other)
   }
@@ -130,7 +168,7 @@ pub fn Cast.set_scenes(
 
   clashes = find_clashes(@voices, scenes, stakes)
   @voices.retain((part, _) => not is_lost(clashes, part))
-  @scenes[episode] = scenes
+  @scenes[episode] = Frozen.of(scenes)
   clashes
 }
 

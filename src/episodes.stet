@@ -9,7 +9,8 @@ import ./script { EpisodeNumber, Script, ScriptError, SentScript }
 import ./state { database }
 
 pub fn add_routes(edit router: http.Router<Text>) {
-  router.with(http.Options { max_body: 1 << 20 }, group => {
+  // A recast in the largest serial takes about half a second.
+  router.with(http.Options { max_body: 1 << 20, cpu: 5s }, group => {
     group.write("PUT /serials/:serial/episodes/:episode", submit)
   })
 

@@ -50,7 +50,8 @@ fn parts_of_others(voices: Voices, actor: Str) -> Voices {
 fn enforce_casting(before: State, after: State, edit tx: Tx) {
   // A Cast keeps apart the characters in the scenes that it knows of, so it has to know them all.
   knows_new_scenes = after.drafts.all_changes(before.drafts, ((serial, episode), _, draft) => {
-    draft is not some(script) or after.cast_of(serial).scenes.get(episode) == script.ensembles()
+    draft is not some(script)
+      or after.cast_of(serial).scenes.get(episode) == Frozen.of(script.ensembles())
   })
 
   keeps_old_scenes = after.casts.all_changes(before.casts, (serial, _, _) => {
