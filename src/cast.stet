@@ -159,7 +159,7 @@ pub fn Cast.set_scenes(
   }
 
   claim every part: Character {
-    if is_lost(result, part) {
+    if (any clash in result { clash.lost == part }) {
       not @voices.has(part)
     } else {
       @voices.get(part) == (old @voices).get(part)

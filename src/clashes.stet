@@ -98,7 +98,9 @@ pub fn is_lost(clashes: [Clash], character: Character) -> Bool {
 
 // The two parts have one actor and meet, and the lost one needs no more rerecording than the other.
 pub spec fn is_fair(clash: Clash, voices: Voices, scenes: [Ensemble], stakes: Stakes) -> Bool {
-  is_doubled(voices, clash.lost, clash.kept)
+  clash.lost != clash.kept
+    and voices.get(clash.lost) is some(actor)
+    and voices.get(clash.kept) == actor
     and (any scene in scenes { scene.has(clash.lost) and scene.has(clash.kept) })
     and stake_of(stakes, clash.lost).recorded_lines <= stake_of(stakes, clash.kept).recorded_lines
 }

@@ -1,4 +1,5 @@
 // The rules that every change follows, whichever route made it. If one is broken, nothing is saved.
+// Those that are also proved have to be in `State.rules` itself.
 import server/saved_state { Tx }
 import ./cast { Voices }
 import ./state { editor_role, State }
@@ -9,7 +10,6 @@ pub fn enforce(before: State, after: State, edit tx: Tx) {
 
   enforce_permissions(before, after, edit tx)
   enforce_casting(before, after, edit tx)
-  enforce_releases(before, after, edit tx)
   enforce_quotas(before, after, edit tx)
 }
 
@@ -71,21 +71,6 @@ fn enforce_casting(before: State, after: State, edit tx: Tx) {
 
 fn is_all_hired(state: State, serial: Str) -> Bool {
   state.cast_of(serial).voices.all((_, actor) => state.actors.has((serial, actor)))
-}
-
-fn enforce_releases(before: State, after: State, edit tx: Tx) {
-  is_final = after.releases.all_old_rows(before.releases, _ => false)
-  tx.guard_rule("a released episode never changes", is_final)
-
-  not_both = after.drafts.all_changes(
-    before.drafts,
-    (key, _, _) => not (after.drafts.has(key) and after.releases.has(key)),
-  )
-    and after.releases.all_changes(
-      before.releases,
-      (key, _, _) => not (after.drafts.has(key) and after.releases.has(key)),
-    )
-  tx.guard_rule("a released episode has no draft", not_both)
 }
 
 // A request may break one of these, and then gets 409 with its message.

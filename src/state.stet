@@ -57,8 +57,41 @@ pub const database = saved_state.Database<State>.new()
 
 pub State is saved_state.Stored {
   keeps_members = true
-  fn rules(before: State, after: State, edit tx: Tx) { rules.enforce(before, after, edit tx) }
+  fn rules(before: State, after: State, edit tx: Tx) {
+    rules.enforce(before, after, edit tx)
+
+    is_final = after.releases.all_old_rows(before.releases, _ => false)
+    kept_final = tx.keeps_rule("a released episode never changes", is_final)
+    proved require kept_final
+
+    not_both = after.drafts.all_changes(before.drafts, (key, _, _) => not after.is_both(key))
+      and after.releases.all_changes(before.releases, (key, _, _) => not after.is_both(key))
+    kept_not_both = tx.keeps_rule("a released episode has no draft", not_both)
+    proved require kept_not_both
+
+    if not tx.skips_proof {
+      proved require if before.casts_know_drafts() { after.casts_know_drafts() }
+    }
+  }
 }
+
+fn State.is_both(self, key: (Text, Int)) -> Bool { @drafts.has(key) and @releases.has(key) }
+
+// Each unreleased script's scenes are in its serial's Cast, whose own claim keeps their actors
+// apart.
+spec fn State.casts_know_drafts(self) -> Bool {
+  every serial: Text {
+    every episode: Int {
+      if @drafts.row((serial, episode)) is some(script) {
+        @casts.row(serial) is some(cast)
+          and cast.scenes.get(episode) is some(scenes)
+          and scenes.value == script.ensembles()
+      }
+    }
+  }
+}
+
+pub proof fn new_state_is_valid() { claim State {}.casts_know_drafts() }
 
 // A serial's cast is empty until it has a script.
 pub fn State.cast_of(self, serial: Str) -> Frozen<Cast> {
