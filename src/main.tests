@@ -507,3 +507,13 @@ test "the server agrees with a plain model" (seed: u64) {
   set_time_limit(120s)
   with_server(() => rehearsal.rehearse(seed, step_count: 80))
 }
+
+test "a script that's retried under its idempotency key still reports its recast" {
+  with_server(() => {
+    (studio, _) = doubling_studio()
+    retrying = Studio { ..studio, editor: studio.editor.with_header("idempotency-key", "k") }
+    for _ in 0..2 {
+      expect retrying.submit(2, "a Askari Nani, b Bibi Mimi").int_at("recast.size") == 1
+    }
+  })
+}
