@@ -21,3 +21,35 @@
    one would need at least as much rerecording.
 6. Only editors change scripts, judge takes and release. An actor sees only the serials that they
    were hired for, and records only their own parts.
+
+## Other rules
+- Anyone may sign up, and sees nothing until an editor hires their account by name. Accounts can't
+  be renamed or deleted.
+- A character has one actor across all of a serial's unreleased episodes, so a recast reaches them
+  all. A character who is written out and comes back still has their actor.
+- Characters meet if both speak in one scene. A meeting in a released episode keeps them apart for
+  good. A narrator is a character like any other.
+- Speakers' names are stored in lower case. Spacing, invisible marks and the style of an apostrophe
+  don't make a different character.
+- A line keeps its takes as long as it keeps its id, even if it moves. Its wording is its speaker,
+  its language and its exact text.
+- A take of an old wording or by a former actor is kept but doesn't count. It counts again if that
+  wording and actor return.
+- Accepting a take sends the line's earlier accepted take back to pending.
+- Reporting the same take again returns the first, unless that was rejected.
+- A part's rerecording is its unreleased lines that have an accepted or pending take, leaving out
+  those that the new script rewords. On a tie, the actor keeps the part heard in more released
+  episodes, then the one with more unreleased lines, then the one that speaks first.
+- A stand-in speaks every language of the part's unreleased lines, and plays nobody that it meets.
+  The one heard most in the part comes first, then the one with the fewest parts, then by name. An
+  actor's languages don't limit what they claim for themselves.
+- Withdrawing or correcting a script doesn't undo its recast. An editor can open the part for its
+  former actor to claim.
+- Of two editors' versions of a script, the later replaces the earlier.
+- Episodes are numbered 1 to 10,000, and may be released in any order. A release keeps only the
+  accepted takes.
+- A script has at most 1 MiB, 1,000 lines and 100 characters. A line has at most 2,000 bytes and 50
+  takes, and a new id gives it room for more. A title has at most 200 bytes, a speaker 60 and a
+  reference 500.
+- A serial has at most 200 actors, 100 unreleased episodes, and 100,000 appearances of a character
+  in a scene, which is about ten years at 25 a day.
