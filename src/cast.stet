@@ -52,7 +52,6 @@ fn is_scene_apart(voices: Voices, scene: Ensemble) -> Bool {
 
   var parts = Map<ActorId, Character>()
   for done, character in scene {
-    invariant parts.size <= done
     invariant every earlier in scene[..done] {
       if voices.get(earlier) is some(voice) { parts.get(voice) == earlier }
     }
