@@ -8,7 +8,7 @@ import ./cast { Voices }
 import ./names { ActorId, Reference }
 import ./script { EpisodeNumber, Line, SentLine }
 import ./state { database, State }
-import ./takes { Takes, Verdict }
+import ./takes { is_judged, is_reported, Takes, Verdict }
 
 pub fn add_routes(edit router: http.Router<Text>) {
   router.write("POST /serials/:serial/episodes/:episode/takes", report)
@@ -53,20 +53,56 @@ fn report(
 ) -> Response {
   database.write(request, caller, (state, tx) => {
     _ = access.enter(state, caller, serial)
-    line = find_line(state, serial, episode, new.line.id)
-    access.check_plays(state, serial, tx.user_id, line.speaker)
-    if new.line.to_line() != line {
-      fail error.conflict("the script has other wording for this line", code: "wording_changed")
-    }
-
-    var takes = copy state.takes_of(serial, episode, line.id).value
-    position = takes.report(line, tx.user_id, new.reference) catch _ {
-      fail error.conflict("a line has at most 50 takes", code: "too_many_takes")
-    }
-
-    state.takes.put((serial, episode, line.id), Frozen.of(takes))
+    line = new.line.to_line()
+    position = save_take(edit state, serial, episode, line, tx.user_id, new.reference)
+    takes = state.takes_of(serial, episode, line.id)
     Created(view(takes, position, line, state.cast_of(serial).voices)).respond()
   })
+}
+
+// Returns the take's position among the line's.
+fn save_take(
+  edit state: State,
+  serial: Str,
+  episode: Int,
+  line: Line,
+  actor: ActorId,
+  reference: Str,
+) -> Size {
+  spec was = (old state).takes_of(serial, episode, line.id)
+  claim succeeds
+    == (open_line(old state, serial, episode, line.id) == line
+      and (old state).cast_of(serial).voices.get(line.speaker) == actor
+      and was.has_room_for(line, actor, reference))
+  claim if succeeds {
+    is_reported(was, state.takes_of(serial, episode, line.id), result, line, actor, reference)
+      and changes_only_takes_of(old state, state, (serial, episode, line.id))
+  }
+
+  wording = find_line(state, serial, episode, line.id)
+  access.check_plays(state, serial, actor, wording.speaker)
+  if line != wording {
+    fail error.conflict("the script has other wording for this line", code: "wording_changed")
+  }
+
+  var takes = copy state.takes_of(serial, episode, line.id).value
+  position = takes.report(line, actor, reference) catch _ {
+    fail error.conflict("a line has at most 50 takes", code: "too_many_takes")
+  }
+
+  state.takes.put((serial, episode, line.id), Frozen.of(takes))
+  position
+}
+
+// The line with this id, if its episode has a script and isn't released.
+spec fn open_line(state: State, serial: Text, episode: Int, id: Text) -> Line? {
+  if state.releases.row((serial, episode)) is not none { return none }
+  script = try state.drafts.row((serial, episode))
+  script.line(id)
+}
+
+spec fn changes_only_takes_of(was: State, now: State, key: (Text, Int, Text)) -> Bool {
+  identical(now, State { ..was, takes: now.takes }) and now.takes.differs_only_at(was.takes, key)
 }
 
 data TakeList is Json { takes: List<TakeView> }
@@ -104,17 +140,41 @@ fn judge(
   judgement: Judgement,
 ) -> Response {
   database.write(request, editor, (state, _) => {
-    wording = find_line(state, serial, episode, line)
-    cast = state.cast_of(serial)
-    var takes = copy state.takes_of(serial, episode, line).value
     position = number - 1
-    is_current = error.found(takes.list.get(position)).is_current(wording, cast.voices)
-    if judgement.verdict is :accepted and not is_current {
-      fail error.conflict("the take is of an earlier wording or voice", code: "take_outdated")
-    }
-
-    takes.judge(position, judgement.verdict)
-    state.takes.put((serial, episode, line), Frozen.of(takes))
-    http.json_of(200, view(takes, position, wording, cast.voices))
+    save_verdict(edit state, serial, episode, line, position, judgement.verdict)
+    (takes, cast) = (state.takes_of(serial, episode, line), state.cast_of(serial))
+    http.json_of(200, view(takes, position, find_line(state, serial, episode, line), cast.voices))
   })
+}
+
+fn save_verdict(
+  edit state: State,
+  serial: Str,
+  episode: Int,
+  id: Str,
+  position: Int,
+  verdict: Verdict,
+) {
+  spec was = (old state).takes_of(serial, episode, id)
+  claim succeeds
+    == (open_line(old state, serial, episode, id) is some(line)
+      and was.list.get(position) is some(one)
+      and if verdict is :accepted {
+        one.line == line and (old state).cast_of(serial).voices.get(line.speaker) == one.actor
+      })
+
+  claim if succeeds {
+    is_judged(was, state.takes_of(serial, episode, id), position, verdict)
+      and changes_only_takes_of(old state, state, (serial, episode, id))
+  }
+
+  wording = find_line(state, serial, episode, id)
+  var takes = copy state.takes_of(serial, episode, id).value
+  chosen = error.found(takes.list.get(position))
+  if verdict is :accepted and not chosen.is_current(wording, state.cast_of(serial).voices) {
+    fail error.conflict("the take is of an earlier wording or voice", code: "take_outdated")
+  }
+
+  takes.judge(position, verdict)
+  state.takes.put((serial, episode, id), Frozen.of(takes))
 }

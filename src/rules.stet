@@ -1,8 +1,9 @@
 // The rules that every change follows, whichever route made it. If one is broken, nothing is saved.
-// Those that are also proved have to be in `State.rules` itself.
+// Those that are also proved have to be named in `State.rules` itself, so they return a Bool.
 import server/saved_state { Tx }
 import ./cast { Voices }
 import ./state { editor_role, State }
+import ./takes { Take }
 
 pub fn enforce(before: State, after: State, edit tx: Tx) {
   // A new table won't compile until it's listed here. Give it a rule too.
@@ -71,6 +72,31 @@ fn enforce_casting(before: State, after: State, edit tx: Tx) {
 
 fn is_all_hired(state: State, serial: Str) -> Bool {
   state.cast_of(serial).voices.all((_, actor) => state.actors.has((serial, actor)))
+}
+
+// Only a take's verdict ever changes, and it's only removed along with its episode's draft.
+pub fn keeps_old_takes(before: State, after: State) -> Bool {
+  after.takes.all_changes(before.takes, ((serial, episode, _), old_row, new_row) => {
+    was = old_row else return true
+    now = new_row else return not after.drafts.has((serial, episode))
+    was.list.size <= now.list.size
+      and every at, one in was.list { Take { ..now.list[at], verdict: one.verdict } == one }
+  })
+}
+
+// A new take is pending, and is the caller's own reading of a line of theirs as it's now worded.
+pub fn adds_only_own_takes(before: State, after: State, caller: Str) -> Bool {
+  after.takes.all_changes(before.takes, ((serial, episode, id), old_row, new_row) => {
+    now = new_row else return true
+    old_count = old_row?.list.size else 0
+    every at in old_count..now.list.size {
+      now.list[at].verdict is :pending
+        and now.list[at].actor == caller
+        and after.cast_of(serial).plays(caller, now.list[at].line.speaker)
+        and after.drafts.get((serial, episode)) is some(script)
+        and script.line(id) == now.list[at].line
+    }
+  })
 }
 
 // A request may break one of these, and then gets 409 with its message.

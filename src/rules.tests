@@ -106,6 +106,43 @@ test "an actor only adds takes of their own parts" {
   ) == rule
 }
 
+test "even an editor only adds a pending take of their own line, as it's now worded" {
+  rule = "a new take is pending, current and the caller's"
+  for (short, actor, verdict, broken) in [
+    ("a juma Hodi", "0", Verdict.pending, ""),
+    ("a juma Hodi", "0", Verdict.accepted, rule),
+    ("a juma Hodi", "1", Verdict.pending, rule),
+    ("a juma Jambo", "0", Verdict.pending, rule),
+    ("b zawadi Karibu", "0", Verdict.pending, rule),
+    ("z juma Hodi", "0", Verdict.pending, rule),
+  ] {
+    expect broken_rule(in_production(), "0", editor_role, state => {
+      add_take(edit state, short, actor, verdict)
+    }) == broken
+  }
+}
+
+test "a take stays as it was reported, until its draft goes" {
+  rule = "a take stays as it was reported"
+  var recorded = in_production()
+  add_take(edit recorded, "a juma Hodi", "0", :pending)
+  for (short, actor, broken) in [
+    ("a juma Hodi", "0", ""),
+    ("a juma Jambo", "0", rule),
+    ("a juma Hodi", "1", rule),
+  ] {
+    expect broken_rule(recorded, "ed", editor_role, state => {
+      add_take(edit state, short, actor, :accepted)
+    }) == broken
+  }
+
+  key = ("s", 1, "a")
+  expect broken_rule(recorded, "ed", editor_role, state => state.takes.remove(key)) == rule
+  expect broken_rule(recorded, "ed", editor_role, state => state.takes.put(key, Frozen.of(Takes())))
+    == rule
+  expect broken_rule(recorded, "ed", editor_role, state => state.remove_draft("s", 1)) == ""
+}
+
 test "the cast knows every scene" {
   rule = "the cast knows every scene"
   expect broken_by_editor(state => state.drafts.put(("s", 1), Frozen.of(script_of("a bibi Hodi"))))

@@ -18,6 +18,14 @@ pub data Script is Json { title: Text, scenes: List<Scene> }
 pub fn Script.lines(self) -> List<Line> { @scenes.flat_map(scene => scene.lines) }
 
 pub fn Script.line(self, id: Str) -> Line? {
+  claim if result is some(found) {
+    found.id == id and any scene in @scenes { scene.lines.has(found) }
+  } else {
+    every scene in @scenes {
+      every line in scene.lines { line.id != id }
+    }
+  }
+
   for scene in @scenes {
     if scene.lines.first_where(line => line.id == id) is some(line) { return line }
   }

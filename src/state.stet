@@ -69,6 +69,14 @@ pub State is saved_state.Stored {
     kept_not_both = tx.keeps_rule("a released episode has no draft", not_both)
     proved require kept_not_both
 
+    kept_old_takes =
+      tx.keeps_rule("a take stays as it was reported", rules.keeps_old_takes(before, after))
+    proved require kept_old_takes
+
+    are_own = rules.adds_only_own_takes(before, after, tx.user_id)
+    kept_own = tx.keeps_rule("a new take is pending, current and the caller's", are_own)
+    proved require kept_own
+
     if not tx.skips_proof {
       proved require if before.casts_know_drafts() { after.casts_know_drafts() }
     }

@@ -31,7 +31,10 @@ pub data TooManyTakes {}
 // Adds a take for an editor to judge, and returns its position. One that's reported twice is only
 // added again if it was rejected.
 pub fn Takes.report(edit self, line: Line, actor: ActorId, reference: Str) -> Size {
+  claim succeeds == (old self).has_room_for(line, actor, reference)
+  claim if succeeds { is_reported(old self, self, result, line, actor, reference) }
   claim if succeeds { result < @list.size }
+  claim if fails { identical(self, old self) }
   claim @list.size >= (old @list).size and @list[..(old @list).size] == old @list
 
   earlier = @list.find_where(one => {
@@ -47,17 +50,60 @@ pub fn Takes.report(edit self, line: Line, actor: ActorId, reference: Str) -> Si
   @list.size - 1
 }
 
+spec fn Take.is_repeated_by(self, line: Line, actor: ActorId, reference: Str) -> Bool {
+  @line == line and @actor == actor and @reference == reference and @verdict is not :rejected
+}
+
+pub spec fn Takes.has_room_for(self, line: Line, actor: ActorId, reference: Str) -> Bool {
+  @list.size < 50 or any one in @list { one.is_repeated_by(line, actor, reference) }
+}
+
+// The take at `position` is the one that was sent. Either it's the first such take and nothing has
+// changed, or there was none and it's been added as pending.
+pub spec fn is_reported(
+  was: Takes,
+  now: Takes,
+  position: Int,
+  line: Line,
+  actor: ActorId,
+  reference: Str,
+) -> Bool {
+  0 <= position < now.list.size
+    and now.list[position].is_repeated_by(line, actor, reference)
+    and (every one in now.list[..position] { not one.is_repeated_by(line, actor, reference) })
+    and if position < was.list.size {
+      now.list == was.list
+    } else {
+      now.list == was.list + [now.list[position]] and now.list[position].verdict is :pending
+    }
+}
+
 // Accepting a take sends the one that was accepted before back to pending.
 pub fn Takes.judge(edit self, position: Size, verdict: Verdict) {
   require position < @list.size
   claim @list.size == (old @list).size
     and @list[position] == Take { ..(old @list)[position], verdict }
+  claim is_judged(old self, self, position, verdict)
 
   if verdict is :accepted and @list.find_where(one => one.verdict is :accepted) is some(earlier) {
     @list[earlier].verdict = :pending
   }
 
   @list[position].verdict = verdict
+}
+
+// The take at `position` has the verdict, and if that accepts it, any other accepted take is
+// pending again. Nothing else differs.
+pub spec fn is_judged(was: Takes, now: Takes, position: Int, verdict: Verdict) -> Bool {
+  now.list.size == was.list.size and every at, one in was.list {
+    if at == position {
+      now.list[at] == Take { ..one, verdict }
+    } else if verdict is :accepted and one.verdict is :accepted {
+      now.list[at] == Take { ..one, verdict: :pending }
+    } else {
+      now.list[at] == one
+    }
+  }
 }
 
 pub type Progress = to_record | in_review | accepted
