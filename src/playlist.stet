@@ -61,6 +61,6 @@ pub spec fn has_one_take(line: Line, voices: Voices, takes: EpisodeTakes) -> Boo
   takes.get(line.id) is some(all) and all.list.count(one => is_usable(one, line, voices)) == 1
 }
 
-spec fn is_usable(one: Take, line: Line, voices: Voices) -> Bool {
+pub spec fn is_usable(one: Take, line: Line, voices: Voices) -> Bool {
   one.verdict is :accepted and one.line == line and voices.get(line.speaker) == one.actor
 }

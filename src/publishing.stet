@@ -4,9 +4,10 @@ import json { Json }
 import server/http { Request, Response, SignedIn, Staff }
 import server/verbs { Verbs }
 import ./access
-import ./playlist { is_ready, Track, tracks_of }
+import ./playlist { is_in, is_ready, is_usable, Track, tracks_of }
 import ./release { Release }
-import ./script { EpisodeNumber, Script }
+import ./rules
+import ./script { EpisodeNumber, Line, Script }
 import ./state { database, State }
 
 pub fn add_routes(edit router: http.Router<Text>) {
@@ -18,10 +19,31 @@ pub fn add_routes(edit router: http.Router<Text>) {
 type Status = recording | ready | released
 
 fn status_of_draft(tracks: [Track]) -> Status {
+  claim result is not :released
+  claim (result is :ready) == every track in tracks { track.reference is not none }
+
   if is_ready(tracks) { :ready } else { :recording }
 }
 
+// The line has exactly one accepted take of its wording, by whoever now plays its speaker.
+spec fn is_recorded(state: State, serial: Text, episode: Int, line: Line) -> Bool {
+  state.takes.row((serial, episode, line.id)) is some(takes)
+    and takes.list.count(one => is_usable(one, line, state.cast_of(serial).voices)) == 1
+}
+
 fn draft_tracks(state: State, serial: Str, episode: Int, script: Script) -> List<Track> {
+  claim result.map(track => track.line) == script.lines()
+  claim every track in result {
+    is_in(track, script)
+      and track.actor == state.cast_of(serial).voices.get(track.line.speaker)
+      and (track.reference is not none) == is_recorded(state, serial, episode, track.line)
+      and every one in state.takes_of(serial, episode, track.line.id).list {
+        if is_usable(one, track.line, state.cast_of(serial).voices) {
+          track.reference == one.reference
+        }
+      }
+  }
+
   tracks_of(script, state.cast_of(serial).voices, state.episode_takes(serial, episode))
 }
 
@@ -91,14 +113,31 @@ fn show_playlist(
 
 fn publish(editor: Staff<Text>, request: Request, serial: Str, episode: EpisodeNumber) -> Response {
   database.write(request, editor, (state, tx) => {
-    script = state.draft(serial, episode)
-    takes = state.episode_takes(serial, episode)
-    release = Release(script, state.cast_of(serial).voices, takes, tx.now) catch _ {
-      fail error.conflict("a line has no accepted take of its wording and voice", code: "not_ready")
-    }
-
-    state.remove_draft(serial, episode)
-    state.releases.insert((serial, episode), Frozen.of(release))
+    release = save_release(edit state, serial, episode, tx.now)
     http.json_of(201, released_view(episode, release))
   })
+}
+
+fn save_release(edit state: State, serial: Str, episode: Int, now: Moment) -> Frozen<Release> {
+  claim succeeds
+    == ((old state).releases.row((serial, episode)) is none
+      and (old state).drafts.row((serial, episode)) is some(draft)
+      and every line in draft.scenes.flat_map(scene => scene.lines) {
+        is_recorded(old state, serial, episode, line)
+      })
+
+  claim if succeeds {
+    state.releases.row((serial, episode)) == result
+      and rules.is_release_of(result, old state, serial, episode)
+  }
+
+  script = state.draft(serial, episode)
+  takes = state.episode_takes(serial, episode)
+  release = Frozen.of(Release(script, state.cast_of(serial).voices, takes, now)) catch _ {
+    fail error.conflict("a line has no accepted take of its wording and voice", code: "not_ready")
+  }
+
+  state.remove_draft(serial, episode)
+  state.releases.insert((serial, episode), release)
+  release
 }

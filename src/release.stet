@@ -1,7 +1,7 @@
 // A released episode. It keeps its own playlist, so no later edit or recast reaches it.
 import server/store
 import ./cast { is_apart, Voices }
-import ./playlist { EpisodeTakes, has_one_take, is_filled, is_ready, Track, tracks_of }
+import ./playlist { EpisodeTakes, has_one_take, is_filled, is_in, is_ready, Track, tracks_of }
 import ./script { Scene, Script }
 
 // Only `Release.new` makes one, and nothing edits one.
@@ -24,8 +24,10 @@ pub fn Release.new(script: Script, voices: Voices, takes: EpisodeTakes, now: Mom
 
   claim if succeeds {
     result.tracks.map(track => track.line) == script.scenes.flat_map(scene => scene.lines)
-      and every track in result.tracks { is_filled(track, voices, takes) }
+      and every track in result.tracks { is_in(track, script) and is_filled(track, voices, takes) }
   }
+
+  claim if succeeds { result.title == script.title and result.at == now }
 
   // What a listener would notice: a gap, a character whose voice changes, or an actor who answers
   // themselves.

@@ -2,8 +2,11 @@
 // Those that are also proved have to be named in `State.rules` itself, so they return a Bool.
 import server/saved_state { Tx }
 import ./cast { Voices }
+import ./playlist { Track }
+import ./release { Release }
+import ./script { Script }
 import ./state { editor_role, State }
-import ./takes { Take }
+import ./takes { Take, Takes }
 
 pub fn enforce(before: State, after: State, edit tx: Tx) {
   // A new table won't compile until it's listed here. Give it a rule too.
@@ -96,6 +99,44 @@ pub fn adds_only_own_takes(before: State, after: State, caller: Str) -> Bool {
         and after.drafts.get((serial, episode)) is some(script)
         and script.line(id) == now.list[at].line
     }
+  })
+}
+
+pub fn releases_only_ready_drafts(before: State, after: State, now: Moment) -> Bool {
+  after.releases.all_changes(before.releases, ((serial, episode), _, new_row) => {
+    release = new_row else return true
+    is_release_of(release, before, serial, episode)
+      and release.at == now
+      and after.cast_of(serial).voices == before.cast_of(serial).voices
+  })
+}
+
+// Whether the release is this episode's draft, line for line, with the episode's own accepted takes
+// in the cast's voices. It calls nothing in playlist.stet, or a slip there would change it too.
+pub fn is_release_of(release: Release, state: State, serial: Str, episode: Int) -> Bool {
+  script = state.drafts.get((serial, episode)) else return false
+  cast = state.cast_of(serial)
+  release.title == script.title
+    and release.tracks.map(track => track.line) == script.lines()
+    and release.tracks.all(track => {
+      is_in_its_scene(track, script)
+        and track.actor == cast.voices.get(track.line.speaker)
+        and state.takes.get((serial, episode, track.line.id)) is some(takes)
+        and plays_accepted_take(track, takes)
+    })
+}
+
+fn is_in_its_scene(track: Track, script: Script) -> Bool {
+  1 <= track.scene <= script.scenes.size and script.scenes[track.scene - 1].lines.has(track.line)
+}
+
+// A line never has a second accepted take, by the claim on Takes.
+fn plays_accepted_take(track: Track, takes: Takes) -> Bool {
+  takes.list.any(one => {
+    one.verdict is :accepted
+      and one.line == track.line
+      and track.actor == one.actor
+      and track.reference == one.reference
   })
 }
 

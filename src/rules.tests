@@ -157,26 +157,104 @@ test "only a serial's actors have its parts" {
   expect broken_by_editor(state => state.edit_cast("s", cast => cast.assign("zawadi", "2"))) == rule
 }
 
-fn add_release(edit state: State, number: Int, title: Str) {
-  release = Release(Script { title, scenes: [] }, Map(), Map(), Moment.epoch())
+const two_scenes = "a juma Hodi, b zawadi Karibu | c juma Asante"
+
+// Gives every line of the script an accepted take by its speaker's actor.
+fn record(edit state: State, number: Int, short: Str, reference: Str) {
+  for one in script_of(short).lines() {
+    var takes = Takes()
+    takes.judge(takes.report(one, state.cast_of("s").voices[one.speaker], reference), :accepted)
+    state.takes.put(("s", number, one.id), Frozen.of(takes))
+  }
+}
+
+// Episodes 1 and 2 are ready, and differ only in their recordings.
+fn ready() -> State {
+  var state = in_production()
+  state.edit_cast("s", cast => cast.assign("zawadi", "1"))
+  for number in 1..=2 {
+    add_draft(edit state, number, two_scenes)
+    record(edit state, number, two_scenes, "{number}.wav")
+  }
+
+  state
+}
+
+fn release_of(state: State, number: Int, at: Moment = Moment.epoch()) -> Release {
+  Release(state.draft("s", number), state.cast_of("s").voices, state.episode_takes("s", number), at)
+}
+
+fn put_release(edit state: State, number: Int, release: Release) {
+  state.remove_draft("s", number)
   state.releases.put(("s", number), Frozen.of(release))
 }
 
-test "only an editor releases an episode, and then it never changes" {
-  expect broken_by_editor(state => add_release(edit state, 2, "Siri")) == ""
-  expect broken_by_actor("0", state => add_release(edit state, 2, "Siri"))
-    == "only an editor changes a serial"
-  expect broken_by_editor(state => add_release(edit state, 1, "Siri"))
-    == "a released episode has no draft"
+fn release_first(edit state: State) { put_release(edit state, 1, release_of(ready(), 1)) }
 
-  var released = State {}
-  add_release(edit released, 1, "Siri")
+test "only an editor releases an episode, and then it never changes" {
+  expect broken_rule(ready(), "ed", editor_role, state => release_first(edit state)) == ""
+  expect broken_rule(ready(), "0", actor_role, state => release_first(edit state))
+    == "only an editor changes a serial"
+  expect broken_rule(ready(), "ed", editor_role, state => {
+    state.releases.put(("s", 1), Frozen.of(release_of(ready(), 1)))
+  }) == "a released episode has no draft"
+
+  var released = ready()
+  release_first(edit released)
   rule = "a released episode never changes"
-  expect broken_rule(released, "ed", editor_role, state => add_release(edit state, 1, "Pwani"))
-    == rule
+  expect broken_rule(released, "ed", editor_role, state => {
+    put_release(edit state, 1, release_of(ready(), 2))
+  }) == rule
+
   expect broken_rule(released, "ed", editor_role, state => state.releases.remove(("s", 1))) == rule
-  expect broken_rule(released, "ed", editor_role, state => add_drafts(edit state, 1))
+  expect broken_rule(released, "ed", editor_role, state => add_draft(edit state, 1, two_scenes))
     == "a released episode has no draft"
+}
+
+const faithful = "a release is its draft, with its accepted takes"
+
+fn broken_by_release(before: State, number: Int, release: Release) -> Text {
+  broken_rule(before, "ed", editor_role, state => put_release(edit state, number, release))
+}
+
+test "a release has its own draft's title, lines and scenes, and the time of its change" {
+  expect broken_by_release(ready(), 3, release_of(ready(), 1)) == faithful
+  expect broken_by_release(ready(), 1, release_of(ready(), 1, Moment.epoch() + 1s)) == faithful
+
+  for script in [
+    Script { ..script_of(two_scenes), title: "Pwani" },
+    script_of("a juma Hodi, b zawadi Karibu"),
+    script_of("b zawadi Karibu, a juma Hodi | c juma Asante"),
+    script_of("a juma Hodi | b zawadi Karibu, c juma Asante"),
+  ] {
+    var other = ready()
+    other.drafts.put(("s", 1), Frozen.of(script))
+    expect broken_by_release(ready(), 1, release_of(other, 1)) == faithful
+  }
+}
+
+test "a release has its own episode's accepted takes, in the voices of that moment" {
+  release = release_of(ready(), 1)
+  expect broken_by_release(ready(), 2, release) == faithful
+
+  for (short, actor, verdict, broken) in [
+    ("a juma Hodi", "0", Verdict.accepted, ""),
+    ("a juma Hodi", "0", Verdict.pending, faithful),
+    ("a juma Jambo", "0", Verdict.accepted, faithful),
+    ("a juma Hodi", "1", Verdict.accepted, faithful),
+  ] {
+    var before = ready()
+    add_take(edit before, short, actor, verdict)
+    expect broken_by_release(before, 1, release) == broken
+  }
+
+  var opened = ready()
+  opened.edit_cast("s", cast => cast.vacate("juma"))
+  expect broken_by_release(opened, 1, release) == faithful
+  expect broken_rule(ready(), "ed", editor_role, state => {
+    release_first(edit state)
+    state.edit_cast("s", cast => cast.vacate("juma"))
+  }) == faithful
 }
 
 test "a serial has at most 100,000 appearances" {

@@ -69,6 +69,10 @@ pub State is saved_state.Stored {
     kept_not_both = tx.keeps_rule("a released episode has no draft", not_both)
     proved require kept_not_both
 
+    is_faithful = rules.releases_only_ready_drafts(before, after, tx.now)
+    kept_faithful = tx.keeps_rule("a release is its draft, with its accepted takes", is_faithful)
+    proved require kept_faithful
+
     kept_old_takes =
       tx.keeps_rule("a take stays as it was reported", rules.keeps_old_takes(before, after))
     proved require kept_old_takes
@@ -103,6 +107,12 @@ pub proof fn new_state_is_valid() { claim State {}.casts_know_drafts() }
 
 // A serial's cast is empty until it has a script.
 pub fn State.cast_of(self, serial: Str) -> Frozen<Cast> {
+  claim if @casts.row(serial) is some(cast) {
+    identical(result, cast)
+  } else {
+    result.voices.is_empty() and result.scenes.is_empty()
+  }
+
   @casts.get(serial) else Frozen.of(Cast.new())
 }
 
@@ -124,10 +134,15 @@ pub fn State.draft(self, serial: Str, episode: Int) -> Frozen<Script> {
 }
 
 pub fn State.takes_of(self, serial: Str, episode: Int, line: Str) -> Frozen<Takes> {
+  claim result.list
+    == if @takes.row((serial, episode, line)) is some(takes) { takes.list } else { [] }
+
   @takes.get((serial, episode, line)) else Frozen.of(Takes())
 }
 
 pub fn State.episode_takes(self, serial: Str, episode: Int) -> EpisodeTakes {
+  claim every line: Text { result.get(line) == @takes.row((serial, episode, line)) }
+
   Map.of(@takes.all().under((serial, episode)).to_list(), (((_, _, line), takes)) => (line, takes))
 }
 
