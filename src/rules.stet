@@ -58,11 +58,13 @@ fn enforce_casting(before: State, after: State, edit tx: Tx) {
       or after.cast_of(serial).scenes.get(episode) == Frozen.of(script.ensembles())
   })
 
+  // A release removes its draft too, but its scenes have to stay.
   keeps_old_scenes = after.casts.all_changes(before.casts, (serial, _, _) => {
     now = after.cast_of(serial)
     before.cast_of(serial).scenes.all((episode, scenes) => {
+      key = (serial, episode)
       now.scenes.get(episode) == scenes
-        or after.drafts.get((serial, episode)) != before.drafts.get((serial, episode))
+        or (after.drafts.get(key) != before.drafts.get(key) and not after.releases.has(key))
     })
   })
 

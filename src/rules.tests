@@ -211,6 +211,21 @@ test "only an editor releases an episode, and then it never changes" {
     == "a released episode has no draft"
 }
 
+test "a released episode's scenes stay in the cast, from the change that releases it" {
+  var released = ready()
+  release_first(edit released)
+  for before in [ready(), released] {
+    for scenes in [none, some(script_of("a juma Hodi | b zawadi Karibu").ensembles())] {
+      expect broken_rule(before, "ed", editor_role, state => {
+        release_first(edit state)
+        state.edit_cast("s", cast => {
+          if scenes is some(others) { cast.set_scenes(1, others) } else { cast.remove_scenes(1) }
+        })
+      }) == "the cast knows every scene"
+    }
+  }
+}
+
 const faithful = "a release is its draft, with its accepted takes"
 
 fn broken_by_release(before: State, number: Int, release: Release) -> Text {

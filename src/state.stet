@@ -2,7 +2,7 @@
 import error
 import server/saved_state { Tx }
 import server/store
-import ./cast { Cast }
+import ./cast { Cast, Ensemble, Voices }
 import ./names { ActorId, Character, Language, Title }
 import ./playlist { EpisodeTakes }
 import ./release { Release }
@@ -83,6 +83,9 @@ pub State is saved_state.Stored {
 
     if not tx.skips_proof {
       proved require if before.casts_know_drafts() { after.casts_know_drafts() }
+      proved require if before.casts_know_drafts() and before.casts_know_releases() {
+        after.casts_know_releases()
+      }
     }
   }
 }
@@ -103,7 +106,56 @@ spec fn State.casts_know_drafts(self) -> Bool {
   }
 }
 
-pub proof fn new_state_is_valid() { claim State {}.casts_know_drafts() }
+// So are each released episode's, for good.
+spec fn State.casts_know_releases(self) -> Bool {
+  every serial: Text {
+    every episode: Int {
+      if @releases.row((serial, episode)) is some(release) {
+        @casts.row(serial) is some(cast)
+          and cast.scenes.get(episode) is some(scenes)
+          and has_every_speaker(scenes, release)
+      }
+    }
+  }
+}
+
+spec fn has_every_speaker(scenes: [Ensemble], release: Release) -> Bool {
+  every track in release.tracks {
+    1 <= track.scene <= scenes.size and scenes[track.scene - 1].has(track.line.speaker)
+  }
+}
+
+pub proof fn new_state_is_valid() {
+  claim State {}.casts_know_drafts() and State {}.casts_know_releases()
+}
+
+// What those two are for: no actor now plays two characters who speak in one scene, whether or not
+// its episode has been released.
+pub proof fn nobody_answers_themselves(state: State, serial: Text, episode: Int) {
+  require state.casts_know_drafts(), state.casts_know_releases()
+
+  spec voices = state.cast_of(serial).voices
+  claim if state.drafts.row((serial, episode)) is some(script) {
+    every scene in script.scenes {
+      every one in scene.lines {
+        every other in scene.lines { are_distinct(voices, one.speaker, other.speaker) }
+      }
+    }
+  }
+
+  claim if state.releases.row((serial, episode)) is some(release) {
+    every one in release.tracks {
+      every other in release.tracks {
+        one.scene != other.scene or are_distinct(voices, one.line.speaker, other.line.speaker)
+      }
+    }
+  }
+}
+
+// If these are two characters, no actor has both.
+spec fn are_distinct(voices: Voices, one: Character, other: Character) -> Bool {
+  if one != other and voices.get(one) is some(actor) { voices.get(other) != actor }
+}
 
 // A serial's cast is empty until it has a script.
 pub fn State.cast_of(self, serial: Str) -> Frozen<Cast> {
