@@ -3,6 +3,7 @@ import json { Json }
 import ./cast { Cast }
 import ./clashes { Stake, stake_of, Stakes }
 import ./names { ActorId, Character, Language }
+import ./rerecording { recorded_in_drafts, recorded_in_lines, recorded_in_scenes, rerecording }
 import ./script { Script }
 import ./state { State }
 
@@ -55,11 +56,52 @@ pub fn save_script(
 data Survey { stakes: Stakes = Map(), languages: Map<Character, List<Language>> = Map() }
 
 fn survey(state: State, serial: Str) -> Survey {
-  cast = state.cast_of(serial)
+  claim every part: Character {
+    if state.cast_of(serial).voices.get(part) is some(actor) {
+      stake_of(result.stakes, part).recorded_lines == rerecording(state, serial, part, actor)
+    }
+  }
+
+  (cast, drafts) = (state.cast_of(serial), state.drafts_of(serial))
   var found = Survey {}
-  for ((_, episode), script) in state.drafts.all().under(serial).to_list() {
-    for scene in script.scenes {
-      for line in scene.lines {
+  for drafts_done, ((_, episode), script) in drafts {
+    invariant every part: Character {
+      if cast.voices.get(part) is some(actor) {
+        stake_of(found.stakes, part).recorded_lines
+          == recorded_in_drafts(state.takes, drafts[..drafts_done], part, actor)
+      }
+    }
+
+    spec at_draft = found.stakes
+    for scenes_done, scene in script.scenes {
+      invariant every part: Character {
+        if cast.voices.get(part) is some(actor) {
+          stake_of(found.stakes, part).recorded_lines
+            == stake_of(at_draft, part).recorded_lines + recorded_in_scenes(
+              state.takes,
+              (serial, episode),
+              script.scenes[..scenes_done],
+              part,
+              actor,
+            )
+        }
+      }
+
+      spec at_scene = found.stakes
+      for lines_done, line in scene.lines {
+        invariant every part: Character {
+          if cast.voices.get(part) is some(actor) {
+            stake_of(found.stakes, part).recorded_lines
+              == stake_of(at_scene, part).recorded_lines + recorded_in_lines(
+                state.takes,
+                (serial, episode),
+                scene.lines[..lines_done],
+                part,
+                actor,
+              )
+          }
+        }
+
         actor = cast.voices.get(line.speaker) else continue
         found.languages.get_or_insert(line.speaker, []).push_unique(line.language)
         edit stake = found.stakes.get_or_insert_by(line.speaker, () => {

@@ -185,6 +185,37 @@ pub fn State.draft(self, serial: Str, episode: Int) -> Frozen<Script> {
   error.found(@drafts.get((serial, episode)))
 }
 
+// A serial's unreleased scripts, by number.
+pub fn State.drafts_of(self, serial: Str) -> List<((Text, Int), Frozen<Script>)> {
+  claim identical(result, @drafts.entries().filter(row => row.0.0 == serial))
+
+  rows = @drafts.all().under(serial).to_list()
+  spec wanted = @drafts.entries().filter(row => row.0.0 == serial)
+  prove every row in rows {
+    row.0.0 == serial and identical(@drafts.row(row.0), some(row.1))
+  }
+
+  prove every key: (Text, Int) {
+    if key.0 == serial and @drafts.row(key) is not none {
+      any row in rows { row.0 == key }
+    }
+  }
+
+  prove rows.strictly_sorted((a, b) => a.0 < b.0)
+  prove @drafts.entries().strictly_sorted((a, b) => a.0 < b.0)
+  prove wanted.strictly_sorted((a, b) => a.0 < b.0)
+  prove every row in rows {
+    any other in wanted { identical(row, other) }
+  }
+
+  prove every row in wanted {
+    any other in rows { identical(row, other) }
+  }
+
+  proof same_members_sorted(rows, wanted, (a, b) => a.0 < b.0)
+  rows
+}
+
 pub fn State.takes_of(self, serial: Str, episode: Int, line: Str) -> Frozen<Takes> {
   claim result.list
     == if @takes.row((serial, episode, line)) is some(takes) { takes.list } else { [] }
