@@ -157,6 +157,7 @@ pub fn Cast.set_scenes(
     is_fair(clash, old @voices, scenes, stakes) and @voices.has(clash.kept)
   }
 
+  claim result.all_distinct(clash => clash.lost)
   claim every part: Character {
     if (any clash in result { clash.lost == part }) {
       not @voices.has(part)

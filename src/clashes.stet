@@ -38,6 +38,8 @@ pub fn find_clashes(voices: Voices, scenes: [Ensemble], stakes: Stakes) -> List<
     is_fair(clash, voices, scenes, stakes) and not is_lost(result, clash.kept)
   }
 
+  claim result.all_distinct(clash => clash.lost)
+
   var kept = List<Character>(), clashes = List<Clash>()
   ranked = by_stake(scenes, stakes)
   for done, part in ranked {
@@ -54,6 +56,8 @@ pub fn find_clashes(voices: Voices, scenes: [Ensemble], stakes: Stakes) -> List<
         and kept.has(clash.kept)
         and ranked[..done].has(clash.lost)
     }
+
+    invariant clashes.all_distinct(clash => clash.lost)
 
     rival =
       kept.first_where(other => is_doubled(voices, part, other) and meet_in(scenes, part, other))

@@ -1,9 +1,11 @@
 // Saves a script, and recasts the parts that it brings together.
 import json { Json }
-import ./cast { Cast }
-import ./clashes { Stake, stake_of, Stakes }
+import ./cast { Cast, is_apart, is_doubled }
+import ./clashes { is_lost, Stake, stake_of, Stakes }
 import ./names { ActorId, Character, Language }
-import ./rerecording { recorded_in_drafts, recorded_in_lines, recorded_in_scenes, rerecording }
+import ./rerecording {
+  gives_way, recorded_in_drafts, recorded_in_lines, recorded_in_scenes, rerecording,
+}
 import ./script { Script }
 import ./state { State }
 
@@ -25,6 +27,23 @@ pub fn save_script(
   episode: Int,
   take script: Script,
 ) -> List<Recast> {
+  spec was = (old state).cast_of(serial).voices
+  claim state.drafts.row((serial, episode)) is some(saved) and saved.value == old script
+
+  // The result lists just the parts that have left their actors, and says truly what became of
+  // each.
+  claim every part: Character {
+    (any recast in result { recast.character == part })
+      == (state.cast_of(serial).voices.get(part) != was.get(part))
+  }
+
+  claim every recast in result {
+    was.get(recast.character) == recast.from
+      and state.cast_of(serial).voices.get(recast.character) == recast.to
+      and recast.recorded_lines_lost == rerecording(state, serial, recast.character, recast.from)
+      and gives_way(old state, state, serial, old script, recast.character, recast.meets)
+  }
+
   ensembles = script.ensembles()
 
   // The script goes in first, so that a take whose wording it changes isn't counted as a stake.
@@ -32,7 +51,30 @@ pub fn save_script(
   Survey { stakes, languages } = survey(state, serial)
   before = state.cast_of(serial)
   var cast = copy before.value, recasts = List<Recast>()
-  for clash in cast.set_scenes(episode, ensembles, stakes) {
+  clashes = cast.set_scenes(episode, ensembles, stakes)
+  spec opened = cast
+  prove every clash in clashes {
+    any scene in (old script).scenes {
+      scene.has_speaker(clash.lost) and scene.has_speaker(clash.kept)
+    }
+  }
+
+  prove every clash in clashes { not is_lost(clashes, clash.kept) }
+  for done, clash in clashes {
+    invariant identical(cast.scenes, opened.scenes)
+    invariant recasts.size == done
+    invariant every part: Character {
+      is_lost(clashes[..done], part) or cast.voices.get(part) == opened.voices.get(part)
+    }
+
+    invariant every at in 0..done {
+      recasts[at].character == clashes[at].lost
+        and recasts[at].meets == clashes[at].kept
+        and before.voices.get(clashes[at].lost) == recasts[at].from
+        and cast.voices.get(clashes[at].lost) == recasts[at].to
+        and recasts[at].recorded_lines_lost == stake_of(stakes, clashes[at].lost).recorded_lines
+    }
+
     character = clash.lost
     to = stand_in(state, serial, cast, character, languages[character])
     if to is some(actor) {
@@ -48,7 +90,33 @@ pub fn save_script(
     })
   }
 
+  prove every clash in clashes { cast.voices.get(clash.kept) == before.voices.get(clash.kept) }
+  prove cast.scenes.get(episode) is some(known)
+    and known.value == ensembles
+    and is_apart(cast.voices, known)
+  prove is_apart(cast.voices, ensembles)
+  prove every clash in clashes {
+    any scene in ensembles { scene.has(clash.lost) and scene.has(clash.kept) }
+  }
+
+  prove every clash in clashes { not is_doubled(cast.voices, clash.lost, clash.kept) }
+  prove every clash in clashes { cast.voices.get(clash.lost) != before.voices.get(clash.lost) }
+  prove recasts.size == clashes.size
+  prove every part: Character {
+    (any recast in recasts { recast.character == part }) == is_lost(clashes, part)
+  }
+
   state.casts.put(serial, Frozen.of(cast))
+  prove every part: Character {
+    if before.voices.get(part) is some(actor) {
+      stake_of(stakes, part).recorded_lines == rerecording(state, serial, part, actor)
+    }
+  }
+
+  prove every clash in clashes {
+    gives_way(old state, state, serial, old script, clash.lost, clash.kept)
+  }
+
   recasts
 }
 

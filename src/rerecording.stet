@@ -9,6 +9,25 @@ import ./takes { Takes }
 pub type TakesTable = store.Table<(Text, Int, Text), Frozen<Takes>>
 pub type DraftRow = ((Text, Int), Frozen<Script>)
 
+// A new script may take `part` from its actor for the sake of `kept`: the two meet in it, the actor
+// had both and still has `kept`, and that one would need at least as much rerecording. Lines are
+// counted as they're worded after the change.
+pub spec fn gives_way(
+  before: State,
+  after: State,
+  serial: Text,
+  script: Script,
+  part: Character,
+  kept: Character,
+) -> Bool {
+  part != kept
+    and before.cast_of(serial).voices.get(part) is some(actor)
+    and before.cast_of(serial).voices.get(kept) == actor
+    and after.cast_of(serial).voices.get(kept) == actor
+    and (any scene in script.scenes { scene.has_speaker(part) and scene.has_speaker(kept) })
+    and rerecording(after, serial, part, actor) <= rerecording(after, serial, kept, actor)
+}
+
 // The number of a character's unreleased lines that this actor has recorded.
 pub spec fn rerecording(state: State, serial: Text, character: Character, actor: ActorId) -> Int {
   drafts = state.drafts.entries().filter(row => row.0.0 == serial)

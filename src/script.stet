@@ -34,7 +34,18 @@ pub fn Script.line(self, id: Str) -> Line? {
 }
 
 // Who speaks in each scene.
-pub fn Script.ensembles(self) -> List<Ensemble> { @scenes.map(scene => scene.speakers()) }
+pub fn Script.ensembles(self) -> List<Ensemble> {
+  claim result.size == @scenes.size
+  claim every at, scene in @scenes {
+    every character: Character { result[at].has(character) == scene.has_speaker(character) }
+  }
+
+  @scenes.map(scene => scene.speakers())
+}
+
+pub fn Scene.has_speaker(self, character: Character) -> Bool {
+  @lines.any(line => line.speaker == character)
+}
 
 fn Scene.speakers(self) -> Ensemble {
   claim every line in @lines { result.has(line.speaker) }
