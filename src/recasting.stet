@@ -6,6 +6,7 @@ import ./names { ActorId, Character, Language }
 import ./rerecording {
   gives_way, recorded_in_drafts, recorded_in_lines, recorded_in_scenes, rerecording,
 }
+import ./rules
 import ./script { Script }
 import ./state { State }
 
@@ -29,6 +30,8 @@ pub fn save_script(
 ) -> List<Recast> {
   spec was = (old state).cast_of(serial).voices
   claim state.drafts.row((serial, episode)) is some(saved) and saved.value == old script
+
+  claim rules.spares_other_parts((old state).cast_of(serial), state.cast_of(serial), old script)
 
   // The result lists just the parts that have left their actors, and says truly what became of
   // each.

@@ -1,9 +1,11 @@
 // The rules that every change follows, whichever route made it. If one is broken, nothing is saved.
 // Those that are also proved have to be named in `State.rules` itself, so they return a Bool.
 import server/saved_state { Tx }
-import ./cast { Voices }
+import ./cast { Cast, Voices }
+import ./names { Character }
 import ./playlist { Track }
 import ./release { Release }
+import ./rerecording { gives_way }
 import ./script { Script }
 import ./state { editor_role, State }
 import ./takes { Take, Takes }
@@ -140,6 +142,42 @@ fn plays_accepted_take(track: Track, takes: Takes) -> Bool {
       and track.actor == one.actor
       and track.reference == one.reference
   })
+}
+
+// A change to an episode's script leaves every part as it is, unless the new script has it meet
+// another that its actor keeps.
+pub fn recasts_only_on_meeting(before: State, after: State) -> Bool {
+  after.drafts.all_changes(before.drafts, ((serial, _), _, draft) => {
+    (was, now) = (before.cast_of(serial), after.cast_of(serial))
+    script = draft else return now.voices == was.voices
+    spares_other_parts(was, now, script)
+  })
+}
+
+pub fn spares_other_parts(was: Cast, now: Cast, script: Script) -> Bool {
+  now.voices.all((part, _) => was.voices.has(part)) and was.voices.all((part, actor) => {
+    now.plays(actor, part) or script.scenes.any(scene => {
+      scene.has_speaker(part) and scene.lines.any(line => {
+        was.plays(actor, line.speaker) and now.plays(actor, line.speaker)
+      })
+    })
+  })
+}
+
+// The same, with the rerecording compared. It's only proved, since checking it would mean counting
+// every unreleased line a second time.
+pub spec fn recasts_only_cheaper_parts(before: State, after: State) -> Bool {
+  every serial: Text {
+    every episode: Int {
+      if after.drafts.row((serial, episode)) is some(script)
+          and before.drafts.row((serial, episode)) != script {
+        every part: Character {
+          after.cast_of(serial).voices.get(part) == before.cast_of(serial).voices.get(part)
+            or any kept: Character { gives_way(before, after, serial, script, part, kept) }
+        }
+      }
+    }
+  }
 }
 
 // A request may break one of these, and then gets 409 with its message.

@@ -1,6 +1,7 @@
 // These tests break each rule on purpose. The routes never do, so nothing else would notice if a
 // rule were weakened or removed.
 import server/saved_state
+import ./cast { Cast }
 import ./clients { line, script_of }
 import ./release { Release }
 import ./script { Script }
@@ -148,6 +149,33 @@ test "the cast knows every scene" {
   expect broken_by_editor(state => state.drafts.put(("s", 1), Frozen.of(script_of("a bibi Hodi"))))
     == rule
   expect broken_by_editor(state => state.edit_cast("s", cast => cast.remove_scenes(1))) == rule
+}
+
+// Actor "0" plays Juma and Bibi, who haven't met, and Zawadi is open. Returns the rule that's
+// broken if episode 2 is given this script, and the cast is then edited.
+fn broken_by_script(short: Str, make_edit: fn(edit Cast)) -> Text {
+  var before = in_production()
+  before.edit_cast("s", cast => cast.assign("bibi", "0"))
+  broken_rule(before, "ed", editor_role, state => {
+    add_draft(edit state, 2, short)
+    state.edit_cast("s", cast => make_edit(edit cast))
+  })
+}
+
+test "a script only recasts parts that it brings together" {
+  rule = "a script only recasts parts that it brings together"
+  (meeting, parted) = ("a juma Hodi, b bibi Karibu", "a juma Hodi | b bibi Karibu")
+  expect broken_by_script(meeting, _ => {}) == ""
+  expect broken_by_script(meeting, cast => cast.assign("bibi", "1")) == ""
+  expect broken_by_script(meeting, cast => cast.vacate("juma")) == rule
+  expect broken_by_script(parted, _ => {}) == ""
+  expect broken_by_script(parted, cast => cast.vacate("bibi")) == rule
+  expect broken_by_script(parted, cast => cast.assign("zawadi", "1")) == rule
+
+  expect broken_by_editor(state => {
+    state.remove_draft("s", 1)
+    state.edit_cast("s", cast => cast.vacate("juma"))
+  }) == rule
 }
 
 test "only a serial's actors have its parts" {

@@ -81,7 +81,13 @@ pub State is saved_state.Stored {
     kept_own = tx.keeps_rule("a new take is pending, current and the caller's", are_own)
     proved require kept_own
 
+    spares_others = rules.recasts_only_on_meeting(before, after)
+    kept_others =
+      tx.keeps_rule("a script only recasts parts that it brings together", spares_others)
+    proved require kept_others
+
     if not tx.skips_proof {
+      proved require rules.recasts_only_cheaper_parts(before, after)
       proved require if before.casts_know_drafts() { after.casts_know_drafts() }
       proved require if before.casts_know_drafts() and before.casts_know_releases() {
         after.casts_know_releases()
