@@ -26,9 +26,14 @@ pub fn Studio.new(title: Str = "Mji wa Siri") -> Studio {
 
 pub fn Studio.hire(self, name: Str, languages: Str = `["en","sw"]`) -> Person {
   actor = sign_up(name)
-  body = "\{\"name\":\"{name}\",\"languages\":{languages}}"
-  expect @editor.post("{@path}/actors", body).text_at("id") == actor.id
+  @take_on(actor, languages)
   actor
+}
+
+// Hires someone who has an account already.
+pub fn Studio.take_on(self, actor: Person, languages: Str = `["en","sw"]`) {
+  body = "\{\"name\":\"{actor.client.name}\",\"languages\":{languages}}"
+  expect @editor.post("{@path}/actors", body).text_at("id") == actor.id
 }
 
 // Reads a line in Swahili that's written as "id speaker text".

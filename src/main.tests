@@ -3,7 +3,8 @@ import json
 import tasks
 import server/access_test { Customer }
 import server/request_search
-import server/scenarios { anonymous, power_loss, start }
+import server/scenarios { anonymous, power_loss, start, TestClient }
+import server/two_worlds
 import ./clients { line, log_in, Person, script_of, sign_up, Studio }
 import ./playlist { Track }
 import ./recasting { Recast }
@@ -53,6 +54,44 @@ test "an actor sees a serial only while they're hired for it" {
     expect studio.editor.delete("{studio.path}/actors/{amina.id}").status() == 204
     expect amina.client.get("{studio.path}/actors").status() == 404
     expect amina.client.get("/serials").int_at("serials.size") == 0
+  })
+}
+
+// The titles on each page of the caller's serials.
+fn pages_of(client: TestClient, limit: Int) -> List<Text> {
+  var pages = List<Text>(), from = ""
+  loop {
+    page = client.get("/serials?limit={limit}&from={from.percent_encode()}")
+    titles = List.filled_by(page.int_at("serials.size"), i => page.text_at("serials.{i}.title"))
+    pages.push(titles.join(" "))
+    from = json.decode<Text?>(page.json_at("next")) else return pages
+    expect pages.size < 10
+  }
+}
+
+test "the pages of serials have each that the caller may see, and no trace of the others" {
+  with_server(() => {
+    amina = sign_up("amina")
+    studios = ["a", "b", "c", "d", "e", "f", "g"].map(title => Studio(title))
+    for at in [1, 4, 5] { studios[at].take_on(amina) }
+    editor = studios[0].editor
+    expect pages_of(editor, 3) == ["a b c", "d e f", "g"]
+    expect pages_of(amina.client, 1) == ["b", "e", "f"]
+    expect pages_of(amina.client, 2) == ["b e", "f"]
+    expect pages_of(amina.client, 3) == ["b e f"]
+    expect pages_of(sign_up("stranger").client, 1) == [""]
+
+    // A cursor doesn't name a serial that was skipped, and someone else's opens none.
+    first = amina.client.get("/serials?limit=1")
+    for at in [0, 2, 3, 6] {
+      expect not first.contains(studios[at].path.trim_prefix("/serials/"))
+    }
+
+    borrowed = editor.get("/serials?limit=3").text_at("next").percent_encode()
+    rest = amina.client.get("/serials?from={borrowed}")
+    expect rest.int_at("serials.size") == 2 and rest.text_at("serials.0.title") == "e"
+
+    for limit in [0, 201] { expect editor.get("/serials?limit={limit}").status() == 400 }
   })
 }
 
@@ -497,6 +536,26 @@ test "no route shows or changes a serial for another serial's actors" {
   // The test would have the admin appoint the actor who leaves, and an editor rightly sees every
   // serial. "only the admin appoints and removes editors" covers that route.
   access_test.run(with_server, set_up_customer, [:untested("PUT /editors/:name")])
+}
+
+// The hidden serial is made between two of Amina's, and has the same episode, character and line
+// id as her first. The test tries each word of the scene in each input, so the scene has few.
+test "an actor is sent the same replies whether or not another serial exists" {
+  set_time_limit(5m)
+  two_worlds.run(with_server, worlds => {
+    studio = Studio("a")
+    amina = studio.hire("amina")
+    _ = studio.submit(1, "a a a")
+    made = worlds.secretly(owner: studio.editor, outsiders: [amina.client], () => {
+      hidden = Studio("Pwani")
+      _ = hidden.submit(1, "a a Siri")
+      hidden.editor.get("/serials")
+    })
+
+    _ = amina.client.post("/serials/{made.text_at("serials.1.id")}/episodes/1/release", "")
+    Studio("a").take_on(amina)
+    worlds.also_get(["/serials?limit=1"])
+  })
 }
 
 test "no sequence of requests breaks a rule or panics" (seed: request_search.Seed) {
