@@ -6,7 +6,7 @@ import server/verbs { Verbs }
 import ./access
 import ./cast { Cast, Refusal }
 import ./names { ActorId, Character, character_named, Speaker }
-import ./state { database }
+import ./state { database, State }
 
 pub fn add_routes(edit router: http.Router<Text>) {
   router.read("GET /serials/:serial/characters", list)
@@ -15,23 +15,28 @@ pub fn add_routes(edit router: http.Router<Text>) {
   router.write("DELETE /serials/:serial/characters/:character/actor", open_part)
 }
 
-data PartView { character: Character, actor: ActorId? }
-PartView is Json { writes_null = true }
-data PartList is Json { characters: List<PartView> }
+pub data PartView { character: Character, actor: ActorId? }
+pub PartView is Json { writes_null = true }
+pub data PartList is Json { characters: List<PartView> }
 
 fn list(caller: SignedIn<Text>, request: Request, serial: Str) -> PartList {
-  database.read(request, state => {
-    _ = access.enter(state, caller, serial)
-    cast = state.cast_of(serial)
-    PartList {
-      characters: cast.characters()
-        .map(character => PartView { character, actor: cast.voices.get(character) }),
-    }
-  })
+  database.read(request, state => list_reply(state, caller, serial))
 }
 
-data CharacterView { character: Character, actor: ActorId?, meets: List<Character> }
-CharacterView is Json { writes_null = true }
+pub fn list_reply(state: State, caller: SignedIn<Text>, serial: Str) -> PartList {
+  _ = access.enter(state, caller, serial)
+  parts_in(state.cast_of(serial))
+}
+
+fn parts_in(cast: Cast) -> PartList {
+  PartList {
+    characters: cast.characters()
+      .map(character => PartView { character, actor: cast.voices.get(character) }),
+  }
+}
+
+pub data CharacterView { character: Character, actor: ActorId?, meets: List<Character> }
+pub CharacterView is Json { writes_null = true }
 
 fn show(
   caller: SignedIn<Text>,
@@ -39,12 +44,19 @@ fn show(
   serial: Str,
   character: Speaker,
 ) -> CharacterView {
-  database.read(request, state => {
-    _ = access.enter(state, caller, serial)
-    cast = state.cast_of(serial)
-    name = find_character(cast, character)
-    CharacterView { character: name, actor: cast.voices.get(name), meets: cast.met_by(name) }
-  })
+  database.read(request, state => show_reply(state, caller, serial, character))
+}
+
+pub fn show_reply(
+  state: State,
+  caller: SignedIn<Text>,
+  serial: Str,
+  character: Speaker,
+) -> CharacterView {
+  _ = access.enter(state, caller, serial)
+  cast = state.cast_of(serial)
+  name = find_character(cast, character)
+  CharacterView { character: name, actor: cast.voices.get(name), meets: cast.met_by(name) }
 }
 
 fn find_character(cast: Cast, typed: Speaker) -> Character {
@@ -59,16 +71,25 @@ fn claim_part(
   serial: Str,
   character: Speaker,
 ) -> Response {
-  database.write(request, caller, (state, tx) => {
-    _ = access.enter(state, caller, serial)
-    access.check_hired(state, serial, tx.user_id)
-    name = find_character(state.cast_of(serial), character)
-    state.edit_cast(serial, cast => cast.assign(name, tx.user_id)) catch reason {
-      fail refusal(reason)
-    }
-
-    http.json_of(200, PartView { character: name, actor: tx.user_id })
+  database.write(request, caller, (state, _) => {
+    http.json_of(200, claim_reply(edit state, caller, serial, character))
   })
+}
+
+pub fn claim_reply(
+  edit state: State,
+  caller: SignedIn<Text>,
+  serial: Str,
+  character: Speaker,
+) -> PartView {
+  _ = access.enter(state, caller, serial)
+  access.check_hired(state, serial, caller.id)
+  name = find_character(state.cast_of(serial), character)
+  state.edit_cast(serial, cast => cast.assign(name, caller.id)) catch reason {
+    fail refusal(reason)
+  }
+
+  PartView { character: name, actor: caller.id }
 }
 
 fn refusal(reason: Refusal) -> error.Error {
@@ -85,11 +106,20 @@ fn open_part(
   serial: Str,
   character: Speaker,
 ) -> Response {
-  database.write(request, caller, (state, tx) => {
-    _ = access.enter(state, caller, serial)
-    name = find_character(state.cast_of(serial), character)
-    if not access.is_editor(caller) { access.check_plays(state, serial, tx.user_id, name) }
-    state.edit_cast(serial, cast => cast.vacate(name))
-    http.empty(204)
+  database.write(request, caller, (state, _) => {
+    open_reply(edit state, caller, serial, character)
   })
+}
+
+pub fn open_reply(
+  edit state: State,
+  caller: SignedIn<Text>,
+  serial: Str,
+  character: Speaker,
+) -> Response {
+  _ = access.enter(state, caller, serial)
+  name = find_character(state.cast_of(serial), character)
+  if not access.is_editor(caller) { access.check_plays(state, serial, caller.id, name) }
+  state.edit_cast(serial, cast => cast.vacate(name))
+  http.empty(204)
 }

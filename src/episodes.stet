@@ -6,7 +6,7 @@ import server/verbs { Verbs }
 import ./access
 import ./recasting { Recast }
 import ./script { EpisodeNumber, Script, ScriptError, SentScript }
-import ./state { database }
+import ./state { database, State }
 
 pub fn add_routes(edit router: http.Router<Text>) {
   // A recast in the largest serial takes about half a second.
@@ -47,11 +47,13 @@ fn refusal(problem: ScriptError) -> error.Error {
 }
 
 fn show(caller: SignedIn<Text>, request: Request, serial: Str, episode: EpisodeNumber) -> Script {
-  database.read(request, state => {
-    _ = access.enter(state, caller, serial)
-    if state.releases.get((serial, episode)) is some(release) { return release.script() }
-    state.draft(serial, episode).value
-  })
+  database.read(request, state => show_reply(state, caller, serial, episode))
+}
+
+pub fn show_reply(state: State, caller: SignedIn<Text>, serial: Str, episode: Int) -> Script {
+  _ = access.enter(state, caller, serial)
+  if state.releases.get((serial, episode)) is some(release) { return release.script() }
+  state.draft(serial, episode).value
 }
 
 fn withdraw(

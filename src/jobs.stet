@@ -5,8 +5,10 @@ import json { Json }
 import server/http { Request, SignedIn }
 import server/verbs { Verbs }
 import ./access
+import ./cast { Voices }
 import ./names { ActorId, Character, character_named, Speaker }
-import ./script { EpisodeNumber, Line }
+import ./playlist { EpisodeTakes }
+import ./script { EpisodeNumber, Line, Script }
 import ./state { database, State }
 import ./takes { Progress }
 
@@ -15,17 +17,16 @@ pub fn add_routes(edit router: http.Router<Text>) {
   router.read("GET /serials/:serial/episodes/:episode/jobs/:character", show)
 }
 
-data JobLine is Json { scene: Int, line: Line, progress: Progress }
-data Job { episode: Int, character: Character, actor: ActorId?, lines: List<JobLine> }
-Job is Json { writes_null = true }
+pub data JobLine is Json { scene: Int, line: Line, progress: Progress }
+pub data Job { episode: Int, character: Character, actor: ActorId?, lines: List<JobLine> }
+pub Job is Json { writes_null = true }
 
 // Returns an episode's jobs, in the order that their characters first speak.
-fn jobs_in(state: State, serial: Str, episode: Int) -> List<Job> {
-  (script, cast) = (state.draft(serial, episode), state.cast_of(serial))
+fn jobs_in(episode: Int, script: Script, voices: Voices, takes: EpisodeTakes) -> List<Job> {
   var lines = Map<Character, List<JobLine>>()
   for index, scene in script.scenes {
     for line in scene.lines {
-      progress = state.takes_of(serial, episode, line.id).progress(line, cast.voices)
+      progress = takes.get(line.id)?.progress(line, voices) else :to_record
       lines.get_or_insert(line.speaker, []).push(JobLine { scene: index + 1, line, progress })
     }
   }
@@ -33,13 +34,13 @@ fn jobs_in(state: State, serial: Str, episode: Int) -> List<Job> {
   lines.map((character, own) => Job {
     episode,
     character,
-    actor: cast.voices.get(character),
+    actor: voices.get(character),
     lines: own,
   })
 }
 
 // The last three fields count lines.
-data JobSummary {
+pub data JobSummary {
   episode: Int,
   character: Character,
   actor: ActorId?,
@@ -48,7 +49,7 @@ data JobSummary {
   accepted: Int,
 }
 
-JobSummary is Json { writes_null = true }
+pub JobSummary is Json { writes_null = true }
 
 fn Job.count(self, progress: Progress) -> Int { @lines.count(line => line.progress == progress) }
 
@@ -63,21 +64,29 @@ fn Job.summary(self) -> JobSummary {
   }
 }
 
-data Wanted is http.Query { mine: Bool = false }
-data JobList is Json { jobs: List<JobSummary> }
+pub data Wanted is http.Query { mine: Bool = false }
+pub data JobList is Json { jobs: List<JobSummary> }
 
 fn list(caller: SignedIn<Text>, request: Request, serial: Str, wanted: Wanted) -> JobList {
-  database.read(request, state => {
-    _ = access.enter(state, caller, serial)
-    var jobs = List<JobSummary>()
-    for (_, episode) in state.drafts.all().under(serial).keys() {
-      for job in jobs_in(state, serial, episode) {
-        if not wanted.mine or job.actor == caller.id { jobs.push(job.summary()) }
-      }
-    }
+  database.read(request, state => list_reply(state, caller, serial, wanted))
+}
 
-    JobList { jobs }
+pub fn list_reply(state: State, caller: SignedIn<Text>, serial: Str, wanted: Wanted) -> JobList {
+  _ = access.enter(state, caller, serial)
+  cast = state.cast_of(serial)
+  by_episode = state.drafts_of(serial).map((((_, episode), script)) => {
+    summaries(jobs_in(episode, script, cast.voices, state.episode_takes(serial, episode)))
   })
+
+  job_list(by_episode, wanted, caller.id)
+}
+
+fn summaries(jobs: [Job]) -> List<JobSummary> { jobs.map(job => job.summary()) }
+
+fn job_list(by_episode: [List<JobSummary>], wanted: Wanted, caller: Str) -> JobList {
+  JobList {
+    jobs: by_episode.flat_map(jobs => jobs.filter(job => not wanted.mine or job.actor == caller)),
+  }
 }
 
 fn show(
@@ -87,9 +96,19 @@ fn show(
   episode: EpisodeNumber,
   character: Speaker,
 ) -> Job {
-  database.read(request, state => {
-    _ = access.enter(state, caller, serial)
-    name = character_named(character)
-    error.found(jobs_in(state, serial, episode).first_where(job => job.character == name))
-  })
+  database.read(request, state => show_reply(state, caller, serial, episode, character))
+}
+
+pub fn show_reply(
+  state: State,
+  caller: SignedIn<Text>,
+  serial: Str,
+  episode: Int,
+  character: Speaker,
+) -> Job {
+  _ = access.enter(state, caller, serial)
+  (script, cast) = (state.draft(serial, episode), state.cast_of(serial))
+  jobs = jobs_in(episode, script, cast.voices, state.episode_takes(serial, episode))
+  name = character_named(character)
+  error.found(jobs.first_where(job => job.character == name))
 }

@@ -16,7 +16,7 @@ pub fn add_routes(edit router: http.Router<Text>) {
   router.write("POST /serials/:serial/episodes/:episode/release", publish)
 }
 
-type Status = recording | ready | released
+pub type Status = recording | ready | released
 
 fn status_of_draft(tracks: [Track]) -> Status {
   claim result is not :released
@@ -47,27 +47,32 @@ fn draft_tracks(state: State, serial: Str, episode: Int, script: Script) -> List
   tracks_of(script, state.cast_of(serial).voices, state.episode_takes(serial, episode))
 }
 
-data EpisodeView is Json { episode: Int, title: Text, status: Status }
-data EpisodeList is Json { episodes: List<EpisodeView> }
+pub data EpisodeView is Json { episode: Int, title: Text, status: Status }
+pub data EpisodeList is Json { episodes: List<EpisodeView> }
 
 fn list(caller: SignedIn<Text>, request: Request, serial: Str) -> EpisodeList {
-  database.read(request, state => {
-    _ = access.enter(state, caller, serial)
-    var episodes = List<EpisodeView>()
-    for ((_, episode), release) in state.releases.all().under(serial).to_list() {
-      episodes.push(EpisodeView { episode, title: release.title, status: :released })
-    }
-
-    for ((_, episode), script) in state.drafts.all().under(serial).to_list() {
-      status = status_of_draft(draft_tracks(state, serial, episode, script))
-      episodes.push(EpisodeView { episode, title: script.title, status })
-    }
-
-    EpisodeList { episodes: episodes.sorted_by(view => view.episode) }
-  })
+  database.read(request, state => list_reply(state, caller, serial))
 }
 
-data PlaylistView {
+pub fn list_reply(state: State, caller: SignedIn<Text>, serial: Str) -> EpisodeList {
+  _ = access.enter(state, caller, serial)
+  released = state.releases_of(serial).map((((_, episode), release)) => {
+    EpisodeView { episode, title: release.title, status: :released }
+  })
+
+  drafts = state.drafts_of(serial).map((((_, episode), script)) => {
+    status = status_of_draft(draft_tracks(state, serial, episode, script))
+    EpisodeView { episode, title: script.title, status }
+  })
+
+  in_order(released + drafts)
+}
+
+fn in_order(episodes: [EpisodeView]) -> EpisodeList {
+  EpisodeList { episodes: episodes.sorted_by(view => view.episode) }
+}
+
+pub data PlaylistView {
   episode: Int,
   title: Text,
   status: Status,
@@ -75,7 +80,7 @@ data PlaylistView {
   tracks: List<Track>,
 }
 
-PlaylistView is Json { writes_null = true }
+pub PlaylistView is Json { writes_null = true }
 
 fn released_view(episode: Int, release: Release) -> PlaylistView {
   PlaylistView {
@@ -93,22 +98,29 @@ fn show_playlist(
   serial: Str,
   episode: EpisodeNumber,
 ) -> PlaylistView {
-  database.read(request, state => {
-    _ = access.enter(state, caller, serial)
-    if state.releases.get((serial, episode)) is some(release) {
-      return released_view(episode, release)
-    }
+  database.read(request, state => playlist_reply(state, caller, serial, episode))
+}
 
-    script = state.draft(serial, episode)
-    tracks = draft_tracks(state, serial, episode, script)
-    PlaylistView {
-      episode,
-      title: script.title,
-      status: status_of_draft(tracks),
-      released_at: none,
-      tracks,
-    }
-  })
+pub fn playlist_reply(
+  state: State,
+  caller: SignedIn<Text>,
+  serial: Str,
+  episode: Int,
+) -> PlaylistView {
+  _ = access.enter(state, caller, serial)
+  if state.releases.get((serial, episode)) is some(release) {
+    return released_view(episode, release)
+  }
+
+  script = state.draft(serial, episode)
+  tracks = draft_tracks(state, serial, episode, script)
+  PlaylistView {
+    episode,
+    title: script.title,
+    status: status_of_draft(tracks),
+    released_at: none,
+    tracks,
+  }
 }
 
 fn publish(editor: Staff<Text>, request: Request, serial: Str, episode: EpisodeNumber) -> Response {

@@ -204,7 +204,7 @@ fn stand_in(
   var part_counts = Map<ActorId, Int>()
   for _, actor in cast.voices { part_counts.increment(actor) }
 
-  suitable = state.actors.all().under(serial).to_list().filter((((_, id), actor)) => {
+  suitable = state.actors_of(serial).filter((((_, id), actor)) => {
     not busy.has(id) and languages.all(language => actor.languages.has(language))
   })
 

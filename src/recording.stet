@@ -16,7 +16,7 @@ pub fn add_routes(edit router: http.Router<Text>) {
   router.write("PUT /serials/:serial/episodes/:episode/takes/:line/:number", judge)
 }
 
-data TakeView is Json {
+pub data TakeView is Json {
   number: Int,
   line: Line,
   actor: ActorId,
@@ -42,7 +42,7 @@ fn find_line(state: State, serial: Str, episode: Int, id: Str) -> Line {
 }
 
 // The actor sends back the line that they read, since an editor may have changed it meanwhile.
-data NewTake is Json { line: SentLine, reference: Reference }
+pub data NewTake is Json { line: SentLine, reference: Reference }
 
 fn report(
   caller: SignedIn<Text>,
@@ -52,12 +52,23 @@ fn report(
   new: NewTake,
 ) -> Response {
   database.write(request, caller, (state, tx) => {
-    _ = access.enter(state, caller, serial)
-    line = new.line.to_line()
-    position = save_take(edit state, serial, episode, line, tx.user_id, new.reference)
-    takes = state.takes_of(serial, episode, line.id)
-    Created(view(takes, position, line, state.cast_of(serial).voices)).respond()
+    Created(report_reply(edit state, caller, tx.user_id, serial, episode, new)).respond()
   })
+}
+
+// `actor` is the caller's id as the change has it, which is the one that the rules test.
+pub fn report_reply(
+  edit state: State,
+  caller: SignedIn<Text>,
+  actor: ActorId,
+  serial: Str,
+  episode: Int,
+  new: NewTake,
+) -> TakeView {
+  _ = access.enter(state, caller, serial)
+  line = new.line.to_line()
+  position = save_take(edit state, serial, episode, line, actor, new.reference)
+  view(state.takes_of(serial, episode, line.id), position, line, state.cast_of(serial).voices)
 }
 
 // Returns the take's position among the line's.
@@ -105,7 +116,7 @@ spec fn changes_only_takes_of(was: State, now: State, key: (Text, Int, Text)) ->
   identical(now, State { ..was, takes: now.takes }) and now.takes.differs_only_at(was.takes, key)
 }
 
-data TakeList is Json { takes: List<TakeView> }
+pub data TakeList is Json { takes: List<TakeView> }
 
 fn list(
   caller: SignedIn<Text>,
@@ -114,17 +125,25 @@ fn list(
   episode: EpisodeNumber,
   line: Str,
 ) -> TakeList {
-  database.read(request, state => {
-    _ = access.enter(state, caller, serial)
-    wording = find_line(state, serial, episode, line)
-    (takes, cast) = (state.takes_of(serial, episode, line), state.cast_of(serial))
-    TakeList {
-      takes: List.filled_by(
-        takes.list.size,
-        position => view(takes, position, wording, cast.voices),
-      ),
-    }
-  })
+  database.read(request, state => list_reply(state, caller, serial, episode, line))
+}
+
+pub fn list_reply(
+  state: State,
+  caller: SignedIn<Text>,
+  serial: Str,
+  episode: Int,
+  line: Str,
+) -> TakeList {
+  _ = access.enter(state, caller, serial)
+  wording = find_line(state, serial, episode, line)
+  views(state.takes_of(serial, episode, line), wording, state.cast_of(serial).voices)
+}
+
+fn views(takes: Takes, line: Line, voices: Voices) -> TakeList {
+  TakeList {
+    takes: List.filled_by(takes.list.size, position => view(takes, position, line, voices)),
+  }
 }
 
 type TakeNumber = Int where it >= 1

@@ -5,7 +5,7 @@ import server/http { Created, Reply, Request, Response, SignedIn, Staff }
 import server/verbs { Verbs }
 import ./access
 import ./names { Language, Title }
-import ./state { Actor, database, Serial }
+import ./state { Actor, database, Serial, State }
 
 pub fn add_routes(edit router: http.Router<Text>) {
   router.write("POST /serials", create)
@@ -33,19 +33,21 @@ data SerialList { serials: List<SerialView>, next: Text? }
 SerialList is Json { writes_null = true }
 
 fn list(caller: SignedIn<Text>, request: Request, paging: Paging) -> SerialList {
-  database.read(request, state => {
-    page = state.serials.all().page(paging.from, paging.limit, (id, serial) => {
-      if access.may_see(state, caller, id) { SerialView { id, title: serial.title } } else { none }
-    })
+  database.read(request, state => list_reply(state, caller, paging))
+}
 
-    SerialList { serials: page.items, next: page.next }
+fn list_reply(state: State, caller: SignedIn<Text>, paging: Paging) -> SerialList {
+  page = state.serials.all().page(paging.from, paging.limit, (id, serial) => {
+    if access.may_see(state, caller, id) { SerialView { id, title: serial.title } } else { none }
   })
+
+  SerialList { serials: page.items, next: page.next }
 }
 
 type Languages = List<Language> where 1 <= it.size <= 2, "must list one or both languages"
 data Hire is Json { name: Text, languages: Languages }
-data ActorView is Json { id: Text, name: Text, languages: List<Language> }
-data ActorList is Json { actors: List<ActorView> }
+pub data ActorView is Json { id: Text, name: Text, languages: List<Language> }
+pub data ActorList is Json { actors: List<ActorView> }
 
 fn view(id: Str, actor: Actor) -> ActorView {
   ActorView { id, name: actor.name, languages: actor.languages }
@@ -63,11 +65,12 @@ fn hire(editor: Staff<Text>, request: Request, serial: Str, new: Hire) -> Respon
 }
 
 fn list_actors(caller: SignedIn<Text>, request: Request, serial: Str) -> ActorList {
-  database.read(request, state => {
-    _ = access.enter(state, caller, serial)
-    actors = state.actors.all().under(serial).to_list()
-    ActorList { actors: actors.map((((_, id), actor)) => view(id, actor)) }
-  })
+  database.read(request, state => actors_reply(state, caller, serial))
+}
+
+pub fn actors_reply(state: State, caller: SignedIn<Text>, serial: Str) -> ActorList {
+  _ = access.enter(state, caller, serial)
+  ActorList { actors: state.actors_of(serial).map((((_, id), actor)) => view(id, actor)) }
 }
 
 fn dismiss(editor: Staff<Text>, request: Request, serial: Str, actor: Str) -> Response {

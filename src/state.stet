@@ -191,6 +191,14 @@ pub fn State.draft(self, serial: Str, episode: Int) -> Frozen<Script> {
   error.found(@drafts.get((serial, episode)))
 }
 
+pub fn State.actors_of(self, serial: Str) -> List<((Text, Text), Actor)> {
+  @actors.all().under(serial).to_list()
+}
+
+pub fn State.releases_of(self, serial: Str) -> List<((Text, Int), Frozen<Release>)> {
+  @releases.all().under(serial).to_list()
+}
+
 // A serial's unreleased scripts, by number.
 pub fn State.drafts_of(self, serial: Str) -> List<((Text, Int), Frozen<Script>)> {
   claim identical(result, @drafts.entries().filter(row => row.0.0 == serial))
