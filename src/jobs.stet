@@ -9,7 +9,7 @@ import ./cast { Voices }
 import ./names { ActorId, Character, character_named, Speaker }
 import ./playlist { EpisodeTakes }
 import ./script { EpisodeNumber, Line, Script }
-import ./state { database, State }
+import ./state { database, State, Unreleased }
 import ./takes { Progress }
 
 pub fn add_routes(edit router: http.Router<Text>) {
@@ -73,20 +73,18 @@ fn list(caller: SignedIn<Text>, request: Request, serial: Str, wanted: Wanted) -
 
 pub fn list_reply(state: State, caller: SignedIn<Text>, serial: Str, wanted: Wanted) -> JobList {
   _ = access.enter(state, caller, serial)
-  cast = state.cast_of(serial)
-  by_episode = state.drafts_of(serial).map((((_, episode), script)) => {
-    summaries(jobs_in(episode, script, cast.voices, state.episode_takes(serial, episode)))
-  })
-
-  job_list(by_episode, wanted, caller.id)
+  job_list(state.unreleased(serial), state.cast_of(serial).voices, wanted, caller.id)
 }
 
-fn summaries(jobs: [Job]) -> List<JobSummary> { jobs.map(job => job.summary()) }
-
-fn job_list(by_episode: [List<JobSummary>], wanted: Wanted, caller: Str) -> JobList {
-  JobList {
-    jobs: by_episode.flat_map(jobs => jobs.filter(job => not wanted.mine or job.actor == caller)),
+fn job_list(drafts: [Unreleased], voices: Voices, wanted: Wanted, caller: Str) -> JobList {
+  var jobs = List<JobSummary>()
+  for draft in drafts {
+    for job in jobs_in(draft.episode, draft.script, voices, draft.takes) {
+      if not wanted.mine or job.actor == caller { jobs.push(job.summary()) }
+    }
   }
+
+  JobList { jobs }
 }
 
 fn show(

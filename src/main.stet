@@ -13,6 +13,7 @@ import ./accounts
 import ./casting
 import ./episodes
 import ./jobs
+import ./privacy
 import ./publishing
 import ./recording
 import ./serials

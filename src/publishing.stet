@@ -4,11 +4,12 @@ import json { Json }
 import server/http { Request, Response, SignedIn, Staff }
 import server/verbs { Verbs }
 import ./access
+import ./cast { Voices }
 import ./playlist { is_in, is_ready, is_usable, Track, tracks_of }
 import ./release { Release }
 import ./rules
 import ./script { EpisodeNumber, Line, Script }
-import ./state { database, State }
+import ./state { database, State, Unreleased }
 
 pub fn add_routes(edit router: http.Router<Text>) {
   router.read("GET /serials/:serial/episodes", list)
@@ -56,19 +57,24 @@ fn list(caller: SignedIn<Text>, request: Request, serial: Str) -> EpisodeList {
 
 pub fn list_reply(state: State, caller: SignedIn<Text>, serial: Str) -> EpisodeList {
   _ = access.enter(state, caller, serial)
-  released = state.releases_of(serial).map((((_, episode), release)) => {
-    EpisodeView { episode, title: release.title, status: :released }
-  })
-
-  drafts = state.drafts_of(serial).map((((_, episode), script)) => {
-    status = status_of_draft(draft_tracks(state, serial, episode, script))
-    EpisodeView { episode, title: script.title, status }
-  })
-
-  in_order(released + drafts)
+  episode_list(state.releases_of(serial), state.unreleased(serial), state.cast_of(serial).voices)
 }
 
-fn in_order(episodes: [EpisodeView]) -> EpisodeList {
+fn episode_list(
+  releases: [((Text, Int), Frozen<Release>)],
+  drafts: [Unreleased],
+  voices: Voices,
+) -> EpisodeList {
+  var episodes = List<EpisodeView>()
+  for ((_, episode), release) in releases {
+    episodes.push(EpisodeView { episode, title: release.title, status: :released })
+  }
+
+  for draft in drafts {
+    status = status_of_draft(tracks_of(draft.script, voices, draft.takes))
+    episodes.push(EpisodeView { episode: draft.episode, title: draft.script.title, status })
+  }
+
   EpisodeList { episodes: episodes.sorted_by(view => view.episode) }
 }
 

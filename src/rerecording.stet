@@ -3,11 +3,10 @@
 import server/store
 import ./names { ActorId, Character }
 import ./script { Line, Scene, Script }
-import ./state { State }
+import ./state { DraftRow, State }
 import ./takes { Takes }
 
 pub type TakesTable = store.Table<(Text, Int, Text), Frozen<Takes>>
-pub type DraftRow = ((Text, Int), Frozen<Script>)
 
 // A new script may take `part` from its actor for the sake of `kept`: the two meet in it, the actor
 // had both and still has `kept`, and that one would need at least as much rerecording. Lines are

@@ -37,6 +37,12 @@ fn list(caller: SignedIn<Text>, request: Request, paging: Paging) -> SerialList 
 }
 
 fn list_reply(state: State, caller: SignedIn<Text>, paging: Paging) -> SerialList {
+  // An actor is only shown serials that they were hired for.
+  claim every shown in result.serials {
+    (caller.role >= 1 or state.actors.row((shown.id, caller.id)) is not none)
+      and state.serials.row(shown.id)?.title == shown.title
+  }
+
   page = state.serials.all().page(paging.from, paging.limit, (id, serial) => {
     if access.may_see(state, caller, id) { SerialView { id, title: serial.title } } else { none }
   })

@@ -191,33 +191,55 @@ pub fn State.draft(self, serial: Str, episode: Int) -> Frozen<Script> {
   error.found(@drafts.get((serial, episode)))
 }
 
+pub type DraftRow = ((Text, Int), Frozen<Script>)
+type TakesRow = ((Text, Int, Text), Frozen<Takes>)
+
+// These list one serial's rows, in the order of their keys.
 pub fn State.actors_of(self, serial: Str) -> List<((Text, Text), Actor)> {
-  @actors.all().under(serial).to_list()
+  spec wanted = @actors.entries().filter(row => row.0.0 == serial)
+  claim identical(result, wanted)
+
+  rows = @actors.all().under(serial).to_list()
+  proof same_members_sorted(rows, wanted, (a, b) => a.0 < b.0)
+  rows
 }
 
 pub fn State.releases_of(self, serial: Str) -> List<((Text, Int), Frozen<Release>)> {
-  @releases.all().under(serial).to_list()
+  spec wanted = @releases.entries().filter(row => row.0.0 == serial)
+  claim identical(result, wanted)
+
+  rows = @releases.all().under(serial).to_list()
+  proof same_members_sorted(rows, wanted, (a, b) => a.0 < b.0)
+  rows
 }
 
-// A serial's unreleased scripts, by number.
-pub fn State.drafts_of(self, serial: Str) -> List<((Text, Int), Frozen<Script>)> {
-  claim identical(result, @drafts.entries().filter(row => row.0.0 == serial))
+pub fn State.drafts_of(self, serial: Str) -> List<DraftRow> {
+  spec wanted = @drafts.entries().filter(row => row.0.0 == serial)
+  claim identical(result, wanted)
 
   rows = @drafts.all().under(serial).to_list()
-  spec wanted = @drafts.entries().filter(row => row.0.0 == serial)
+  proof same_members_sorted(rows, wanted, (a, b) => a.0 < b.0)
+  rows
+}
+
+fn State.all_takes_of(self, serial: Str) -> List<TakesRow> {
+  spec wanted = @takes.entries().filter(row => row.0.0 == serial)
+  claim identical(result, wanted)
+
+  rows = @takes.all().under(serial).to_list()
+  proof same_members_sorted(rows, wanted, (a, b) => a.0 < b.0)
+  rows
+}
+
+fn State.takes_in(self, serial: Str, episode: Int) -> List<TakesRow> {
+  spec wanted = @takes.entries().filter(row => row.0.0 == serial and row.0.1 == episode)
+  claim identical(result, wanted)
+
+  rows = @takes.all().under((serial, episode)).to_list()
   prove every row in rows {
-    row.0.0 == serial and identical(@drafts.row(row.0), some(row.1))
+    row.0.0 == serial and row.0.1 == episode and identical(@takes.row(row.0), some(row.1))
   }
 
-  prove every key: (Text, Int) {
-    if key.0 == serial and @drafts.row(key) is not none {
-      any row in rows { row.0 == key }
-    }
-  }
-
-  prove rows.strictly_sorted((a, b) => a.0 < b.0)
-  prove @drafts.entries().strictly_sorted((a, b) => a.0 < b.0)
-  prove wanted.strictly_sorted((a, b) => a.0 < b.0)
   prove every row in rows {
     any other in wanted { identical(row, other) }
   }
@@ -240,7 +262,22 @@ pub fn State.takes_of(self, serial: Str, episode: Int, line: Str) -> Frozen<Take
 pub fn State.episode_takes(self, serial: Str, episode: Int) -> EpisodeTakes {
   claim every line: Text { result.get(line) == @takes.row((serial, episode, line)) }
 
-  Map.of(@takes.all().under((serial, episode)).to_list(), (((_, _, line), takes)) => (line, takes))
+  Map.of(@takes_in(serial, episode), (((_, _, line), takes)) => (line, takes))
+}
+
+pub data Unreleased { episode: Int, script: Frozen<Script>, takes: EpisodeTakes }
+
+// Each of a serial's unreleased episodes, with its takes.
+pub fn State.unreleased(self, serial: Str) -> List<Unreleased> {
+  with_takes(@drafts_of(serial), @all_takes_of(serial))
+}
+
+fn with_takes(drafts: [DraftRow], takes: [TakesRow]) -> List<Unreleased> {
+  var by_episode = Map<Int, EpisodeTakes>()
+  for ((_, episode, line), row) in takes { by_episode.get_or_insert(episode, Map())[line] = row }
+  drafts.map((((_, episode), script)) => {
+    Unreleased { episode, script, takes: by_episode.get(episode) else Map() }
+  })
 }
 
 // The number of released episodes in which the actor played the character.
