@@ -5,7 +5,7 @@ import server/http { Request, Response, SignedIn, Staff }
 import server/verbs { Verbs }
 import ./access
 import ./cast { Voices }
-import ./playlist { is_in, is_ready, is_usable, Track, tracks_of }
+import ./playlist { has_one_take, is_in, is_ready, is_usable, Track, tracks_of }
 import ./release { Release }
 import ./rules
 import ./script { EpisodeNumber, Line, Script }
@@ -32,6 +32,14 @@ spec fn is_recorded(state: State, serial: Text, episode: Int, line: Line) -> Boo
     and takes.list.count(one => is_usable(one, line, state.cast_of(serial).voices)) == 1
 }
 
+spec fn has_status(state: State, serial: Text, episode: Int, status: Status) -> Bool {
+  if status is :released { return state.releases.row((serial, episode)) is not none }
+  state.drafts.row((serial, episode)) is some(script)
+    and (status is :ready) == every line in script.scenes.flat_map(scene => scene.lines) {
+      is_recorded(state, serial, episode, line)
+    }
+}
+
 fn draft_tracks(state: State, serial: Str, episode: Int, script: Script) -> List<Track> {
   claim result.map(track => track.line) == script.lines()
   claim every track in result {
@@ -56,6 +64,10 @@ fn list(caller: SignedIn<Text>, request: Request, serial: Str) -> EpisodeList {
 }
 
 pub fn list_reply(state: State, caller: SignedIn<Text>, serial: Str) -> EpisodeList {
+  claim if succeeds {
+    every view in result.episodes { has_status(state, serial, view.episode, view.status) }
+  }
+
   _ = access.enter(state, caller, serial)
   episode_list(state.releases_of(serial), state.unreleased(serial), state.cast_of(serial).voices)
 }
@@ -65,6 +77,20 @@ fn episode_list(
   drafts: [Unreleased],
   voices: Voices,
 ) -> EpisodeList {
+  claim every view in result.episodes {
+    if view.status is :released {
+      any row in releases { row.0.1 == view.episode }
+    } else {
+      any draft in drafts {
+        draft.episode == view.episode
+          and (view.status is :ready)
+            == every line in draft.script.scenes.flat_map(scene => scene.lines) {
+              has_one_take(line, voices, draft.takes)
+            }
+      }
+    }
+  }
+
   var episodes = List<EpisodeView>()
   for ((_, episode), release) in releases {
     episodes.push(EpisodeView { episode, title: release.title, status: :released })
@@ -113,6 +139,14 @@ pub fn playlist_reply(
   serial: Str,
   episode: Int,
 ) -> PlaylistView {
+  claim if succeeds { has_status(state, serial, episode, result.status) }
+  claim if succeeds and state.releases.row((serial, episode)) is some(saved) {
+    result.status is :released
+      and result.title == saved.title
+      and result.released_at == saved.at
+      and result.tracks == saved.tracks
+  }
+
   _ = access.enter(state, caller, serial)
   if state.releases.get((serial, episode)) is some(release) {
     return released_view(episode, release)

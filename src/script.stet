@@ -77,6 +77,11 @@ pub fn SentLine.to_line(self) -> Line {
 }
 
 pub fn SentScript.to_script(self) -> Script {
+  // Takes are kept by line id, so two lines with one id would share them.
+  claim if succeeds {
+    result.scenes.flat_map(scene => scene.lines).all_distinct(line => line.id)
+  }
+
   if @scenes.sum(scene => scene.lines.size) > max_lines { fail ScriptError.too_many_lines }
 
   scenes = @scenes.map(scene => Scene { lines: scene.lines.map(line => line.to_line()) })

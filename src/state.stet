@@ -269,15 +269,45 @@ pub data Unreleased { episode: Int, script: Frozen<Script>, takes: EpisodeTakes 
 
 // Each of a serial's unreleased episodes, with its takes.
 pub fn State.unreleased(self, serial: Str) -> List<Unreleased> {
+  claim every draft in result {
+    identical(@drafts.row((serial, draft.episode)), some(draft.script)) and every line: Text {
+      draft.takes.get(line) == @takes.row((serial, draft.episode, line))
+    }
+  }
+
   with_takes(@drafts_of(serial), @all_takes_of(serial))
 }
 
 fn with_takes(drafts: [DraftRow], takes: [TakesRow]) -> List<Unreleased> {
+  claim result.size == drafts.size
+  claim every at, draft in result {
+    draft.episode == drafts[at].0.1 and identical(draft.script, drafts[at].1)
+  }
+
+  claim every draft in result { has_takes_of(draft.takes, draft.episode, takes) }
+
   var by_episode = Map<Int, EpisodeTakes>()
-  for ((_, episode, line), row) in takes { by_episode.get_or_insert(episode, Map())[line] = row }
+  for done, ((_, episode, line), row) in takes {
+    invariant every number: Int {
+      has_takes_of(by_episode.get(number) else Map(), number, takes[..done])
+    }
+
+    by_episode.get_or_insert(episode, Map())[line] = row
+  }
+
   drafts.map((((_, episode), script)) => {
     Unreleased { episode, script, takes: by_episode.get(episode) else Map() }
   })
+}
+
+spec fn has_takes_of(found: EpisodeTakes, episode: Int, rows: [TakesRow]) -> Bool {
+  (every row in rows { row.0.1 != episode or found.has(row.0.2) }) and every line: Text {
+    if found.get(line) is some(takes) {
+      any row in rows {
+        row.0.1 == episode and row.0.2 == line and identical(row.1, takes)
+      }
+    }
+  }
 }
 
 // The number of released episodes in which the actor played the character.
