@@ -36,10 +36,11 @@ pub fn Studio.take_on(self, actor: Person, languages: Str = `["en","sw"]`) {
   expect @editor.post("{@path}/actors", body).text_at("id") == actor.id
 }
 
-// Reads a line in Swahili that's written as "id speaker text".
+// Reads a line that's written as "id speaker text". It's in Swahili, unless "en" follows.
 pub fn line(short: Str) -> Line {
-  [id, speaker, text] = short.words().list() else panic("a line has three words")
-  Line { id, speaker, language: :sw, text }
+  words = short.words().list()
+  [id, speaker, text, ..] = words else panic("a line has at least three words")
+  Line { id, speaker, language: if words.get(3) == "en" { :en } else { :sw }, text }
 }
 
 // Reads a script whose scenes are parted by "|", and whose lines are parted by commas.

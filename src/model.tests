@@ -1,13 +1,14 @@
 // A slow, plain model of one serial, written from SPEC.md and NOTES.md. It calls none of the
 // server's code. Each method returns the status that the server should.
 
-pub data Spoken { episode: Int, scene: Int, id: Text, speaker: Text, text: Text }
+pub data Spoken { episode: Int, scene: Int, id: Text, speaker: Text, text: Text, language: Text }
 
 // A take's reference is its position in `Model.takes`.
 data Attempt { of: Spoken, actor: Text, verdict: Text }
 
 pub data Model {
-  actors: List<Text>,  // in order of name
+  actors: List<Text>,                        // everyone who has an account, in order of name
+  languages: Map<Text, List<Text>> = Map(),  // of those who are hired
   voices: Map<Text, Text> = Map(),
   lines: List<Spoken> = [],
   takes: List<Attempt> = [],
@@ -46,8 +47,17 @@ fn Model.times_heard(self, character: Text, actor: Text) -> Int {
   @credits.count(((_, played, by)) => played == character and by == actor)
 }
 
+fn Model.lines_ahead(self, character: Text) -> List<Spoken> {
+  @lines.filter(line => line.speaker == character and not @released.has(line.episode))
+}
+
+fn Model.speaks_for(self, actor: Text, character: Text) -> Bool {
+  spoken = @languages.get(actor) else return false
+  @lines_ahead(character).all(line => spoken.has(line.language))
+}
+
 fn Model.cost(self, character: Text) -> (Int, Int, Int) {
-  ahead = @lines.filter(line => line.speaker == character and not @released.has(line.episode))
+  ahead = @lines_ahead(character)
   recorded = ahead.count(line => @takes.any(one => @fits(one, line) and one.verdict != "rejected"))
   (recorded, @times_heard(character, @voices.get(character) else ""), ahead.size)
 }
@@ -72,7 +82,7 @@ pub fn Model.submit(edit self, episode: Int, lines: List<Spoken>) -> Int {
   }
 
   for part in lost {
-    free = @actors.filter(actor => not @meets(part, actor))
+    free = @actors.filter(actor => @speaks_for(actor, part) and not @meets(part, actor))
     best = free.min_by(
       actor => (-@times_heard(part, actor), @voices.count((_, voice) => voice == actor))
     )
@@ -93,8 +103,16 @@ pub fn Model.withdraw(edit self, episode: Int) -> Int {
   204
 }
 
+pub fn Model.hire(edit self, actor: Text, languages: List<Text>) { @languages[actor] = languages }
+
+pub fn Model.dismiss(edit self, actor: Text) -> Int {
+  if @languages.swap_remove(actor) is none { return 404 }
+  @voices.retain((_, voice) => voice != actor)
+  204
+}
+
 pub fn Model.claim_part(edit self, character: Text, actor: Text) -> Int {
-  if not @has_character(character) { return 404 }
+  if not @languages.has(actor) or not @has_character(character) { return 404 }
   if @voices.get(character) == actor { return 200 }
   if @voices.has(character) or @meets(character, actor) { return 409 }
   @voices[character] = actor
@@ -107,7 +125,13 @@ pub fn Model.open_part(edit self, character: Text) -> Int {
   204
 }
 
+pub fn Model.give_up(edit self, character: Text, actor: Text) -> Int {
+  if not @languages.has(actor) or not @has_character(character) { return 404 }
+  if @voices.get(character) == actor { @open_part(character) } else { 403 }
+}
+
 pub fn Model.report(edit self, line: Spoken, actor: Text) -> Int {
+  if not @languages.has(actor) { return 404 }
   if @released.has(line.episode) { return 409 }
   if @voices.get(line.speaker) != actor { return 403 }
   @takes.push(Attempt { of: line, actor, verdict: "pending" })

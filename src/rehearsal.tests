@@ -1,7 +1,8 @@
 // Takes random steps on both the server and the model, and expects them to agree.
+import json
 import random
 import server/scenarios { kill, start }
-import ./clients { Person, Studio }
+import ./clients { Person, sign_up, Studio }
 import ./model { Model, Spoken }
 
 // With so few of each, parts often clash and a line often gets its old wording back.
@@ -13,14 +14,15 @@ type Rehearsal { studio: Studio, actors: List<Person>, model: Model, rng: random
 
 pub fn rehearse(seed: u64, step_count: Int) {
   studio = Studio()
-  actors = actor_names.map(name => studio.hire(name))
+  actors = actor_names.map(name => sign_up(name))
   var run = Rehearsal {
     studio,
-    actors,
+    actors: copy actors,
     model: Model(actors.map(actor => actor.id)),
     rng: random.new(seed),
   }
 
+  for actor in actors { run.hire(actor) }
   for _ in 0..step_count {
     run.step()
     run.compare()
@@ -32,20 +34,27 @@ fn Rehearsal.step(edit self) {
   character = characters[@rng.below(characters.size)]
   actor = copy @actors[@rng.below(@actors.size)]
   lines = @model.lines_in(episode)
-  match @rng.below(20) {
-    0..=4 => @submit(episode)
-    5..=9 =>
+  match @rng.below(32) {
+    0..=4 => @submit(episode, @new_lines(episode))
+    5..=7 => if not lines.is_empty() { @submit(episode, lines) }
+    8..=9 => if not lines.is_empty() { @submit(episode, @reworded(lines)) }
+    10..=16 =>
       expect @studio.claim_part(actor, character).status() == @model.claim_part(character, actor.id)
-    10 => expect @studio.editor.delete("{@studio.part(character)}/actor").status()
+    17 => expect @studio.editor.delete("{@studio.part(character)}/actor").status()
       == @model.open_part(character)
-    11 => expect @studio.editor.delete(@studio.episode(episode)).status()
+    18 => expect actor.client.delete("{@studio.part(character)}/actor").status()
+      == @model.give_up(character, actor.id)
+    19 => expect @studio.editor.delete(@studio.episode(episode)).status()
       == @model.withdraw(episode)
-    12..=14 => for line in lines { @record(line) }
-    15 => if @rng.choice(lines) is some(line) { @report(line, actor) }
-    16 => if @rng.choice(lines) is some(line) {
-      @judge(line, 1 + @rng.below(2), if @rng.below(2) == 0 { "accepted" } else { "rejected" })
+    20..=23 => for line in lines { @record(line) }
+    24 => if @rng.choice(lines) is some(line) { @report(line, actor) }
+    25 => if @rng.choice(lines) is some(line) {
+      @judge(line, 1 + @rng.below(2), ["accepted", "rejected", "pending"][@rng.below(3)])
     }
-    17..=18 => expect @studio.release(episode).status() == @model.release(episode)
+    26..=27 => expect @studio.release(episode).status() == @model.release(episode)
+    28 => expect @studio.editor.delete("{@studio.path}/actors/{actor.id}").status()
+      == @model.dismiss(actor.id)
+    29..=30 => @hire(actor)
     else => {
       kill()
       start([])
@@ -53,21 +62,47 @@ fn Rehearsal.step(edit self) {
   }
 }
 
-fn short(line: Spoken) -> Text { "{line.id} {line.speaker} {line.text}" }
-
-fn Rehearsal.submit(edit self, episode: Int) {
-  var lines = List<Spoken>(), scene = 0
-  for i in 0..1 + @rng.below(4) {
-    scene += @rng.below(2)
-    speaker = characters[@rng.below(characters.size)]
-    lines.push(Spoken {
-      episode,
-      scene,
-      id: "l{i}",
-      speaker,
-      text: if @rng.below(4) == 0 { "Hapana" } else { "Ndiyo" },
-    })
+fn Rehearsal.hire(edit self, actor: Person) {
+  languages: List<Text> = match @rng.below(4) {
+    0 => ["en"]
+    1 => ["sw"]
+    else => ["en", "sw"]
   }
+
+  @studio.take_on(actor, json.encode(languages))
+  @model.hire(actor.id, languages)
+}
+
+fn short(line: Spoken) -> Text { "{line.id} {line.speaker} {line.text} {line.language}" }
+
+fn Rehearsal.new_lines(edit self, episode: Int) -> List<Spoken> {
+  List.filled_by(1 + @rng.below(4), i => Spoken {
+    episode,
+    scene: 1,
+    id: "l{i}",
+    speaker: characters[@rng.below(characters.size)],
+    text: if @rng.below(4) == 0 { "Hapana" } else { "Ndiyo" },
+    language: if @rng.below(4) == 0 { "en" } else { "sw" },
+  })
+}
+
+// Changes just the text or just the language of one line. The same change again undoes it.
+fn Rehearsal.reworded(edit self, take lines: List<Spoken>) -> List<Spoken> {
+  edit line = lines[@rng.below(lines.size)]
+  if @rng.below(2) == 0 {
+    line.text = if line.text == "Ndiyo" { "Hapana" } else { "Ndiyo" }
+  } else {
+    line.language = if line.language == "sw" { "en" } else { "sw" }
+  }
+
+  lines
+}
+
+// Submits the lines in a new order, and in new scenes.
+fn Rehearsal.submit(edit self, episode: Int, take lines: List<Spoken>) {
+  @rng.shuffle(edit lines)
+  lines[0].scene = 1
+  for i in 1..lines.size { lines[i].scene = lines[i - 1].scene + @rng.below(2) }
 
   script = lines.chunks_by(line => line.scene).map(run => run.map(short).join(",")).join("|")
   expect @studio.submit(episode, script).status() == @model.submit(episode, lines)
