@@ -1,10 +1,34 @@
 // A slow, plain model of one serial, written from SPEC.md and NOTES.md. It calls none of the
-// server's code. Each method returns the status that the server should.
+// server's code. A method that changes it returns the status that the server should.
+import json { Json }
 
 pub data Spoken { episode: Int, scene: Int, id: Text, speaker: Text, text: Text, language: Text }
 
 // A take's reference is its position in `Model.takes`.
 data Attempt { of: Spoken, actor: Text, verdict: Text }
+
+// These are parts of the server's replies.
+pub data Recast is Json {
+  character: Text,
+  meets: Text,
+  from: Text,
+  to: Text?,
+  recorded_lines_lost: Int,
+}
+
+pub data Job is Json {
+  episode: Int,
+  character: Text,
+  actor: Text?,
+  to_record: Int,
+  in_review: Int,
+  accepted: Int,
+}
+
+pub data Wording is Json { id: Text, speaker: Text, language: Text, text: Text }
+pub data JobLine is Json { scene: Int, line: Wording, progress: Text }
+pub data Track is Json { scene: Int, line: Wording, actor: Text?, reference: Text? }
+pub data Episode is Json { episode: Int, status: Text }
 
 pub data Model {
   actors: List<Text>,                        // everyone who has an account, in order of name
@@ -12,8 +36,8 @@ pub data Model {
   voices: Map<Text, Text> = Map(),
   lines: List<Spoken> = [],
   takes: List<Attempt> = [],
-  released: Map<Int, Text> = Map(),         // what `heard` said at the release
-  credits: Set<(Int, Text, Text)> = Set(),  // episode, character and actor
+  released: Map<Int, List<Track>> = Map(),
+  recast: List<Recast> = [],  // by the latest script
 }
 
 pub fn Model.new(actors: List<Text>) -> Model { Model { actors } }
@@ -24,16 +48,21 @@ pub fn Model.lines_in(self, episode: Int) -> List<Spoken> {
 
 pub fn Model.has_character(self, name: Text) -> Bool { @lines.any(line => line.speaker == name) }
 
-// Whether the actor plays someone who shares a scene with the character.
-fn Model.meets(self, character: Text, actor: Text) -> Bool {
-  @lines.any(
-    one => one.speaker == character and @lines.any(other => {
-      (other.episode, other.scene) == (one.episode, one.scene)
-        and other.speaker != character
-        and @voices.get(other.speaker) == actor
-    })
-  )
+pub fn Model.have_met(self, character: Text, second: Text) -> Bool {
+  character != second
+    and @lines.any(
+      one => one.speaker == character and @lines.any(other => {
+        (other.episode, other.scene, other.speaker) == (one.episode, one.scene, second)
+      })
+    )
 }
+
+// The first of the actor's parts that shares a scene with the character.
+fn Model.rival(self, character: Text, actor: Text) -> Text? {
+  @voices.keys().first_where(part => @voices[part] == actor and @have_met(character, part))
+}
+
+fn Model.meets(self, character: Text, actor: Text) -> Bool { @rival(character, actor) is not none }
 
 fn is_same_line(one: Spoken, other: Spoken) -> Bool {
   (one.episode, one.id) == (other.episode, other.id)
@@ -44,7 +73,9 @@ fn Model.fits(self, attempt: Attempt, line: Spoken) -> Bool {
 }
 
 fn Model.times_heard(self, character: Text, actor: Text) -> Int {
-  @credits.count(((_, played, by)) => played == character and by == actor)
+  @released.count(
+    (_, tracks) => tracks.any(track => track.line.speaker == character and track.actor == actor)
+  )
 }
 
 fn Model.lines_ahead(self, character: Text) -> List<Spoken> {
@@ -71,24 +102,37 @@ pub fn Model.submit(edit self, episode: Int, lines: List<Spoken>) -> Int {
   var waiting =
     @voices.keys().sorted_by(part => lines.find_where(line => line.speaker == part) else -1)
   before = copy self
-  var lost = List<Text>()
+  var lost = List<Recast>()
   @voices = Map()
   while waiting.map(part => before.cost(part)).max() is some(highest) {
     part = waiting.remove(
       waiting.find_where(part => before.cost(part) == highest) else panic("it's there")
     )
     actor = before.voices[part]
-    if @meets(part, actor) { lost.push(part) } else { @voices[part] = actor }
+    if @rival(part, actor) is some(meets) {
+      lost.push(Recast {
+        character: part,
+        meets,
+        from: actor,
+        to: none,
+        recorded_lines_lost: highest.0,
+      })
+    } else {
+      @voices[part] = actor
+    }
   }
 
-  for part in lost {
+  for edit recast in lost {
+    part = copy recast.character
     free = @actors.filter(actor => @speaks_for(actor, part) and not @meets(part, actor))
     best = free.min_by(
       actor => (-@times_heard(part, actor), @voices.count((_, voice) => voice == actor))
     )
     if best is some(actor) { @voices[part] = actor }
+    recast.to = best
   }
 
+  @recast = lost
   if is_new { 201 } else { 200 }
 }
 
@@ -157,22 +201,63 @@ pub fn Model.judge(edit self, line: Spoken, number: Int, verdict: Text) -> Int {
   200
 }
 
-fn Model.reference(self, line: Spoken) -> Text {
-  found = @takes.find_where(one => @fits(one, line) and one.verdict == "accepted")
-  if found is some(position) { "{position}" } else { "-" }
+fn Model.position_of(self, line: Spoken, verdict: Text) -> Int? {
+  @takes.find_where(one => @fits(one, line) and one.verdict == verdict)
 }
 
-// In the form of `Studio.heard`.
-pub fn Model.heard(self, episode: Int) -> Text {
+fn Spoken.wording(self) -> Wording {
+  Wording { id: @id, speaker: @speaker, language: @language, text: @text }
+}
+
+pub fn Model.tracks(self, episode: Int) -> List<Track> {
   if @released.get(episode) is some(fixed) { return fixed }
-  references = @lines_in(episode).map(line => @reference(line))
-  "{if references.has("-") { "recording" } else { "ready" }}: {references.join(" ")}"
+  @lines_in(episode).map(line => Track {
+    scene: line.scene,
+    line: line.wording(),
+    actor: @voices.get(line.speaker),
+    reference: @position_of(line, "accepted").map(position => "{position}"),
+  })
+}
+
+pub fn Model.status(self, episode: Int) -> Text {
+  if @released.has(episode) { return "released" }
+  if @tracks(episode).any(track => track.reference is none) { "recording" } else { "ready" }
+}
+
+pub fn Model.episodes(self) -> List<Episode> {
+  numbers = Set.of(@lines.map(line => line.episode)).keys().sorted()
+  numbers.map(episode => Episode { episode, status: @status(episode) })
 }
 
 pub fn Model.release(edit self, episode: Int) -> Int {
   if @lines_in(episode).is_empty() { return 404 }
-  references = @heard(episode).strip_prefix("ready") else return 409
-  @released[episode] = "released{references}"
-  for line in @lines_in(episode) { @credits.add((episode, line.speaker, @voices[line.speaker])) }
+  if @status(episode) != "ready" { return 409 }
+  @released[episode] = @tracks(episode)
   201
+}
+
+fn Model.progress(self, line: Spoken) -> Text {
+  if @position_of(line, "accepted") is not none { return "accepted" }
+  if @position_of(line, "pending") is not none { "in_review" } else { "to_record" }
+}
+
+pub fn Model.job_lines(self, episode: Int, character: Text) -> List<JobLine> {
+  own = @lines_in(episode).filter(line => line.speaker == character)
+  own.map(line => JobLine { scene: line.scene, line: line.wording(), progress: @progress(line) })
+}
+
+// By episode, and then in the order that the characters first speak.
+pub fn Model.jobs(self) -> List<Job> {
+  ahead = @lines.filter(line => not @released.has(line.episode)).sorted_by(line => line.episode)
+  Set.of(ahead.map(line => (line.episode, line.speaker))).keys().map(((episode, character)) => {
+    own = @job_lines(episode, character)
+    Job {
+      episode,
+      character,
+      actor: @voices.get(character),
+      to_record: own.count(line => line.progress == "to_record"),
+      in_review: own.count(line => line.progress == "in_review"),
+      accepted: own.count(line => line.progress == "accepted"),
+    }
+  })
 }

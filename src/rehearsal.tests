@@ -3,7 +3,7 @@ import json
 import random
 import server/scenarios { kill, start }
 import ./clients { Person, sign_up, Studio }
-import ./model { Model, Spoken }
+import ./model { Episode, Job, JobLine, Model, Recast, Spoken, Track }
 
 // With so few of each, parts often clash and a line often gets its old wording back.
 const characters: List<Text> = ["askari", "bibi", "juma", "zawadi"]
@@ -25,7 +25,9 @@ pub fn rehearse(seed: u64, step_count: Int) {
   for actor in actors { run.hire(actor) }
   for _ in 0..step_count {
     run.step()
-    run.compare()
+    run.compare_cast()
+    run.compare_episodes()
+    run.compare_jobs()
   }
 }
 
@@ -105,7 +107,11 @@ fn Rehearsal.submit(edit self, episode: Int, take lines: List<Spoken>) {
   for i in 1..lines.size { lines[i].scene = lines[i - 1].scene + @rng.below(2) }
 
   script = lines.chunks_by(line => line.scene).map(run => run.map(short).join(",")).join("|")
-  expect @studio.submit(episode, script).status() == @model.submit(episode, lines)
+  reply = @studio.submit(episode, script)
+  expect reply.status() == @model.submit(episode, lines)
+  if reply.status() != 409 {
+    expect json.decode<List<Recast>>(reply.json_at("recast")) == @model.recast
+  }
 }
 
 fn Rehearsal.report(edit self, line: Spoken, actor: Person) {
@@ -124,16 +130,44 @@ fn Rehearsal.record(edit self, line: Spoken) {
   @judge(line, max(@model.take_count(line), 1), "accepted")
 }
 
-fn Rehearsal.compare(self) {
+fn Rehearsal.compare_cast(self) {
   for character in characters {
-    if @model.has_character(character) {
-      expect @studio.actor_of(character) == @model.voices.get(character)
-    }
+    reply = @studio.editor.get(@studio.part(character))
+    expect reply.status() == if @model.has_character(character) { 200 } else { 404 }
+    if reply.status() == 404 { continue }
+    expect json.decode<Text?>(reply.json_at("actor")) == @model.voices.get(character)
+    expect json.decode<List<Text>>(reply.json_at("meets"))
+      == characters.filter(other => @model.have_met(character, other))
+  }
+}
+
+fn Rehearsal.compare_episodes(self) {
+  listed = @studio.editor.get("{@studio.path}/episodes").json_at("episodes")
+  expect json.decode<List<Episode>>(listed) == @model.episodes()
+  for one in @model.episodes() {
+    playlist = @studio.playlist(one.episode)
+    expect playlist.text_at("status") == one.status
+    expect json.decode<List<Track>>(playlist.json_at("tracks")) == @model.tracks(one.episode)
+  }
+}
+
+// Compares every job, then one actor's, and then the lines of one.
+fn Rehearsal.compare_jobs(edit self) {
+  jobs = @model.jobs()
+  listed = @studio.editor.get("{@studio.path}/jobs").json_at("jobs")
+  expect json.decode<List<Job>>(listed) == jobs
+
+  actor = copy @actors[@rng.below(@actors.size)]
+  mine = actor.client.get("{@studio.path}/jobs?mine=true")
+  if @model.languages.has(actor.id) {
+    expect json.decode<List<Job>>(mine.json_at("jobs")) == jobs.filter(job => job.actor == actor.id)
+  } else {
+    expect mine.status() == 404
   }
 
-  for episode in 1..=episode_count {
-    if not @model.lines_in(episode).is_empty() {
-      expect @studio.heard(episode) == @model.heard(episode)
-    }
-  }
+  job = @rng.choice(jobs) else return
+  shown = @studio.editor.get("{@studio.episode(job.episode)}/jobs/{job.character}")
+  expect json.decode<Text?>(shown.json_at("actor")) == job.actor
+  expect json.decode<List<JobLine>>(shown.json_at("lines"))
+    == @model.job_lines(job.episode, job.character)
 }
