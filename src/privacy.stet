@@ -116,6 +116,20 @@ pub fn other_serials_change_no_reply(
   proof lists_agree(one, other, serial)
   first = outcome_of(edit one, caller, serial, call)
   second = outcome_of(edit other, caller, serial, call)
+
+  // One search over all the routes is too long, so each has a step.
+  prove if call is :list_actors { identical(first, second) }
+  prove if call is :list_parts { identical(first, second) }
+  prove if call is :show_part(_) { identical(first, second) }
+  prove if call is :claim_part(_) { identical(first, second) }
+  prove if call is :open_part(_) { identical(first, second) }
+  prove if call is :list_episodes { identical(first, second) }
+  prove if call is :show_script(_) { identical(first, second) }
+  prove if call is :show_playlist(_) { identical(first, second) }
+  prove if call is :list_jobs(_) { identical(first, second) }
+  prove if call is :show_job(_, _) { identical(first, second) }
+  prove if call is :list_takes(_, _) { identical(first, second) }
+  prove if call is :report_take(_, _, _) { identical(first, second) }
   proof_only(identical(first, second))
 }
 
