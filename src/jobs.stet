@@ -9,7 +9,7 @@ import ./cast { Voices }
 import ./names { ActorId, Character, character_named, Speaker }
 import ./playlist { EpisodeTakes }
 import ./script { EpisodeNumber, Line, Script }
-import ./state { database, State, Unreleased }
+import ./state { by_line, database, DraftRow, State }
 import ./takes { Progress }
 
 pub fn add_routes(edit router: http.Router<Text>) {
@@ -73,18 +73,32 @@ fn list(caller: SignedIn<Text>, request: Request, serial: Str, wanted: Wanted) -
 
 pub fn list_reply(state: State, caller: SignedIn<Text>, serial: Str, wanted: Wanted) -> JobList {
   _ = access.enter(state, caller, serial)
-  job_list(state.unreleased(serial), state.cast_of(serial).voices, wanted, caller.id)
+  job_list(summaries_by_episode(state, serial), wanted, caller.id)
 }
 
-fn job_list(drafts: [Unreleased], voices: Voices, wanted: Wanted, caller: Str) -> JobList {
-  var jobs = List<JobSummary>()
-  for draft in drafts {
-    for job in jobs_in(draft.episode, draft.script, voices, draft.takes) {
-      if not wanted.mine or job.actor == caller { jobs.push(job.summary()) }
-    }
+pub fn summaries_by_episode(state: State, serial: Str) -> List<List<JobSummary>> {
+  // An episode's jobs depend only on its own rows, which privacy.stet relies on.
+  spec drafts = state.drafts.entries().filter(row => row.0.0 == serial)
+  claim result.size == drafts.size and every at, row in drafts {
+    identical(
+      result[at],
+      summaries(row, state.cast_of(serial).voices, by_line(state.take_rows(serial, row.0.1))),
+    )
   }
 
-  JobList { jobs }
+  cast = state.cast_of(serial)
+  state.drafts_of(serial)
+    .map(row => summaries(row, cast.voices, state.episode_takes(serial, row.0.1)))
+}
+
+fn summaries(row: DraftRow, voices: Voices, takes: EpisodeTakes) -> List<JobSummary> {
+  ((_, episode), script) = row
+  jobs_in(episode, script, voices, takes).map(job => job.summary())
+}
+
+fn job_list(by_episode: [List<JobSummary>], wanted: Wanted, caller: Str) -> JobList {
+  all = by_episode.flat_map(jobs => jobs)
+  JobList { jobs: all.filter(job => not wanted.mine or job.actor == caller) }
 }
 
 fn show(

@@ -114,6 +114,14 @@ pub fn other_serials_change_no_reply(
   claim result
 
   proof lists_agree(one, other, serial)
+  prove identical(one.cast_of(serial), other.cast_of(serial))
+  prove identical(one.releases_of(serial), other.releases_of(serial))
+  prove if call is :show_playlist(episode) | :show_job(episode, _) {
+    identical(one.episode_takes(serial, episode), other.episode_takes(serial, episode))
+  }
+
+  prove identical(publishing.draft_views(one, serial), publishing.draft_views(other, serial))
+  prove identical(jobs.summaries_by_episode(one, serial), jobs.summaries_by_episode(other, serial))
   first = outcome_of(edit one, caller, serial, call)
   second = outcome_of(edit other, caller, serial, call)
 
@@ -147,15 +155,8 @@ proof fn lists_agree(one: State, other: State, serial: Text) {
     one.releases.entries().filter(row => row.0.0 == serial),
     other.releases.entries().filter(row => row.0.0 == serial),
   )
-  claim identical(
-    one.takes.entries().filter(row => row.0.0 == serial),
-    other.takes.entries().filter(row => row.0.0 == serial),
-  )
   claim every episode: Int {
-    identical(
-      one.takes.entries().filter(row => row.0.0 == serial and row.0.1 == episode),
-      other.takes.entries().filter(row => row.0.0 == serial and row.0.1 == episode),
-    )
+    identical(one.take_rows(serial, episode), other.take_rows(serial, episode))
   } by {
     takes_agree(one, other, serial, episode)
   }
@@ -175,18 +176,13 @@ proof fn lists_agree(one: State, other: State, serial: Text) {
     other.releases.entries().filter(row => row.0.0 == serial),
     (a, b) => a.0 < b.0,
   )
-  same_members_sorted(
-    one.takes.entries().filter(row => row.0.0 == serial),
-    other.takes.entries().filter(row => row.0.0 == serial),
-    (a, b) => a.0 < b.0,
-  )
 }
 
 proof fn takes_agree(one: State, other: State, serial: Text, episode: Int) {
   require agree_on(one, other, serial)
 
-  spec ours = one.takes.entries().filter(row => row.0.0 == serial and row.0.1 == episode)
-  spec theirs = other.takes.entries().filter(row => row.0.0 == serial and row.0.1 == episode)
+  spec ours = one.take_rows(serial, episode)
+  spec theirs = other.take_rows(serial, episode)
   claim identical(ours, theirs)
 
   prove every row in ours { identical(other.takes.row(row.0), some(row.1)) }

@@ -5,11 +5,11 @@ import server/http { Request, Response, SignedIn, Staff }
 import server/verbs { Verbs }
 import ./access
 import ./cast { Voices }
-import ./playlist { has_one_take, is_in, is_ready, is_usable, Track, tracks_of }
+import ./playlist { EpisodeTakes, has_one_take, is_in, is_ready, is_usable, Track, tracks_of }
 import ./release { Release }
 import ./rules
 import ./script { EpisodeNumber, Line, Script }
-import ./state { database, State, Unreleased }
+import ./state { by_line, database, DraftRow, State }
 
 pub fn add_routes(edit router: http.Router<Text>) {
   router.read("GET /serials/:serial/episodes", list)
@@ -69,39 +69,43 @@ pub fn list_reply(state: State, caller: SignedIn<Text>, serial: Str) -> EpisodeL
   }
 
   _ = access.enter(state, caller, serial)
-  episode_list(state.releases_of(serial), state.unreleased(serial), state.cast_of(serial).voices)
+  episode_list(state.releases_of(serial), draft_views(state, serial))
 }
 
-fn episode_list(
-  releases: [((Text, Int), Frozen<Release>)],
-  drafts: [Unreleased],
-  voices: Voices,
-) -> EpisodeList {
-  claim every view in result.episodes {
-    if view.status is :released {
-      any row in releases { row.0.1 == view.episode }
-    } else {
-      any draft in drafts {
-        draft.episode == view.episode
-          and (view.status is :ready)
-            == every line in draft.script.scenes.flat_map(scene => scene.lines) {
-              has_one_take(line, voices, draft.takes)
-            }
-      }
-    }
+fn episode_list(releases: [((Text, Int), Frozen<Release>)], drafts: [EpisodeView]) -> EpisodeList {
+  released = releases.map((((_, episode), release)) => {
+    EpisodeView { episode, title: release.title, status: :released }
+  })
+
+  EpisodeList { episodes: (released + drafts).sorted_by(view => view.episode) }
+}
+
+pub fn draft_views(state: State, serial: Str) -> List<EpisodeView> {
+  claim every view in result { has_status(state, serial, view.episode, view.status) }
+
+  // Each view depends only on its own episode's rows, which privacy.stet relies on.
+  spec drafts = state.drafts.entries().filter(row => row.0.0 == serial)
+  claim result.size == drafts.size and every at, row in drafts {
+    identical(
+      result[at],
+      draft_view(row, state.cast_of(serial).voices, by_line(state.take_rows(serial, row.0.1))),
+    )
   }
 
-  var episodes = List<EpisodeView>()
-  for ((_, episode), release) in releases {
-    episodes.push(EpisodeView { episode, title: release.title, status: :released })
+  cast = state.cast_of(serial)
+  state.drafts_of(serial)
+    .map(row => draft_view(row, cast.voices, state.episode_takes(serial, row.0.1)))
+}
+
+fn draft_view(row: DraftRow, voices: Voices, takes: EpisodeTakes) -> EpisodeView {
+  claim result.episode == row.0.1 and result.status is not :released
+  claim (result.status is :ready) == every line in row.1.scenes.flat_map(scene => scene.lines) {
+    has_one_take(line, voices, takes)
   }
 
-  for draft in drafts {
-    status = status_of_draft(tracks_of(draft.script, voices, draft.takes))
-    episodes.push(EpisodeView { episode: draft.episode, title: draft.script.title, status })
-  }
-
-  EpisodeList { episodes: episodes.sorted_by(view => view.episode) }
+  ((_, episode), script) = row
+  status = status_of_draft(tracks_of(script, voices, takes))
+  EpisodeView { episode, title: script.title, status }
 }
 
 pub data PlaylistView {

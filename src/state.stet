@@ -192,7 +192,7 @@ pub fn State.draft(self, serial: Str, episode: Int) -> Frozen<Script> {
 }
 
 pub type DraftRow = ((Text, Int), Frozen<Script>)
-type TakesRow = ((Text, Int, Text), Frozen<Takes>)
+pub type TakesRow = ((Text, Int, Text), Frozen<Takes>)
 
 // These list one serial's rows, in the order of their keys.
 pub fn State.actors_of(self, serial: Str) -> List<((Text, Text), Actor)> {
@@ -222,17 +222,12 @@ pub fn State.drafts_of(self, serial: Str) -> List<DraftRow> {
   rows
 }
 
-fn State.all_takes_of(self, serial: Str) -> List<TakesRow> {
-  spec wanted = @takes.entries().filter(row => row.0.0 == serial)
-  claim identical(result, wanted)
-
-  rows = @takes.all().under(serial).to_list()
-  proof same_members_sorted(rows, wanted, (a, b) => a.0 < b.0)
-  rows
+pub spec fn State.take_rows(self, serial: Text, episode: Int) -> [TakesRow] {
+  @takes.entries().filter(row => row.0.0 == serial and row.0.1 == episode)
 }
 
-fn State.takes_in(self, serial: Str, episode: Int) -> List<TakesRow> {
-  spec wanted = @takes.entries().filter(row => row.0.0 == serial and row.0.1 == episode)
+pub fn State.takes_in(self, serial: Str, episode: Int) -> List<TakesRow> {
+  spec wanted = @take_rows(serial, episode)
   claim identical(result, wanted)
 
   rows = @takes.all().under((serial, episode)).to_list()
@@ -261,53 +256,13 @@ pub fn State.takes_of(self, serial: Str, episode: Int, line: Str) -> Frozen<Take
 
 pub fn State.episode_takes(self, serial: Str, episode: Int) -> EpisodeTakes {
   claim every line: Text { result.get(line) == @takes.row((serial, episode, line)) }
+  claim identical(result, by_line(@take_rows(serial, episode)))
 
-  Map.of(@takes_in(serial, episode), (((_, _, line), takes)) => (line, takes))
+  by_line(@takes_in(serial, episode))
 }
 
-pub data Unreleased { episode: Int, script: Frozen<Script>, takes: EpisodeTakes }
-
-// Each of a serial's unreleased episodes, with its takes.
-pub fn State.unreleased(self, serial: Str) -> List<Unreleased> {
-  claim every draft in result {
-    identical(@drafts.row((serial, draft.episode)), some(draft.script)) and every line: Text {
-      draft.takes.get(line) == @takes.row((serial, draft.episode, line))
-    }
-  }
-
-  with_takes(@drafts_of(serial), @all_takes_of(serial))
-}
-
-fn with_takes(drafts: [DraftRow], takes: [TakesRow]) -> List<Unreleased> {
-  claim result.size == drafts.size
-  claim every at, draft in result {
-    draft.episode == drafts[at].0.1 and identical(draft.script, drafts[at].1)
-  }
-
-  claim every draft in result { has_takes_of(draft.takes, draft.episode, takes) }
-
-  var by_episode = Map<Int, EpisodeTakes>()
-  for done, ((_, episode, line), row) in takes {
-    invariant every number: Int {
-      has_takes_of(by_episode.get(number) else Map(), number, takes[..done])
-    }
-
-    by_episode.get_or_insert(episode, Map())[line] = row
-  }
-
-  drafts.map((((_, episode), script)) => {
-    Unreleased { episode, script, takes: by_episode.get(episode) else Map() }
-  })
-}
-
-spec fn has_takes_of(found: EpisodeTakes, episode: Int, rows: [TakesRow]) -> Bool {
-  (every row in rows { row.0.1 != episode or found.has(row.0.2) }) and every line: Text {
-    if found.get(line) is some(takes) {
-      any row in rows {
-        row.0.1 == episode and row.0.2 == line and identical(row.1, takes)
-      }
-    }
-  }
+pub fn by_line(rows: [TakesRow]) -> EpisodeTakes {
+  Map.of(rows, (((_, _, line), takes)) => (line, takes))
 }
 
 // The number of released episodes in which the actor played the character.
