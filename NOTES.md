@@ -12,23 +12,26 @@
   the brief for each pair, but isn't always the smallest total.
 
 ## Rules that must always hold
-1. No actor plays two characters in the same scene.
-2. A released episode never changes.
+1. No actor plays two characters in the same scene. A meeting in a released episode keeps them apart
+   for good.
+2. A release is the draft that it replaces, with that episode's accepted takes and the voices of
+   that moment. It never changes.
 3. Within an episode, each character has one voice.
 4. An episode is ready, and can be released, only when every line has exactly one accepted take of
    its current wording.
 5. A new script takes a part from its actor only if it meets another part that they keep, and that
    one would need at least as much rerecording.
-6. Only editors change scripts, judge takes and release. An actor sees only the serials that they
-   were hired for, and records only their own parts.
+6. Only editors change scripts, judge takes and release. An actor learns nothing of a serial that
+   they weren't hired for, and records only their own parts.
+7. A take is saved as pending, just as it was reported. After that only its verdict changes, until
+   its episode is released or withdrawn.
 
 ## Other rules
 - Anyone may sign up, and sees nothing until an editor hires their account by name. Accounts can't
   be renamed or deleted.
 - A character has one actor across all of a serial's unreleased episodes, so a recast reaches them
   all. A character who is written out and comes back still has their actor.
-- Characters meet if both speak in one scene. A meeting in a released episode keeps them apart for
-  good. A narrator is a character like any other.
+- Characters meet if both speak in one scene. A narrator is a character like any other.
 - Speakers' names are stored in lower case. Spacing, invisible marks and the style of an apostrophe
   don't make a different character.
 - A line keeps its takes as long as it keeps its id, even if it moves. Its wording is its speaker,

@@ -74,24 +74,60 @@ with the same `idempotency-key` header is done once.
 
 ## What's proved
 
-- No request leaves an actor with two characters in one scene of an unreleased episode.
-- No request edits or removes a released episode, or gives it a new script.
-- A playlist has every line once, in the script's order, with its speaker's actor. A line has a
-  recording just when it has exactly one accepted take of its current wording by that actor, and
-  then it has that take's.
-- A release succeeds just when every line has such a take. In it, each character has one voice, and
-  no two in a scene share one. That its script's cast is apart is also checked on every release.
-- A new scene takes a part from its actor only if it meets another that the actor keeps, and that
-  one has at least as many recorded lines. Counting those lines is only tested.
+Of the saved data, for every route, including any that's added later:
 
-The proofs trust the store's library. Fetching the right script, cast and takes for a playlist or a
-release, and writing the reply, are only tested.
+- No actor has two characters who share a scene, in an unreleased episode or a released one.
+- No request edits or removes a released episode, or gives it a new script.
+- A new release has the title, lines and scenes of the draft that it replaces. Each line has that
+  episode's own accepted take of its wording, by whoever plays its speaker at that moment.
+- A new script leaves every part with its actor, unless it has the part meet another that the actor
+  keeps, and that one has at least as many lines to rerecord. Those are the unreleased lines for
+  which the actor has an accepted or pending take of the wording, with the new script in place.
+- A new take is pending, and is the caller's reading of their own line as it's now worded. After
+  that only its verdict changes, and it's only removed along with its draft. A line never has two
+  accepted takes.
+
+Of today's routes:
+
+- Reporting a take succeeds just when the line is unreleased, is the actor's, has that wording and
+  has room. It saves the wording, actor and reference that it's given, or finds the same take and
+  changes nothing.
+- A verdict succeeds just when the take exists in an unreleased script, and is current if it's to be
+  accepted. Accepting sends the line's other accepted take back to pending. Nothing else changes.
+- A draft's playlist has every line once, in the script's order, with its speaker's actor. A line
+  has a recording just when it has exactly one accepted take of its current wording by that actor,
+  and then it has that take's. A released episode's playlist is the one that was saved.
+- A draft is shown as ready, and its release succeeds, just when every line has such a take. In a
+  release each character has one voice, and no two in a scene share one.
+- A script's `recast` lists just the parts that left their actors, with the true former actor, new
+  actor and number of lines lost.
+- Under `/serials/:serial`, the twelve routes that actors may call give someone who isn't hired the
+  same 404, whatever the serial holds and whether or not it exists. What they give anyone else
+  doesn't depend on any other serial. `GET /serials` lists no serial that an actor isn't hired for.
+
+Where the proofs stop:
+
+- They trust the store's library, and say nothing of a request that panics.
+- Those of today's routes are about the functions that the handlers call. Signing in, passing on
+  the caller and the request, and writing the JSON are only tested. So is what the store does next
+  with a change that "succeeds", which it may still refuse, as when the disk is full.
+- The first rule is proved to hold in an empty store and after each change. It would not cover data
+  that another program wrote.
+- The proof of privacy covers the routes that are listed in src/privacy.stet, and says nothing of
+  how long a reply takes. For `GET /serials`, it leaves out the cursor and which page a serial is
+  on.
 
 ## What's checked at run time, or only tested
 
 Every change is checked before it's saved: only editors change scripts, verdicts and releases, an
-actor changes only their own parts and takes, and only hired actors have parts.
+actor changes only their own parts and takes, only hired actors have parts, and a serial stays
+within its limits. The proved rules on the saved data are checked then too, apart from the count of
+lines to rerecord.
 
-Who may read what, the jobs, the breaking of ties, the choice of a stand-in and the matching of
-names are only tested. The tests include a plain model, racing requests, crashes and disk faults,
-and the largest serial through the built server.
+These are only tested: the jobs, the breaking of ties, the choice of a stand-in, the matching of
+names, the pages of `GET /serials`, the script that's shown for a released episode, that the list of
+episodes leaves none out, and that a valid script is accepted.
+
+The tests compare the server with a plain model, including its jobs, playlists and recasts, and
+compare an actor's replies with and without another serial. They also cover racing requests, crashes
+and disk faults, and the largest serial through the built server.

@@ -1,5 +1,6 @@
 // Proves that an actor's replies don't depend on any serial that they weren't hired for. Nothing
-// calls this code. serials.stet has the claim on `GET /serials`.
+// calls this code. It covers each handler's `_reply` function, so keep a route's logic in there.
+// serials.stet has the claim on `GET /serials`.
 import error
 import server/http { Response, SignedIn }
 import ./casting { CharacterView, PartList, PartView }
@@ -114,6 +115,8 @@ pub fn other_serials_change_no_reply(
   claim result
 
   proof lists_agree(one, other, serial)
+
+  // The replies are made from these, and from single rows.
   prove identical(one.cast_of(serial), other.cast_of(serial))
   prove identical(one.releases_of(serial), other.releases_of(serial))
   prove if call is :show_playlist(episode) | :show_job(episode, _) {
