@@ -144,6 +144,12 @@ pub fn playlist_reply(
   episode: Int,
 ) -> PlaylistView {
   claim if succeeds { has_status(state, serial, episode, result.status) }
+  claim if succeeds and result.status is not :released {
+    state.drafts.row((serial, episode)) is some(draft)
+      and result.title == draft.title
+      and result.tracks == draft_tracks(state, serial, episode, draft)
+  }
+
   claim if succeeds and state.releases.row((serial, episode)) is some(saved) {
     result.status is :released
       and result.title == saved.title

@@ -65,6 +65,18 @@ pub fn report_reply(
   episode: Int,
   new: NewTake,
 ) -> TakeView {
+  spec sent = new.line.to_line()
+  claim if succeeds {
+    is_reported(
+      (old state).takes_of(serial, episode, sent.id),
+      state.takes_of(serial, episode, sent.id),
+      result.number - 1,
+      sent,
+      actor,
+      new.reference,
+    )
+  }
+
   _ = access.enter(state, caller, serial)
   line = new.line.to_line()
   position = save_take(edit state, serial, episode, line, actor, new.reference)
