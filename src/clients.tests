@@ -55,7 +55,9 @@ pub fn Studio.submit(self, number: Int, short: Str) -> Reply {
   @editor.put(@episode(number), json.encode(script_of(short)))
 }
 
-pub fn Studio.part(self, character: Str) -> Text { "{@path}/characters/{character}" }
+pub fn Studio.part(self, character: Str) -> Text {
+  "{@path}/characters/{character.percent_encode()}"
+}
 
 pub fn Studio.claim_part(self, actor: Person, character: Str) -> Reply {
   actor.client.put("{@part(character)}/actor", "")

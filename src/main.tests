@@ -162,6 +162,19 @@ test "actors claim parts that never meet, and give them up" {
   })
 }
 
+test "a script never has a part that nobody can claim" {
+  with_server(() => {
+    studio = Studio()
+    amina = studio.hire("amina")
+    expect studio.submit(1, "a Juma;. Hodi").status() == 400
+
+    // In lower case, this one letter is an apostrophe and an n.
+    _ = studio.submit(1, "a ŉ Hodi")
+    listed = amina.client.get("{studio.path}/characters").text_at("characters.0.character")
+    expect studio.claim_part(amina, listed).status() == 200
+  })
+}
+
 test "of claims that race, only those that fit together succeed" {
   with_server(() => {
     studio = Studio()
