@@ -175,6 +175,27 @@ test "a script never has a part that nobody can claim" {
   })
 }
 
+// The server's router is the judge of what a path can hold.
+test "whatever its punctuation, a speaker is accepted just if a path can name them" {
+  set_time_limit(120s)
+  with_server(() => {
+    studio = Studio()
+    _ = studio.submit(1, "l Juma Hodi")
+    for mark in "!\"#$%&'()*+,-./:;<=>?@[\\]^_`\{|}~ ".chars {
+      for other in ["", ".", "..", "...", "2e"] {
+        for name in ["a{mark}{other}", "{other}{mark}a", "a{mark}{other}{mark}a"] {
+          body = json.encode(script_of("l NAME Hodi")).replace(`"NAME"`, json.quote(name))
+          statuses = (
+            studio.editor.put(studio.episode(1), body).status(),
+            studio.editor.get(studio.part(name)).status(),
+          )
+          expect statuses == (200, 200) or statuses == (400, 400)
+        }
+      }
+    }
+  })
+}
+
 test "of claims that race, only those that fit together succeed" {
   with_server(() => {
     studio = Studio()

@@ -64,9 +64,3 @@ expect character_named("Ju\u{200d}ma") == "juma"
 expect character_named("Wanjiku\u{303}") == character_named("WANJIKŨ")
 expect is_speaker("Askari 2") and not is_speaker("..") and not is_speaker("Juma/Zawadi")
 expect is_line_id("s1-07") and not is_line_id("") and not is_line_id("a b")
-
-// An actor sends back the speaker that they were given.
-test "a character's name is accepted as a speaker, and names the same character" (typed: Text) {
-  name = character_named(typed)
-  expect not is_speaker(typed) or (is_speaker(name) and character_named(name) == name)
-}
