@@ -33,7 +33,8 @@
   all. A character who is written out and comes back still has their actor.
 - Characters meet if both speak in one scene. A narrator is a character like any other.
 - Speakers' names are stored in lower case. Spacing, invisible marks and the style of an apostrophe
-  don't make a different character.
+  don't make a different character. A name has to fit in a path, so it can't have a slash, or a `.`
+  or `..` that's set off by a backslash or a semicolon.
 - A line keeps its takes as long as it keeps its id, even if it moves. Its wording is its speaker,
   its language and its exact text.
 - A take of an old wording or by a former actor is kept but doesn't count. It counts again if that

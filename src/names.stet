@@ -17,7 +17,8 @@ pub type LineId = Text
 
 // A character's name, as someone typed it.
 pub type Speaker = Text
-  where is_speaker(it), "must be 1 to 60 bytes, with a letter or a digit and no slash"
+  where is_speaker(it),
+    "must be 1 to 60 bytes, with a letter or a digit, and no slash or stray dots"
 
 // A character's name, as `character_named` spells it.
 pub type Character = Text
@@ -25,20 +26,31 @@ pub type Character = Text
 // Gives a name one spelling, since a character who was spelled two ways could get two voices. It
 // ignores case, spacing, invisible marks and the style of an apostrophe, as in Ng'ang'a.
 pub fn character_named(typed: Str) -> Character {
-  var plain = ""
+  var visible = "", name = ""
   for char in typed.chars {
-    if unicode.is_default_ignorable(char) { continue }
-    plain.push_char(if char is '’' | '‘' | 'ʼ' { '\'' } else { char })
+    if not unicode.is_default_ignorable(char) { visible.push_char(char) }
   }
 
-  unicode.name_key(unicode.words(plain).join(" "))
+  // Apostrophes come last, since a change of case can make one.
+  for char in unicode.name_key(unicode.words(visible).join(" ")).chars {
+    name.push_char(if char is '’' | '‘' | 'ʼ' { '\'' } else { char })
+  }
+
+  name
 }
 
 // A speaker and a line's id each have to work as one segment of a path.
 fn is_speaker(text: Str) -> Bool {
-  if not is_label(text, 60) or text.has('/') { return false }
+  if not is_label(text, 60) { return false }
   name = character_named(text)
-  name.size <= 60 and name.char_list().any(char => unicode.is_letter(char) or char.is_digit())
+  name.size <= 60
+    and fits_in_path(name)
+    and name.char_list().any(char => unicode.is_letter(char) or char.is_digit())
+}
+
+// The router refuses a "." or ".." even where only a backslash or a semicolon sets it off.
+fn fits_in_path(name: Str) -> Bool {
+  not name.has('/') and not name.split_in(ascii_set("\\;")).any(piece => piece is "." | "..")
 }
 
 fn is_line_id(text: Str) -> Bool {
