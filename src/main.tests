@@ -162,6 +162,18 @@ test "actors claim parts that never meet, and give them up" {
   })
 }
 
+test "a name that's typed with two kinds of apostrophe has one voice" {
+  with_server(() => {
+    studio = Studio()
+    (amina, otieno) = (studio.hire("amina"), studio.hire("otieno"))
+    _ = studio.submit(1, "a Ng'ang'a Hodi | b Ng`ang`a Asante")
+    expect studio.claim_part(amina, "Ng'ang'a").status() == 200
+    expect studio.claim_part(otieno, "Ng`ang`a").status() == 409
+    for short in ["a Ng'ang'a Hodi", "b Ng`ang`a Asante"] { studio.record(amina, 1, short) }
+    expect studio.heard(1) == "ready: amina/Hodi amina/Asante"
+  })
+}
+
 test "a script never has a part that nobody can claim" {
   with_server(() => {
     studio = Studio()
