@@ -19,3 +19,22 @@ test "a name can be sent back, whichever letter or sign it holds" {
   set_time_limit(120s)
   for_each_char(char => expect_round_trip("a{char}b"))
 }
+
+// What people put in Ng'ang'a: quotes from word processors, the two accent keys, primes, and the
+// letters that linguists and other alphabets use.
+const typed_apostrophes = "'‘’‛`´′\u{2035}ʹʻʼʽʾʿˈˊ\u{02cb}ꞌ"
+
+// Unicode says which other characters are those again, in another case or width.
+fn plain_form(char: Char) -> Text { unicode.lower(unicode.nfkd("{char}")) }
+
+test "just the forms of an apostrophe can stand for one in a name" {
+  set_time_limit(120s)
+  forms = Set.of(typed_apostrophes.char_list().map(plain_form))
+  var wrong = ""
+  for_each_char(char => {
+    is_same = character_named("Ng{char}ang{char}a") == character_named("Ng'ang'a")
+    if is_same != forms.has(plain_form(char)) { wrong.push_char(char) }
+  })
+
+  expect wrong == ""
+}
