@@ -1,7 +1,7 @@
 // Who plays whom in one serial, and which characters meet.
 import server/store
 import ./clashes { Clash, find_clashes, is_fair, is_lost, Stakes }
-import ./names { ActorId, Character }
+import ./names { ActorId, Character, character_named }
 
 // The characters who speak in one scene.
 pub type Ensemble = List<Character>
@@ -99,6 +99,13 @@ pub fn Cast.met_by(self, character: Character) -> List<Character> {
 
 pub fn Cast.has_character(self, character: Character) -> Bool {
   @scenes.any((_, episode) => episode.any(scene => scene.has(character)))
+}
+
+// The character that a request means. A name that's sent back just as it's stored always finds its
+// character, even if `character_named` spelled names another way when it was saved.
+pub fn Cast.name_for(self, typed: Str) -> Character {
+  name = character_named(typed)
+  if name != typed and @has_character(typed) { typed } else { name }
 }
 
 // Whether the actor plays someone else in one of this character's scenes.

@@ -60,7 +60,7 @@ pub fn show_reply(
 }
 
 fn find_character(cast: Cast, typed: Speaker) -> Character {
-  name = character_named(typed)
+  name = cast.name_for(typed)
   if not cast.has_character(name) { fail error.not_found() }
   name
 }

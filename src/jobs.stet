@@ -121,6 +121,6 @@ pub fn show_reply(
   _ = access.enter(state, caller, serial)
   (script, cast) = (state.draft(serial, episode), state.cast_of(serial))
   jobs = jobs_in(episode, script, cast.voices, state.episode_takes(serial, episode))
-  name = character_named(character)
+  name = cast.name_for(character)
   error.found(jobs.first_where(job => job.character == name))
 }

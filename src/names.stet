@@ -33,10 +33,20 @@ pub fn character_named(typed: Str) -> Character {
 
   // Apostrophes come last, since a change of case can make one.
   for char in unicode.name_key(unicode.words(visible).join(" ")).chars {
-    name.push_char(if char is '’' | '‘' | 'ʼ' { '\'' } else { char })
+    name.push_char(if is_apostrophe(char) { '\'' } else { char })
   }
 
   name
+}
+
+table is_apostrophe(char: Char) -> Bool {
+  '\u{2018}' or '\u{2019}' or '\u{201b}' => true  // single quotes
+  '`' or '\u{b4}'                        => true  // accent keys
+  '\u{2032}' or '\u{2035}' or '\u{2b9}'  => true  // primes
+  '\u{2bb}'..='\u{2bf}' or '\u{a78c}'    => true  // letters for a glottal stop and the like
+  '\u{2c8}' or '\u{2ca}' or '\u{2cb}'    => true  // marks of stress and tone
+  '\u{384}' or '\u{ff07}' or '\u{ff40}'  => true  // Greek and full-width forms
+  else                                   => false
 }
 
 // A speaker and a line's id each have to work as one segment of a path.

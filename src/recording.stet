@@ -4,7 +4,7 @@ import json { Json }
 import server/http { Created, Reply, Request, Response, SignedIn, Staff }
 import server/verbs { Verbs }
 import ./access
-import ./cast { Voices }
+import ./cast { Cast, Voices }
 import ./names { ActorId, Reference }
 import ./script { EpisodeNumber, Line, SentLine }
 import ./state { database, State }
@@ -65,7 +65,7 @@ pub fn report_reply(
   episode: Int,
   new: NewTake,
 ) -> TakeView {
-  spec sent = new.line.to_line()
+  spec sent = line_read((old state).cast_of(serial), new.line)
   claim if succeeds {
     is_reported(
       (old state).takes_of(serial, episode, sent.id),
@@ -78,9 +78,18 @@ pub fn report_reply(
   }
 
   _ = access.enter(state, caller, serial)
-  line = new.line.to_line()
+  line = line_read(state.cast_of(serial), new.line)
   position = save_take(edit state, serial, episode, line, actor, new.reference)
   view(state.takes_of(serial, episode, line.id), position, line, state.cast_of(serial).voices)
+}
+
+fn line_read(cast: Cast, sent: SentLine) -> Line {
+  Line {
+    id: sent.id,
+    speaker: cast.name_for(sent.speaker),
+    language: sent.language,
+    text: sent.text,
+  }
 }
 
 // Returns the take's position among the line's.

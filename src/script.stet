@@ -72,7 +72,7 @@ pub data SentScript is Json { title: Title, scenes: SentScenes }
 
 pub type ScriptError = too_many_lines | too_many_characters | repeated_line_id
 
-pub fn SentLine.to_line(self) -> Line {
+fn SentLine.to_line(self) -> Line {
   Line { id: @id, speaker: character_named(@speaker), language: @language, text: @text }
 }
 
