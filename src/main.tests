@@ -249,6 +249,26 @@ test "an actor reports takes of their own lines, and an editor judges them" {
   })
 }
 
+test "a former actor's takes don't keep the next one from recording a line" {
+  with_server(() => {
+    studio = Studio()
+    (amina, otieno) = (studio.hire("amina"), studio.hire("otieno"))
+    _ = studio.submit(1, "a Juma Hodi")
+    _ = studio.claim_part(amina, "juma")
+    for i in 0..50 {
+      expect studio.report(amina, 1, "a Juma Hodi", "{i}.wav").status() == 201
+    }
+
+    expect studio.report(amina, 1, "a Juma Hodi", "50.wav").text_at("error") == "too_many_takes"
+
+    _ = studio.editor.delete("{studio.path}/actors/{amina.id}")
+    _ = studio.claim_part(otieno, "juma")
+    expect studio.report(otieno, 1, "a Juma Hodi", "new.wav").status() == 201
+    _ = studio.judge(1, "a/51", "accepted")
+    expect studio.heard(1) == "ready: new.wav"
+  })
+}
+
 test "a take of an old wording or an old voice can't be reported or accepted" {
   with_server(() => {
     studio = Studio()
