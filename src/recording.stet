@@ -6,6 +6,7 @@ import server/verbs { Verbs }
 import ./access
 import ./cast { Cast, Voices }
 import ./names { ActorId, Reference }
+import ./rerecording { is_recorded }
 import ./script { EpisodeNumber, Line, SentLine }
 import ./state { database, State }
 import ./takes { is_judged, is_reported, Takes, Verdict }
@@ -109,6 +110,12 @@ fn save_take(
   claim if succeeds {
     is_reported(was, state.takes_of(serial, episode, line.id), result, line, actor, reference)
       and changes_only_takes_of(old state, state, (serial, episode, line.id))
+  }
+
+  // Whatever takes came before, an actor can report a line of theirs that still needs recording.
+  claim if open_line(old state, serial, episode, line.id) == line
+      and (old state).cast_of(serial).voices.get(line.speaker) == actor {
+    succeeds or is_recorded((old state).takes, (serial, episode), line, actor)
   }
 
   wording = find_line(state, serial, episode, line.id)
