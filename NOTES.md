@@ -25,6 +25,7 @@
    they weren't hired for, and records only their own parts.
 7. A take is saved as pending, just as it was reported. After that only its verdict changes, until
    its episode is released or withdrawn.
+8. An actor can always report a take of a line of theirs that still needs recording.
 
 ## Other rules
 - Anyone may sign up, and sees nothing until an editor hires their account by name. Accounts can't
@@ -52,8 +53,9 @@
 - Of two editors' versions of a script, the later replaces the earlier.
 - Episodes are numbered 1 to 10,000, and may be released in any order. A release keeps only the
   accepted takes.
-- A script has at most 1 MiB, 1,000 lines and 100 characters. A line has at most 2,000 bytes and 50
-  takes, and a new id gives it room for more. A title has at most 200 bytes, a speaker 60 and a
-  reference 500.
+- A script has at most 1 MiB, 1,000 lines and 100 characters. A line has at most 2,000 bytes, a
+  title 200, a speaker 60 and a reference 500.
+- Once a line has 50 takes, its actor may only add one if they have no pending or accepted take of
+  its wording.
 - A serial has at most 200 actors, 100 unreleased episodes, and 100,000 appearances of a character
   in a scene, which is about ten years at 25 a day.

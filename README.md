@@ -90,8 +90,8 @@ Of the saved data, for every route, including any that's added later:
 Of today's routes:
 
 - Reporting a take succeeds just when the line is unreleased, is the actor's, has that wording and
-  has room. It saves the wording, actor and reference that it's given, or finds the same take and
-  changes nothing.
+  has room, which a line that still needs recording always has. It saves the wording, actor and
+  reference that it's given, or finds the same take and changes nothing.
 - A verdict succeeds just when the take exists in an unreleased script, and is current if it's to be
   accepted. Accepting sends the line's other accepted take back to pending. Nothing else changes.
 - A draft's playlist has every line once, in the script's order, with its speaker's actor. A line

@@ -126,7 +126,10 @@ fn save_take(
 
   var takes = copy state.takes_of(serial, episode, line.id).value
   position = takes.report(line, actor, reference) catch _ {
-    fail error.conflict("a line has at most 50 takes", code: "too_many_takes")
+    fail error.conflict(
+      "the line has 50 takes, so it has no room for a spare",
+      code: "too_many_takes",
+    )
   }
 
   state.takes.put((serial, episode, line.id), Frozen.of(takes))

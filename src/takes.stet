@@ -45,7 +45,11 @@ pub fn Takes.report(edit self, line: Line, actor: ActorId, reference: Str) -> Si
   })
 
   if earlier is some(position) { return position }
-  if @list.size >= max_takes { fail TooManyTakes {} }
+
+  // The limit only refuses a spare, or takes that no longer count could block the line for good.
+  is_spare =
+    @list.any(one => one.line == line and one.actor == actor and one.verdict is not :rejected)
+  if is_spare and @list.size >= max_takes { fail TooManyTakes {} }
   @list.push(Take { line, actor, reference, verdict: :pending })
   @list.size - 1
 }
@@ -55,7 +59,11 @@ spec fn Take.is_repeated_by(self, line: Line, actor: ActorId, reference: Str) ->
 }
 
 pub spec fn Takes.has_room_for(self, line: Line, actor: ActorId, reference: Str) -> Bool {
-  @list.size < 50 or any one in @list { one.is_repeated_by(line, actor, reference) }
+  @list.size < 50
+    or (any one in @list { one.is_repeated_by(line, actor, reference) })
+    or (every one in @list {
+      if one.line == line and one.actor == actor { one.verdict is :rejected }
+    })
 }
 
 // The take at `position` is the one that was sent. Either it's the first such take and nothing has

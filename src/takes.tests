@@ -25,10 +25,19 @@ test "a take that's reported twice counts once, unless it was rejected" {
   expect takes.report(Line { ..hodi(), text: "Hodi?" }, "amina", "1.wav") == 3
 }
 
-test "a line has at most 50 takes" {
+test "a line with 50 takes has room only for one that it needs" {
   var takes = Takes()
   for i in 0..50 { expect takes.report(hodi(), "amina", "{i}.wav") == i }
   expect takes.report(hodi(), "amina", "50.wav") fails TooManyTakes {}
+
+  for (line, actor) in [(hodi(), "otieno"), (Line { ..hodi(), text: "Hodi?" }, "amina")] {
+    expect takes.report(line, actor, "needed.wav") succeeds
+    expect takes.report(line, actor, "spare.wav") fails TooManyTakes {}
+  }
+
+  for i in 0..50 { takes.judge(i, :rejected) }
+  expect takes.report(hodi(), "amina", "needed.wav") == 52
+  expect takes.report(hodi(), "amina", "spare.wav") fails TooManyTakes {}
 }
 
 test "a take is current only with the same wording and the same actor" {
