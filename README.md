@@ -89,6 +89,8 @@ Of the saved data, for every route, including any that's added later:
 
 Of today's routes:
 
+- Claiming a part gives it to the caller, and never takes it from another actor. Only its actor or
+  an editor opens a part. Neither changes any other part's voice.
 - Reporting a take succeeds just when the line is unreleased, is the actor's, has that wording and
   has room, which a line that still needs recording always has. It saves the wording, actor and
   reference that it's given, or finds the same take and changes nothing.

@@ -82,6 +82,13 @@ pub fn claim_reply(
   serial: Str,
   character: Speaker,
 ) -> PartView {
+  // Not even an editor takes a part from another actor by claiming it.
+  claim if succeeds {
+    state.cast_of(serial).voices.get(result.character) == caller.id
+      and ((old state).cast_of(serial).voices.get(result.character) else caller.id) == caller.id
+      and keeps_other_voices(old state, state, serial, result.character)
+  }
+
   _ = access.enter(state, caller, serial)
   access.check_hired(state, serial, caller.id)
   name = find_character(state.cast_of(serial), character)
@@ -117,9 +124,22 @@ pub fn open_reply(
   serial: Str,
   character: Speaker,
 ) -> Response {
+  spec part = (old state).cast_of(serial).name_for(character)
+  claim if succeeds {
+    not state.cast_of(serial).voices.has(part)
+      and (caller.role >= 1 or (old state).cast_of(serial).voices.get(part) == caller.id)
+      and keeps_other_voices(old state, state, serial, part)
+  }
+
   _ = access.enter(state, caller, serial)
   name = find_character(state.cast_of(serial), character)
   if not access.is_editor(caller) { access.check_plays(state, serial, caller.id, name) }
   state.edit_cast(serial, cast => cast.vacate(name))
   http.empty(204)
+}
+
+spec fn keeps_other_voices(was: State, now: State, serial: Text, part: Character) -> Bool {
+  now.casts.differs_only_at(was.casts, serial) and every other: Character {
+    other == part or now.cast_of(serial).voices.get(other) == was.cast_of(serial).voices.get(other)
+  }
 }
