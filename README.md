@@ -98,7 +98,8 @@ Of today's routes:
   accepted. Accepting sends the line's other accepted take back to pending. Nothing else changes.
 - A draft's playlist has every line once, in the script's order, with its speaker's actor. A line
   has a recording just when it has exactly one accepted take of its current wording by that actor,
-  and then it has that take's. A released episode's playlist is the one that was saved.
+  and then it has that take's. A released episode's playlist is the one that was saved. Editors
+  and the serial's actors are never refused the playlist of an episode that exists.
 - A draft is shown as ready, and its release succeeds, just when every line has such a take. In a
   release each character has one voice, and no two in a scene share one.
 - A script's `recast` lists just the parts that left their actors, with the true former actor, new

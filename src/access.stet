@@ -16,6 +16,11 @@ pub fn enter(state: State, caller: SignedIn<Text>, serial: Str) -> Serial {
   error.found(state.serials.get(serial))
 }
 
+pub spec fn is_let_in(state: State, caller: SignedIn<Text>, serial: Text) -> Bool {
+  state.serials.row(serial) is not none
+    and (caller.role >= 1 or state.actors.row((serial, caller.id)) is not none)
+}
+
 // An editor can see every serial, but has to be hired like anyone else to act in one.
 pub fn check_hired(state: State, serial: Str, member: Str) {
   if not state.actors.has((serial, member)) {

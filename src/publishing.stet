@@ -143,6 +143,10 @@ pub fn playlist_reply(
   serial: Str,
   episode: Int,
 ) -> PlaylistView {
+  claim succeeds
+    == (access.is_let_in(state, caller, serial)
+      and (state.drafts.row((serial, episode)) is not none
+        or state.releases.row((serial, episode)) is not none))
   claim if succeeds { has_status(state, serial, episode, result.status) }
   claim if succeeds and result.status is not :released {
     state.drafts.row((serial, episode)) is some(draft)

@@ -67,6 +67,11 @@ pub fn report_reply(
   new: NewTake,
 ) -> TakeView {
   spec sent = line_read((old state).cast_of(serial), new.line)
+  claim succeeds
+    == (access.is_let_in(old state, caller, serial)
+      and open_line(old state, serial, episode, sent.id) == sent
+      and (old state).cast_of(serial).voices.get(sent.speaker) == actor
+      and (old state).takes_of(serial, episode, sent.id).has_room_for(sent, actor, new.reference))
   claim if succeeds {
     is_reported(
       (old state).takes_of(serial, episode, sent.id),
