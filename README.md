@@ -76,7 +76,8 @@ with the same `idempotency-key` header is done once.
 
 Of the saved data, for every route, including any that's added later:
 
-- No actor has two characters who share a scene, in an unreleased episode or a released one.
+- No actor has two characters who share a scene, in an unreleased episode or a released one. A
+  withdrawn episode's scenes no longer count.
 - No request edits or removes a released episode, or gives it a new script.
 - A new release has the title, lines and scenes of the draft that it replaces. Each line has that
   episode's own accepted take of its wording, by whoever plays its speaker at that moment.

@@ -92,6 +92,8 @@ pub State is saved_state.Stored {
       proved require if before.casts_know_drafts() and before.casts_know_releases() {
         after.casts_know_releases()
       }
+
+      proved require if before.casts_know_only_episodes() { after.casts_know_only_episodes() }
     }
   }
 }
@@ -131,12 +133,24 @@ spec fn has_every_speaker(scenes: [Ensemble], release: Release) -> Bool {
   }
 }
 
-pub proof fn new_state_is_valid() {
-  claim State {}.casts_know_drafts() and State {}.casts_know_releases()
+// A withdrawn episode's meetings keep nobody apart.
+spec fn State.casts_know_only_episodes(self) -> Bool {
+  every serial: Text {
+    every episode: Int {
+      if @casts.row(serial) is some(cast) and cast.scenes.has(episode) {
+        @drafts.row((serial, episode)) is not none or @releases.row((serial, episode)) is not none
+      }
+    }
+  }
 }
 
-// What those two are for: no actor now plays two characters who speak in one scene, whether or not
-// its episode has been released.
+pub proof fn new_state_is_valid() {
+  claim State {}.casts_know_drafts() and State {}.casts_know_releases()
+  claim State {}.casts_know_only_episodes()
+}
+
+// No actor now plays two characters who speak in one scene, whether or not its episode has been
+// released.
 pub proof fn nobody_answers_themselves(state: State, serial: Text, episode: Int) {
   require state.casts_know_drafts(), state.casts_know_releases()
 
