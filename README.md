@@ -102,7 +102,8 @@ Of today's routes:
   and then it has that take's. A released episode's playlist is the one that was saved. Editors
   and the serial's actors are never refused the playlist of an episode that exists.
 - A draft is shown as ready, and its release succeeds, just when every line has such a take. In a
-  release each character has one voice, and no two in a scene share one.
+  release each character has one voice, and no two in a scene share one. Releasing leaves other
+  episodes' scripts and takes alone.
 - A script's `recast` lists just the parts that left their actors, with the true former actor, new
   actor and number of lines lost.
 - Under `/serials/:serial`, the twelve routes that actors may call give someone who isn't hired the

@@ -197,6 +197,13 @@ fn save_release(edit state: State, serial: Str, episode: Int, now: Moment) -> Fr
       and rules.is_release_of(result, old state, serial, episode)
   }
 
+  // No other episode loses its script or a take.
+  claim state.drafts.differs_only_at((old state).drafts, (serial, episode))
+  claim every key: (Text, Int, Text) {
+    (key.0 == serial and key.1 == episode)
+      or identical(state.takes.row(key), (old state).takes.row(key))
+  }
+
   script = state.draft(serial, episode)
   takes = state.episode_takes(serial, episode)
   release = Frozen.of(Release(script, state.cast_of(serial).voices, takes, now)) catch _ {
