@@ -4,12 +4,23 @@
 - **Should a voice that listeners know be protected from recasting?** The brief says to recast the
   part that needs less rerecording, and a released episode can't be rerecorded. So only takes in
   unreleased episodes count, and released lines just break a tie. A long-running character with
-  nothing recorded ahead therefore gives way to a newcomer with one take.
+  nothing recorded ahead therefore gives way to a newcomer with one take, even one that no editor
+  has heard. The alternative is to count released lines too.
 - **Who gets a recast part?** The brief doesn't say. The service picks another of the serial's
   actors, or leaves the part open to claim if none suits.
 - **What if three or more of one actor's parts meet?** The brief only covers two. Parts are kept in
   order of most rerecording, and one is recast only if it meets a part that was kept. That follows
-  the brief for each pair, but isn't always the smallest total.
+  the brief for each pair, but isn't always the smallest total: a part with 3 recorded lines
+  displaces two that have 2 each.
+- **Should an old meeting keep two parts apart for good?** It does, even if they only met in a
+  released episode. The alternative is to count just unreleased scenes, which needs fewer actors but
+  brings more recasts.
+- **What should happen when a password leaks?** Nobody can change one, and a new `ADMIN_PASSWORD` is
+  ignored. An actor can be dismissed and an editor removed, but an admin can't, even by another
+  admin. The alternative is a route that changes the password and ends the account's sessions.
+- **Are hired actors trusted not to flood the service?** Their requests have no rate limit, and each
+  claim rewrites the serial's whole cast, which is 6 MB at the largest. The alternative is a limit
+  for each actor.
 
 ## Rules that must always hold
 1. No actor plays two characters in the same scene. A meeting in a released episode keeps them apart
@@ -31,7 +42,8 @@
 - Anyone may sign up, and sees nothing until an editor hires their account by name. Accounts can't
   be renamed or deleted.
 - A character has one actor across all of a serial's unreleased episodes, so a recast reaches them
-  all. A character who is written out and comes back still has their actor.
+  all. A character who is written out and comes back still has their actor. Meanwhile the part isn't
+  listed, and can't be opened.
 - Characters meet if both speak in one scene. A narrator is a character like any other.
 - Speakers' names are stored in lower case. Spacing, invisible marks and the style of an apostrophe
   don't make a different character. A name has to fit in a path, so it can't have a slash, or a `.`

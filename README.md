@@ -12,7 +12,8 @@ rules, and the choices made where SPEC.md is silent.
     ADMIN_NAME=admin ADMIN_PASSWORD='a long password' tmp/main
 
 It listens on `HOST` and `PORT` (127.0.0.1:8080), and keeps its data in the folder `DATA` (data/).
-The admin is the first editor. In another shell, take one episode from script to release:
+The admin is the first editor, and keeps the password that they were first given. In another shell,
+take one episode from script to release:
 
 ```sh
 call() { curl -s -X "$2" "127.0.0.1:8080$3" -H "Authorization: Bearer $1" ${4:+--json "$4"}; echo; }
@@ -118,6 +119,9 @@ Where the proofs stop:
   with a change that "succeeds", which it may still refuse, as when the disk is full.
 - The first rule is proved to hold in an empty store and after each change. It would not cover data
   that another program wrote.
+- They take two names to be two characters. A name that's misspelled in a script is a second part,
+  and can get a second voice.
+- They wouldn't stop a new route for editors from changing a voice or a verdict, or removing a draft.
 - The proof of privacy covers the routes that are listed in src/privacy.stet, and says nothing of
   how long a reply takes. For `GET /serials`, it leaves out the cursor and which page a serial is
   on.
@@ -127,11 +131,12 @@ Where the proofs stop:
 Every change is checked before it's saved: only editors change scripts, verdicts and releases, an
 actor changes only their own parts and takes, only hired actors have parts, and a serial stays
 within its limits. The proved rules on the saved data are checked then too, apart from the count of
-lines to rerecord.
+lines to rerecord and the forgetting of withdrawn scenes.
 
 These are only tested: the jobs, the breaking of ties, the choice of a stand-in, the matching of
 names, the pages of `GET /serials`, the script that's shown for a released episode, that the list of
-episodes leaves none out, and that a valid script is accepted.
+episodes leaves none out, that a valid script is accepted and read as it was sent, that a fair claim
+is granted, and what hiring and dismissing do.
 
 The tests compare the server with a plain model, including its jobs, playlists and recasts, and
 compare an actor's replies with and without another serial. They also cover racing requests, crashes
