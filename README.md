@@ -121,7 +121,8 @@ Where the proofs stop:
   that another program wrote.
 - They take two names to be two characters. A name that's misspelled in a script is a second part,
   and can get a second voice.
-- They wouldn't stop a new route for editors from changing a voice or a verdict, or removing a draft.
+- They wouldn't stop a new route for editors from changing a voice or a verdict, or removing a
+  draft.
 - The proof of privacy covers the routes that are listed in src/privacy.stet, and says nothing of
   how long a reply takes. For `GET /serials`, it leaves out the cursor and which page a serial is
   on.

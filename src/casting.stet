@@ -5,7 +5,7 @@ import server/http { Request, Response, SignedIn }
 import server/verbs { Verbs }
 import ./access
 import ./cast { Cast, Refusal }
-import ./names { ActorId, Character, character_named, Speaker }
+import ./names { ActorId, Character, Speaker }
 import ./state { database, State }
 
 pub fn add_routes(edit router: http.Router<Text>) {

@@ -6,7 +6,7 @@ import server/http { Request, SignedIn }
 import server/verbs { Verbs }
 import ./access
 import ./cast { Voices }
-import ./names { ActorId, Character, character_named, Speaker }
+import ./names { ActorId, Character, Speaker }
 import ./playlist { EpisodeTakes }
 import ./script { EpisodeNumber, Line, Script }
 import ./state { by_line, database, DraftRow, State }
