@@ -84,7 +84,8 @@ pub fn claim_reply(
 ) -> PartView {
   // Not even an editor takes a part from another actor by claiming it.
   claim if succeeds {
-    state.cast_of(serial).voices.get(result.character) == caller.id
+    result.character == (old state).cast_of(serial).name_for(character)
+      and state.cast_of(serial).voices.get(result.character) == caller.id
       and ((old state).cast_of(serial).voices.get(result.character) else caller.id) == caller.id
       and keeps_other_voices(old state, state, serial, result.character)
   }
