@@ -3,7 +3,7 @@ import json
 import tasks
 import server/access_test { Customer }
 import server/request_search
-import server/scenarios { anonymous, power_loss, start, TestClient }
+import server/scenarios { anonymous, power_loss, Reply, start, TestClient }
 import server/two_worlds
 import ./clients { line, log_in, Person, script_of, sign_up, Studio }
 import ./playlist { Track }
@@ -130,6 +130,53 @@ test "a bad script is refused" {
     expect studio.editor.put(studio.episode(0), good).status() == 404
     expect studio.editor.put("/serials/none/episodes/1", good).status() == 404
     expect studio.editor.get(studio.episode(1)).status() == 404
+  })
+}
+
+// Amina plays Bibi, who has the one line of episode 1.
+fn one_line_studio() -> (Studio, Person) {
+  studio = Studio()
+  amina = studio.hire("amina")
+  _ = studio.submit(1, "l1 Bibi Hodi")
+  _ = studio.claim_part(amina, "bibi")
+  (studio, amina)
+}
+
+fn expect_bad_field(reply: Reply, field: Str) {
+  expect reply.status() == 400
+  expect reply.text_at("error") == "bad_request" and reply.text_at("field") == field
+}
+
+test "a reference that shows nothing is refused" {
+  with_server(() => {
+    (studio, amina) = one_line_studio()
+    expect_bad_field(studio.report(amina, 1, "l1 Bibi Hodi", "\u{200b}"), "reference")
+    expect amina.client.get("{studio.episode(1)}/takes/l1").int_at("takes.size") == 0
+    reply = studio.report(amina, 1, "l1 Bibi Hodi", "takes/hodi.wav")
+    expect reply.status() == 201 and reply.int_at("number") == 1
+  })
+}
+
+test "a line or a title that shows nothing is refused" {
+  with_server(() => {
+    studio = Studio()
+    (editor, good) = (studio.editor, json.encode(script_of("l1 Bibi Hodi")))
+    for text in ["\u{200b}", " \u{feff}\u{2060} ", "\u{ad}", "\u{0}"] {
+      reply = editor.put(studio.episode(2), good.replace(`"Hodi"`, json.quote(text)))
+      expect_bad_field(reply, "scenes[0].lines[0].text")
+    }
+
+    expect_bad_field(editor.put(studio.episode(2), good.replace("Siri", "\u{200b}")), "title")
+    expect_bad_field(editor.post("/serials", `{"title":"\u200b"}`), "title")
+    expect editor.get(studio.episode(2)).status() == 404
+  })
+}
+
+test "a line that shows anything is kept just as it was sent" {
+  with_server(() => {
+    (studio, short) = (Studio(), "a bibi Ho\u{200b}di, b bibi …")
+    expect studio.submit(2, short).status() == 201
+    expect studio.editor.get(studio.episode(2)).body == json.encode(script_of(short))
   })
 }
 
