@@ -68,6 +68,19 @@ fn is_line_id(text: Str) -> Bool {
     and text.bytes.all(byte => byte.is_letter() or byte.is_digit() or byte is '-' | '_')
 }
 
+// Whether the text is blank. `Str.is_blank` and `unicode.trim` only know white space.
+pub fn shows_nothing(text: Str) -> Bool {
+  for char in text.chars {
+    if not is_unseen(char) { return false }
+  }
+
+  true
+}
+
+fn is_unseen(char: Char) -> Bool {
+  char.is_space() or unicode.category(char) is :control or unicode.is_default_ignorable(char)
+}
+
 // Whether the text is one line that isn't blank, of at most this size.
 fn is_label(text: Str, max_bytes: Int) -> Bool {
   text.size <= max_bytes

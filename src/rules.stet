@@ -2,7 +2,7 @@
 // Those that are also proved have to be named in `State.rules` itself, so they return a Bool.
 import server/saved_state { Tx }
 import ./cast { Cast, Voices }
-import ./names { Character }
+import ./names { Character, shows_nothing }
 import ./playlist { Track }
 import ./release { Release }
 import ./rerecording { gives_way }
@@ -104,6 +104,30 @@ pub fn adds_only_own_takes(before: State, after: State, caller: Str) -> Bool {
         and script.line(id) == now.list[at].line
     }
   })
+}
+
+// Rows that are older than this rule may hold blank text, so it only looks at what's new. A take's
+// line and a release are copies of what's saved already, by their own rules.
+pub fn adds_no_blank_text(before: State, after: State) -> Bool {
+  after.serials.all_new_values(
+    before.serials,
+    serial => serial.title,
+    title => not shows_nothing(title),
+  )
+    and after.drafts.all_changes(before.drafts, (_, _, draft) => {
+      script = draft else return true
+      has_no_blank_text(script)
+    })
+    and after.takes.all_changes(before.takes, (_, old_row, new_row) => {
+      now = new_row else return true
+      old_count = old_row?.list.size else 0
+      every at in old_count..now.list.size { not shows_nothing(now.list[at].reference) }
+    })
+}
+
+fn has_no_blank_text(script: Script) -> Bool {
+  not shows_nothing(script.title)
+    and script.scenes.all(scene => scene.lines.all(line => not shows_nothing(line.text)))
 }
 
 pub fn releases_only_ready_drafts(before: State, after: State, now: Moment) -> Bool {

@@ -144,6 +144,22 @@ test "a take stays as it was reported, until its draft goes" {
   expect broken_rule(recorded, "ed", editor_role, state => state.remove_draft("s", 1)) == ""
 }
 
+test "no new title, line or reference is blank" {
+  for (text, broken) in [("\u{200b}.", ""), ("\u{200b}", "no new text is blank")] {
+    expect broken_by_editor(state => state.serials.put("t", Serial { title: text })) == broken
+    expect broken_by_editor(
+      state => add_draft(edit state, 2, "a juma Hodi | b juma Haya, c juma {text}")
+    ) == broken
+    expect broken_by_editor(state => {
+      state.drafts.put(("s", 1), Frozen.of(Script { ..state.draft("s", 1).value, title: text }))
+    }) == broken
+
+    var takes = Takes()
+    _ = takes.report(line("a juma Hodi"), "0", text)
+    expect broken_by_actor("0", state => state.takes.put(("s", 1, "a"), Frozen.of(takes))) == broken
+  }
+}
+
 test "the cast knows every scene" {
   rule = "the cast knows every scene"
   expect broken_by_editor(state => state.drafts.put(("s", 1), Frozen.of(script_of("a bibi Hodi"))))

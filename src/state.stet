@@ -81,6 +81,9 @@ pub State is saved_state.Stored {
     kept_own = tx.keeps_rule("a new take is pending, current and the caller's", are_own)
     proved require kept_own
 
+    kept_visible = tx.keeps_rule("no new text is blank", rules.adds_no_blank_text(before, after))
+    proved require kept_visible
+
     spares_others = rules.recasts_only_on_meeting(before, after)
     kept_others =
       tx.keeps_rule("a script only recasts parts that it brings together", spares_others)
