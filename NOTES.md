@@ -37,6 +37,8 @@
 7. A take is saved as pending, just as it was reported. After that only its verdict changes, until
    its episode is released or withdrawn.
 8. An actor can always report a take of a line of theirs that still needs recording.
+9. No new title, line or reference is blank. A text is blank if it holds nothing but white space,
+   control characters and the invisible marks that a speaker's name ignores.
 
 ## Other rules
 - Anyone may sign up, and sees nothing until an editor hires their account by name. Accounts can't
@@ -50,6 +52,10 @@
   or `..` that's set off by a backslash or a semicolon.
 - A line keeps its takes as long as it keeps its id, even if it moves. Its wording is its speaker,
   its language and its exact text.
+- A title, a line's text or a reference is stored exactly as it's sent, or gets 400 if it's blank.
+- Blank text that's already saved stays, and such a line can be recorded as it's worded. Its script
+  can only be submitted again once it's mended. A take's invisible text that isn't the script's gets
+  409 `wording_changed`, like any other wording.
 - A take of an old wording or by a former actor is kept but doesn't count. It counts again if that
   wording and actor return.
 - Accepting a take sends the line's earlier accepted take back to pending.

@@ -88,6 +88,9 @@ Of the saved data, for every route, including any that's added later:
 - A new take is pending, and is the caller's reading of their own line as it's now worded. After
   that only its verdict changes, and it's only removed along with its draft. A line never has two
   accepted takes.
+- No new serial or script has a blank title, no new script has a blank line, and no new take has a
+  blank reference. Which characters count as blank is only tested, on each one in Unicode. A release
+  may still copy blank text that's older than this rule.
 
 Of today's routes:
 

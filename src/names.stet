@@ -84,7 +84,7 @@ fn is_unseen(char: Char) -> Bool {
 // Whether the text is one line that isn't blank, of at most this size.
 fn is_label(text: Str, max_bytes: Int) -> Bool {
   text.size <= max_bytes
-    and not unicode.trim(text).is_empty()
+    and not shows_nothing(text)
     and not text.char_list().any(char => char.is_unsafe_to_print())
 }
 

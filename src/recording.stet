@@ -1,13 +1,14 @@
 // The routes for reporting and judging takes.
 import error
 import json { Json }
+import unicode
 import server/http { Created, Reply, Request, Response, SignedIn, Staff }
 import server/verbs { Verbs }
 import ./access
 import ./cast { Cast, Voices }
-import ./names { ActorId, Reference }
+import ./names { ActorId, Language, LineId, Reference, Speaker }
 import ./rerecording { is_recorded }
-import ./script { EpisodeNumber, Line, SentLine }
+import ./script { EpisodeNumber, Line }
 import ./state { database, State }
 import ./takes { is_judged, is_reported, Takes, Verdict }
 
@@ -42,8 +43,21 @@ fn find_line(state: State, serial: Str, episode: Int, id: Str) -> Line {
   error.found(state.draft(serial, episode).line(id))
 }
 
+// This allows more than a new script does, since an old line that shows nothing can still be
+// recorded. A take is only saved if its text is the script's.
+type ReportedWords = Text
+  where it.size <= 2_000 and not unicode.trim(it).is_empty(),
+    "must be 1 to 2,000 bytes, and not blank"
+
+pub data ReportedLine is Json {
+  id: LineId,
+  speaker: Speaker,
+  language: Language,
+  text: ReportedWords,
+}
+
 // The actor sends back the line that they read, since an editor may have changed it meanwhile.
-pub data NewTake is Json { line: SentLine, reference: Reference }
+pub data NewTake is Json { line: ReportedLine, reference: Reference }
 
 fn report(
   caller: SignedIn<Text>,
@@ -89,7 +103,7 @@ pub fn report_reply(
   view(state.takes_of(serial, episode, line.id), position, line, state.cast_of(serial).voices)
 }
 
-fn line_read(cast: Cast, sent: SentLine) -> Line {
+fn line_read(cast: Cast, sent: ReportedLine) -> Line {
   Line {
     id: sent.id,
     speaker: cast.name_for(sent.speaker),

@@ -116,18 +116,13 @@ pub fn adds_no_blank_text(before: State, after: State) -> Bool {
   )
     and after.drafts.all_changes(before.drafts, (_, _, draft) => {
       script = draft else return true
-      has_no_blank_text(script)
+      script.has_no_blank_text()
     })
     and after.takes.all_changes(before.takes, (_, old_row, new_row) => {
       now = new_row else return true
       old_count = old_row?.list.size else 0
       every at in old_count..now.list.size { not shows_nothing(now.list[at].reference) }
     })
-}
-
-fn has_no_blank_text(script: Script) -> Bool {
-  not shows_nothing(script.title)
-    and script.scenes.all(scene => scene.lines.all(line => not shows_nothing(line.text)))
 }
 
 pub fn releases_only_ready_drafts(before: State, after: State, now: Moment) -> Bool {

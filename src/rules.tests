@@ -160,6 +160,17 @@ test "no new title, line or reference is blank" {
   }
 }
 
+test "a blank reference that's already saved blocks neither a verdict nor another take" {
+  var before = in_production()
+  record(edit before, 1, "a juma Hodi", "\u{200b}")
+  var takes = copy before.takes_of("s", 1, "a").value
+  takes.judge(0, :rejected)
+  _ = takes.report(line("a juma Hodi"), "0", "2.wav")
+  expect broken_rule(before, "0", editor_role, state => {
+    state.takes.put(("s", 1, "a"), Frozen.of(takes))
+  }) == ""
+}
+
 test "the cast knows every scene" {
   rule = "the cast knows every scene"
   expect broken_by_editor(state => state.drafts.put(("s", 1), Frozen.of(script_of("a bibi Hodi"))))

@@ -1,8 +1,7 @@
 // An episode's script, and how one is read from what an editor sends.
 import json { Json }
-import unicode
 import ./cast { Ensemble }
-import ./names { Character, character_named, Language, LineId, Speaker, Title }
+import ./names { Character, character_named, Language, LineId, shows_nothing, Speaker, Title }
 
 pub const max_lines = 1_000
 pub const max_characters = 100
@@ -33,6 +32,11 @@ pub fn Script.line(self, id: Str) -> Line? {
   none
 }
 
+pub fn Script.has_no_blank_text(self) -> Bool {
+  not shows_nothing(@title)
+    and @scenes.all(scene => scene.lines.all(line => not shows_nothing(line.text)))
+}
+
 // Who speaks in each scene.
 pub fn Script.ensembles(self) -> List<Ensemble> {
   claim result.size == @scenes.size
@@ -59,8 +63,7 @@ fn Scene.speakers(self) -> Ensemble {
 }
 
 type Words = Text
-  where it.size <= 2_000 and not unicode.trim(it).is_empty(),
-    "must be 1 to 2,000 bytes, and not blank"
+  where it.size <= 2_000 and not shows_nothing(it), "must be 1 to 2,000 bytes, and not blank"
 
 pub data SentLine is Json { id: LineId, speaker: Speaker, language: Language, text: Words }
 
@@ -70,13 +73,24 @@ pub data SentScene is Json { lines: SentLines }
 type SentScenes = List<SentScene> where not it.is_empty(), "can't be empty"
 pub data SentScript is Json { title: Title, scenes: SentScenes }
 
+// Only a script that's already saved may have blank text.
+pub type NewScript = Script where it.has_no_blank_text()
+
 pub type ScriptError = too_many_lines | too_many_characters | repeated_line_id
 
 fn SentLine.to_line(self) -> Line {
+  claim not shows_nothing(result.text)
+
   Line { id: @id, speaker: character_named(@speaker), language: @language, text: @text }
 }
 
-pub fn SentScript.to_script(self) -> Script {
+fn SentScene.to_scene(self) -> Scene {
+  claim every line in result.lines { not shows_nothing(line.text) }
+
+  Scene { lines: @lines.map(line => line.to_line()) }
+}
+
+pub fn SentScript.to_script(self) -> NewScript {
   // Takes are kept by line id, so two lines with one id would share them.
   claim if succeeds {
     result.scenes.flat_map(scene => scene.lines).all_distinct(line => line.id)
@@ -84,8 +98,9 @@ pub fn SentScript.to_script(self) -> Script {
 
   if @scenes.sum(scene => scene.lines.size) > max_lines { fail ScriptError.too_many_lines }
 
-  scenes = @scenes.map(scene => Scene { lines: scene.lines.map(line => line.to_line()) })
+  scenes = @scenes.map(scene => scene.to_scene())
   script = Script { title: @title, scenes }
+  prove script.has_no_blank_text()  // So no request fails NewScript's guard.
   var ids = Set<Text>(), speakers = Set<Character>()
   for line in script.lines() {
     if not ids.add(line.id) { fail ScriptError.repeated_line_id }

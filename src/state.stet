@@ -3,7 +3,7 @@ import error
 import server/saved_state { Tx }
 import server/store
 import ./cast { Cast, Ensemble, Voices }
-import ./names { ActorId, Character, Language, Title }
+import ./names { ActorId, Character, Language }
 import ./playlist { EpisodeTakes }
 import ./release { Release }
 import ./rules
@@ -15,7 +15,8 @@ pub const actor_role = 0
 pub const editor_role = 1
 pub const admin_role = 2
 
-pub data Serial { title: Title }
+// An old serial's title may be blank, so as a `Title` it wouldn't load.
+pub data Serial { title: Text }
 
 // Someone who is hired for a serial.
 pub data Actor { name: Text, languages: List<Language> }
