@@ -1,26 +1,9 @@
 # Notes
 
 ## Open questions
-- **Should a voice that listeners know be protected from recasting?** The brief says to recast the
-  part that needs less rerecording, and a released episode can't be rerecorded. So only takes in
-  unreleased episodes count, and released lines just break a tie. A long-running character with
-  nothing recorded ahead therefore gives way to a newcomer with one take, even one that no editor
-  has heard. The alternative is to count released lines too.
-- **Who gets a recast part?** The brief doesn't say. The service picks another of the serial's
-  actors, or leaves the part open to claim if none suits.
-- **What if three or more of one actor's parts meet?** The brief only covers two. Parts are kept in
-  order of most rerecording, and one is recast only if it meets a part that was kept. That follows
-  the brief for each pair, but isn't always the smallest total: a part with 3 recorded lines
-  displaces two that have 2 each.
-- **Should an old meeting keep two parts apart for good?** It does, even if they only met in a
-  released episode. The alternative is to count just unreleased scenes, which needs fewer actors but
-  brings more recasts.
 - **What should happen when a password leaks?** Nobody can change one, and a new `ADMIN_PASSWORD` is
   ignored. An actor can be dismissed and an editor removed, but an admin can't, even by another
   admin. The alternative is a route that changes the password and ends the account's sessions.
-- **Are hired actors trusted not to flood the service?** Their requests have no rate limit, and each
-  claim rewrites the serial's whole cast, which is 6 MB at the largest. The alternative is a limit
-  for each actor.
 
 ## Rules that must always hold
 1. No actor plays two characters in the same scene. A meeting in a released episode keeps them apart
@@ -61,8 +44,12 @@
 - Accepting a take sends the line's earlier accepted take back to pending.
 - Reporting the same take again returns the first, unless that was rejected.
 - A part's rerecording is its unreleased lines that have an accepted or pending take, leaving out
-  those that the new script rewords. On a tie, the actor keeps the part heard in more released
-  episodes, then the one with more unreleased lines, then the one that speaks first.
+  those that the new script rewords. Released lines don't count, and only break a tie: the actor
+  keeps the part heard in more released episodes, then the one with more unreleased lines, then the
+  one that speaks first.
+- Three or more parts that meet are settled pair by pair, even where that isn't the smallest total.
+  They're kept in order of most rerecording, and one is recast only if it meets one that was kept.
+- The service picks a recast part's stand-in without asking them, or leaves it open if none suits.
 - A stand-in speaks every language of the part's unreleased lines, and plays nobody that it meets.
   The one heard most in the part comes first, then the one with the fewest parts, then by name. An
   actor's languages don't limit what they claim for themselves.
@@ -77,3 +64,4 @@
   its wording.
 - A serial has at most 200 actors, 100 unreleased episodes, and 100,000 appearances of a character
   in a scene, which is about ten years at 25 a day.
+- Hired actors have no rate limit, since an editor can dismiss one.
