@@ -1,9 +1,9 @@
 # Notes
 
 ## Open questions
-- **What should happen when a password leaks?** Nobody can change one, and a new `ADMIN_PASSWORD` is
-  ignored. An actor can be dismissed and an editor removed, but an admin can't, even by another
-  admin. The alternative is a route that changes the password and ends the account's sessions.
+- **Should blank text that's already saved hold up a release?** It doesn't: an old take with a blank
+  reference can still be accepted and released, as can an old script with a blank title or line. An
+  editor can reject the take or mend the script first. The alternative is not to count such a take.
 
 ## Rules that must always hold
 1. No actor plays two characters in the same scene. A meeting in a released episode keeps them apart
@@ -22,10 +22,15 @@
 8. An actor can always report a take of a line of theirs that still needs recording.
 9. No new title, line or reference is blank. A text is blank if it holds nothing but white space,
    control characters and the invisible marks that a speaker's name ignores.
+10. Only an account's holder, with its password, or an admin changes that password. Afterwards
+    neither the replaced password nor an earlier token gets in, even after a restart.
+11. A change of password changes nothing in any serial, and tells the caller nothing of one.
 
 ## Other rules
 - Anyone may sign up, and sees nothing until an editor hires their account by name. Accounts can't
   be renamed or deleted.
+- An account keeps its id and role when its password changes. A new password has to be one that
+  `POST /join` would take for that name. A refusal changes no password and ends no session.
 - A character has one actor across all of a serial's unreleased episodes, so a recast reaches them
   all. A character who is written out and comes back still has their actor. Meanwhile the part isn't
   listed, and can't be opened.
