@@ -31,6 +31,8 @@
   be renamed or deleted.
 - An account keeps its id and role when its password changes. A new password has to be one that
   `POST /join` would take for that name. A refusal changes no password and ends no session.
+- Wrong guesses at an old password are slowed after five, as at login. After ten, the account gets
+  one try every 30 seconds, and any other gets 429.
 - A character has one actor across all of a serial's unreleased episodes, so a recast reaches them
   all. A character who is written out and comes back still has their actor. Meanwhile the part isn't
   listed, and can't be opened.

@@ -12,8 +12,8 @@ rules, and the choices made where SPEC.md is silent.
     ADMIN_NAME=admin ADMIN_PASSWORD='a long password' tmp/main
 
 It listens on `HOST` and `PORT` (127.0.0.1:8080), and keeps its data in the folder `DATA` (data/).
-The admin is the first editor, and keeps the password that they were first given. In another shell,
-take one episode from script to release:
+The admin is the first editor. `ADMIN_PASSWORD` is only their first password, so a restart never
+resets it. In another shell, take one episode from script to release:
 
 ```sh
 call() { curl -s -X "$2" "127.0.0.1:8080$3" -H "Authorization: Bearer $1" ${4:+--json "$4"}; echo; }
@@ -41,6 +41,7 @@ call "$amina" GET "$serial/episodes/1/playlist"
 |-|-|-|
 | `POST /join`, `POST /login` | anyone | Takes `{name, password}`, and returns an `id` and a bearer `token` |
 | `POST /logout` | signed in | Ends the session |
+| `POST /password` | signed in | Takes `{old_password, new_password}`, ends the account's sessions, and replies as a login does |
 | `PUT`, `DELETE /editors/:name` | admin | Appoints or removes an editor |
 | `POST /serials` | editor | Starts a serial, from `{title}` |
 | `GET /serials` | signed in | Lists those that the caller may see. Pass a page's `next` as `?from=` |

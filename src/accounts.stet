@@ -1,6 +1,9 @@
-// Signing up, logging in and appointing editors. An account is never deleted, since released
-// episodes credit it.
+// Signing up, logging in, changing passwords and appointing editors. An account is never deleted,
+// since released episodes credit it.
 import error
+import json { Json }
+import unicode
+import server/account
 import server/http { Anyone, NoLimit, Request, Response, SignedIn, Staff }
 import server/members
 import server/verbs { Verbs }
@@ -15,6 +18,7 @@ pub fn add_routes(edit router: http.Router<Text>) {
   router.with(members.slow, group => {
     group.write("POST /join", join)
     group.write("POST /login", log_in)
+    group.write("POST /password", change_password)
   })
 }
 
@@ -29,6 +33,29 @@ fn log_in(_: Anyone<NoLimit>, request: Request) -> Response {
 
 fn log_out(caller: SignedIn<Text>, request: Request) -> Response {
   members.log_out(request, caller, database)
+}
+
+// A new password is read as text, since an `account.Password` can't be compared with a name.
+data PasswordChange is Json { old_password: account.Password, new_password: Text }
+
+fn change_password(caller: SignedIn<Text>, request: Request, sent: PasswordChange) -> Response {
+  new_password = account.Password(sent.new_password)
+  members.new_password(request, caller, sent.old_password, new_password, database, (_, member) => {
+    check_differs_from_name(sent.new_password, member.name)
+    member.to_response()
+  })
+}
+
+// server/members applies its other rules to every new password, but this one only at sign-up.
+fn check_differs_from_name(password: Str, name: Str) {
+  if without_case(password) == without_case(name) {
+    fail error.bad_request("the password can't be the account's name", code: "bad_password")
+  }
+}
+
+// Unlike `unicode.name_key`, sign-up takes the Turkish İ and ı for an i.
+fn without_case(text: Str) -> Text {
+  unicode.upper(unicode.lower_simple(unicode.nfc(unicode.trim(text))))
 }
 
 fn appoint_editor(caller: Staff<Text>, request: Request, name: Str) -> Response {

@@ -15,6 +15,10 @@ pub fn sign_up(name: Str) -> Person { sign_in_by("/join", name) }
 
 pub fn log_in(name: Str) -> Person { sign_in_by("/login", name) }
 
+pub fn change_password(client: TestClient, from: Str, to: Str) -> Reply {
+  client.post("/password", json.object().put("old_password", from).put("new_password", to).finish())
+}
+
 // An editor at work on one serial, which is at `path`.
 pub data Studio { editor: TestClient, path: Text }
 
@@ -94,4 +98,13 @@ pub fn Studio.heard(self, episode: Int) -> Text {
 
 pub fn Studio.release(self, episode: Int) -> Reply {
   @editor.post("{@episode(episode)}/release", "")
+}
+
+// Amina plays Bibi, who has the one line of episode 1.
+pub fn one_line_studio() -> (Studio, Person) {
+  studio = Studio()
+  amina = studio.hire("amina")
+  _ = studio.submit(1, "l1 Bibi Hodi")
+  _ = studio.claim_part(amina, "bibi")
+  (studio, amina)
 }

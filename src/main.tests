@@ -5,7 +5,9 @@ import server/access_test { Customer }
 import server/request_search
 import server/scenarios { anonymous, power_loss, Reply, start, TestClient }
 import server/two_worlds
-import ./clients { line, log_in, Person, script_of, sign_up, Studio }
+import ./clients {
+  change_password, line, log_in, one_line_studio, Person, script_of, sign_up, Studio,
+}
 import ./playlist { Track }
 import ./recasting { Recast }
 import ./rehearsal
@@ -131,15 +133,6 @@ test "a bad script is refused" {
     expect studio.editor.put("/serials/none/episodes/1", good).status() == 404
     expect studio.editor.get(studio.episode(1)).status() == 404
   })
-}
-
-// Amina plays Bibi, who has the one line of episode 1.
-fn one_line_studio() -> (Studio, Person) {
-  studio = Studio()
-  amina = studio.hire("amina")
-  _ = studio.submit(1, "l1 Bibi Hodi")
-  _ = studio.claim_part(amina, "bibi")
-  (studio, amina)
 }
 
 fn expect_bad_field(reply: Reply, field: Str) {
@@ -616,7 +609,8 @@ test "whatever fails, a script is saved with its recast, and what was acknowledg
 // each route by themselves.
 fn set_up_customer(name: Str) -> Customer {
   studio = Studio("{name}'s serial")
-  (lead, spare) = (studio.hire(name), studio.hire("{name}spare"))
+  _ = change_password(studio.hire(name).client, "{name} password", "{name} password")
+  (lead, spare) = (log_in(name), studio.hire("{name}spare"))
   (hero, extra) = ("{name}hero", "{name}extra")
   _ = studio.submit(1, "a {hero} {name}Hodi")
   _ = studio.submit(2, "a {hero} {name}Kesho | b {extra} {name}Haya")
