@@ -42,6 +42,7 @@ call "$amina" GET "$serial/episodes/1/playlist"
 | `POST /join`, `POST /login` | anyone | Takes `{name, password}`, and returns an `id` and a bearer `token` |
 | `POST /logout` | signed in | Ends the session |
 | `POST /password` | signed in | Takes `{old_password, new_password}`, ends the account's sessions, and replies as a login does |
+| `PUT /accounts/:name/password` | admin | Sets an actor's or editor's password, from `{password}`, and ends their sessions |
 | `PUT`, `DELETE /editors/:name` | admin | Appoints or removes an editor |
 | `POST /serials` | editor | Starts a serial, from `{title}` |
 | `GET /serials` | signed in | Lists those that the caller may see. Pass a page's `next` as `?from=` |

@@ -6,5 +6,6 @@ limits src/main.stet
   may read $BACKUP_SENT
   // `including` lets an operator link a subfolder to another disk, which they name in MORE_DATA.
   may edit ($DATA or data) including $MORE_DATA
+  only src/accounts may use members.new_password, members.set_password
   // The proofs in State.rules leave out any change that calls this.
   nobody may use saved_state.Tx.skip_proof

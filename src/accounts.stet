@@ -19,6 +19,7 @@ pub fn add_routes(edit router: http.Router<Text>) {
     group.write("POST /join", join)
     group.write("POST /login", log_in)
     group.write("POST /password", change_password)
+    group.write("PUT /accounts/:name/password", reset_password)
   })
 }
 
@@ -43,6 +44,35 @@ fn change_password(caller: SignedIn<Text>, request: Request, sent: PasswordChang
   members.new_password(request, caller, sent.old_password, new_password, database, (_, member) => {
     check_differs_from_name(sent.new_password, member.name)
     member.to_response()
+  })
+}
+
+data PasswordReset is Json { password: Text }
+
+// The body is read last, so that an editor gets 403 whatever they send.
+fn reset_password(
+  caller: Staff<Text>,
+  request: Request,
+  name: Str,
+  sent: http.Later<PasswordReset>,
+) -> Response {
+  // `as_staff` alone would let an editor take over an actor's account.
+  claim if caller.role < 2 { members.set_password never called }
+
+  if caller.role < admin_role {
+    fail error.forbidden("only an admin sets someone's password")
+  }
+
+  // `by_name` would miss a name that looks like an email address.
+  member = error.found(database.members().any_by_name(name))
+  if member.role >= admin_role { fail error.forbidden("an admin changes their own password") }
+
+  password = sent.read().password
+  check_differs_from_name(password, member.name)
+  hash = members.hash_password(password, database)
+  database.write(request, caller, (_, tx) => {
+    members.set_password(edit tx, member.id, hash, members.as_staff(caller), database)
+    http.empty(204)
   })
 }
 

@@ -19,6 +19,11 @@ pub fn change_password(client: TestClient, from: Str, to: Str) -> Reply {
   client.post("/password", json.object().put("old_password", from).put("new_password", to).finish())
 }
 
+pub fn reset_password(client: TestClient, name: Str, password: Str) -> Reply {
+  body = json.object().put("password", password).finish()
+  client.put("/accounts/{name.percent_encode()}/password", body)
+}
+
 // An editor at work on one serial, which is at `path`.
 pub data Studio { editor: TestClient, path: Text }
 

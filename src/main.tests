@@ -6,7 +6,8 @@ import server/request_search
 import server/scenarios { anonymous, power_loss, Reply, start, TestClient }
 import server/two_worlds
 import ./clients {
-  change_password, line, log_in, one_line_studio, Person, script_of, sign_up, Studio,
+  change_password, line, log_in, one_line_studio, Person, reset_password, script_of, sign_up,
+  Studio,
 }
 import ./playlist { Track }
 import ./recasting { Recast }
@@ -610,6 +611,7 @@ test "whatever fails, a script is saved with its recast, and what was acknowledg
 fn set_up_customer(name: Str) -> Customer {
   studio = Studio("{name}'s serial")
   _ = change_password(studio.hire(name).client, "{name} password", "{name} password")
+  _ = reset_password(studio.editor, name, "{name} password")
   (lead, spare) = (log_in(name), studio.hire("{name}spare"))
   (hero, extra) = ("{name}hero", "{name}extra")
   _ = studio.submit(1, "a {hero} {name}Hodi")
@@ -624,6 +626,7 @@ fn set_up_customer(name: Str) -> Customer {
     staff: [studio.editor],
     staff_only: [
       "/editors/:name",
+      "/accounts/:name/password",
       "POST /serials",
       "POST /serials/:serial/actors",
       "DELETE /serials/:serial/actors/:actor",

@@ -2,9 +2,12 @@
 import json
 import tasks
 import server/scenarios {
-  anonymous, as_user, checkpoint, power_loss, Reply, start, TestClient, wait,
+  StoredRow, anonymous, as_user, checkpoint, power_loss, Reply, start, TestClient, stored_rows,
+  wait,
 }
-import ./clients { change_password, log_in, one_line_studio, Person, sign_up, Studio }
+import ./clients {
+  change_password, log_in, one_line_studio, Person, reset_password, sign_up, Studio,
+}
 import ./main
 
 with scenarios
@@ -78,7 +81,23 @@ test "a new password is refused if signing up with it would be" {
       expect anonymous().post("/join", login).status() == 400
       client = sign_up(name).client
       expect change_password(client, "{name} password", password).status() == 400
+      expect reset_password(log_in("admin").client, name, password).status() == 400
       expect token_status(client) == 200 and try_login(name, "{name} password").status() == 200
+    }
+  })
+}
+
+test "an odd password that signing up takes is accepted too" {
+  with_server(() => {
+    admin = log_in("admin").client
+    for i, password in ["ũũũũũũũũ", "x".repeat(4_096), " with\u{0}a nul ", "Wanjiku\u{303}'s"] {
+      name = "actor{i}"
+      login = json.object().put("name", name).put("password", password).finish()
+      client = as_user(name).with_login(anonymous().post("/join", login))
+      expect change_password(client, password, password).status() == 200
+      expect try_login(name, password).status() == 200
+      expect reset_password(admin, name, password).status() == 204
+      expect try_login(name, password).status() == 200
     }
   })
 }
@@ -131,5 +150,134 @@ test "the admin's new password outlasts a restart with the first ADMIN_PASSWORD"
     expect try_login("admin", "admin password").status() == 401 and token_status(admin) == 401
     renewed = as_user("admin").with_login(try_login("admin", another))
     expect renewed.put("/editors/baraka", "").status() == 204
+  })
+}
+
+test "the admin sets the password of an actor or an editor, who keeps their parts and role" {
+  with_server(() => {
+    (studio, amina) = one_line_studio()
+    admin = studio.editor
+    for person in [amina, appoint("baraka"), sign_up("juma@example.com")] {
+      name = person.client.name
+      expect reset_password(admin, name, another).status() == 204
+      expect token_status(person.client) == 401
+      expect try_login(name, "{name} password").status() == 401
+      expect try_login(name, another).text_at("id") == person.id
+    }
+
+    expect studio.actor_of("bibi") == amina.id
+    baraka = as_user("baraka").with_login(try_login("baraka", another))
+    expect baraka.post("/serials", `{"title":"Siri"}`).status() == 201
+  })
+}
+
+test "only an admin sets a password, and never an admin's" {
+  with_server(() => {
+    (admin, amina) = (log_in("admin").client, sign_up("amina").client)
+    baraka = appoint("baraka").client
+    for name in ["amina", "baraka", "admin", "nobody"] {
+      expect reset_password(anonymous(), name, another).status() == 401
+      for caller in [amina, baraka] {
+        refusal = reset_password(caller, name, another)
+        expect refusal.status() == 403
+          and refusal.body == reset_password(caller, "nobody", "abc").body
+        expect caller.put("/accounts/{name}/password", "").status() == 403
+      }
+    }
+
+    expect reset_password(admin, "nobody", another).status() == 404
+    for name in ["admin", "ADMIN"] { expect reset_password(admin, name, another).status() == 403 }
+    for client in [admin, amina, baraka] {
+      expect token_status(client) == 200
+      expect try_login(client.name, "{client.name} password").status() == 200
+    }
+  })
+}
+
+test "a new ADMIN_NAME starts a second admin, and neither can shut out the other" {
+  with_server(() => {
+    first = log_in("admin").client
+    power_loss()
+    start(["ADMIN_NAME=deputy", "ADMIN_PASSWORD=deputy password"])
+    for (caller, other) in [(first, "deputy"), (log_in("deputy").client, "admin")] {
+      expect reset_password(caller, "nobody", another).status() == 404
+      expect reset_password(caller, other, another).status() == 403
+      expect caller.delete("/editors/{other}").status() == 403
+    }
+  })
+}
+
+test "a thief who races the admin's reset is left with no way in" {
+  with_server(() => {
+    (admin, thief) = (log_in("admin").client, sign_up("amina").client)
+    replies = simulate(only: [], () => tasks.map_index(3, i => match i {
+      0 => reset_password(admin, "amina", another)
+      1 => try_login("amina", "amina password")
+      else => change_password(thief, "amina password", "the thief's own")
+    }))
+
+    expect replies[0].status() == 204 and token_status(thief) == 401
+    for reply in replies.filter(one => one.status() == 200) {
+      expect token_status(as_user("thief").with_login(reply)) == 401
+    }
+
+    expect ["amina password", "the thief's own", another].map(
+      one => try_login("amina", one).status()
+    ) == [401, 401, 200]
+  })
+}
+
+test "a reset that's retried under its idempotency key doesn't undo a later change" {
+  with_server(() => {
+    admin = log_in("admin").client.with_header("idempotency-key", "k")
+    _ = sign_up("amina")
+    expect reset_password(admin, "amina", another).status() == 204
+    amina = as_user("amina").with_login(try_login("amina", another))
+    expect change_password(amina, another, "her own choice").status() == 200
+    expect reset_password(admin, "amina", another).text_at("error") == "already_done"
+    expect try_login("amina", "her own choice").status() == 200
+  })
+}
+
+test "whatever fails, a password and its sessions go together, and an acknowledged change is kept" {
+  with_server(() => {
+    admin = log_in("admin").client
+    people = [sign_up("amina").client, sign_up("baraka").client]
+    replies = simulate(() => tasks.map_index(2, i => {
+      if i == 0 {
+        change_password(people[0], "amina password", another)
+      } else {
+        reset_password(admin, "baraka", another)
+      }
+    }))
+
+    for i, client in people {
+      is_changed = try_login(client.name, another).status() == 200
+      if replies[i].end is :status(200 | 204) { expect is_changed }
+      old_status = if is_changed { 401 } else { 200 }
+      expect try_login(client.name, "{client.name} password").status() == old_status
+      expect token_status(client) == old_status
+    }
+  })
+}
+
+// The library's own tables, which hold the accounts, begin with "kit_".
+fn serial_rows() -> List<StoredRow> {
+  stored_rows().filter(row => not row.table.starts_with("kit_"))
+}
+
+test "a new password changes no row of any serial" {
+  with_server(() => {
+    (studio, amina) = one_line_studio()
+    _ = studio.submit(2, "l1 Bibi Hodi")
+    for episode in 1..=2 { studio.record(amina, episode, "l1 Bibi Hodi") }
+    _ = studio.release(1)
+    before = serial_rows()
+    expect Set.of(before.map(row => row.table)).size == 6
+
+    expect change_password(amina.client, "amina password", another).status() == 200
+    expect serial_rows() == before
+    expect reset_password(studio.editor, "amina", "yet another one").status() == 204
+    expect serial_rows() == before
   })
 }
