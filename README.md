@@ -35,6 +35,19 @@ call "$editor" POST "$serial/episodes/1/release"
 call "$amina" GET "$serial/episodes/1/playlist"
 ```
 
+### If a password leaks
+
+Its holder replaces it with `POST /password`. If an actor or editor has forgotten theirs, or a thief
+changed it first, an admin sets another with `PUT /accounts/:name/password`. Both take JSON. The
+admin can then sign in as that person, until they change it themselves.
+
+An admin can't be removed, and nobody else can set their password, not even another admin. If the
+first is lost, start another by restarting on the same data with a name that no account has:
+
+    ADMIN_NAME=admin2 ADMIN_PASSWORD='another long one' tmp/main
+
+That doesn't shut out whoever holds the first admin's password.
+
 ## Routes
 
 | Route | Who | What it does |
@@ -115,6 +128,7 @@ Of today's routes:
 - Under `/serials/:serial`, the twelve routes that actors may call give someone who isn't hired the
   same 404, whatever the serial holds and whether or not it exists. What they give anyone else
   doesn't depend on any other serial. `GET /serials` lists no serial that an actor isn't hired for.
+- `PUT /accounts/:name/password` sets no password unless its caller is an admin.
 
 Where the proofs stop:
 
@@ -142,7 +156,9 @@ lines to rerecord and the forgetting of withdrawn scenes.
 These are only tested: the jobs, the breaking of ties, the choice of a stand-in, the matching of
 names, the pages of `GET /serials`, the script that's shown for a released episode, that the list of
 episodes leaves none out, that a valid script is accepted and read as it was sent, that a fair claim
-is granted, and what hiring and dismissing do.
+is granted, and what hiring and dismissing do. So is the rest of replacing a password, most of
+which the accounts library does: that its holder needs the old one, which new ones are refused, that
+the old password and tokens stop working, and that no serial is changed or shown.
 
 The tests compare the server with a plain model, including its jobs, playlists and recasts, and
 compare an actor's replies with and without another serial. They also cover racing requests, crashes
