@@ -1,9 +1,9 @@
 # Notes
 
 ## Open questions
-- **Should blank text that's already saved hold up a release?** It doesn't: an old take with a blank
-  reference can still be accepted and released, as can an old script with a blank title or line. An
-  editor can reject the take or mend the script first. The alternative is not to count such a take.
+- **Should an editor be able to lock or assign a part that's written out?** Both get 404, as opening
+  it does, since the ticket only makes an exception for unlocking. So a part can't be protected
+  while it's away, and may be recast by the very script that brings it back. A preview shows that.
 
 ## Rules that must always hold
 1. No actor plays two characters in the same scene. A meeting in a released episode keeps them apart
@@ -14,9 +14,10 @@
 4. An episode is ready, and can be released, only when every line has exactly one accepted take of
    its current wording.
 5. A new script takes a part from its actor only if it meets another part that they keep, and that
-   one would need at least as much rerecording.
-6. Only editors change scripts, judge takes and release. An actor learns nothing of a serial that
-   they weren't hired for, and records only their own parts.
+   one is locked or would need at least as much rerecording.
+6. Only editors change or preview scripts, lock, unlock and assign parts, judge takes and release.
+   An actor learns nothing of a serial that they weren't hired for, and records only their own
+   parts.
 7. A take is saved as pending, just as it was reported. After that only its verdict changes, until
    its episode is released or withdrawn.
 8. An actor can always report a take of a line of theirs that still needs recording.
@@ -25,6 +26,8 @@
 10. Only an account's holder, with its password, or an admin changes that password. Afterwards
     neither the replaced password nor an earlier token gets in, even after a restart.
 11. A change of password changes nothing in any serial, and tells the caller nothing of one.
+12. A locked part keeps its actor until an editor unlocks it or dismisses that actor.
+13. A preview changes nothing, and says just what submitting that script would do.
 
 ## Other rules
 - Anyone may sign up, and sees nothing until an editor hires their account by name. Accounts can't
@@ -34,8 +37,9 @@
 - Wrong guesses at an old password are slowed after five, as at login. After ten, the account gets
   one try every 30 seconds, and any other gets 429.
 - A character has one actor across all of a serial's unreleased episodes, so a recast reaches them
-  all. A character who is written out and comes back still has their actor. Meanwhile the part isn't
-  listed, and can't be opened.
+  all. A character who is written out and comes back still has their actor, and any lock.
+  Meanwhile the part isn't listed, and can't be opened, locked or assigned. It can be unlocked for
+  as long as it has an actor.
 - Characters meet if both speak in one scene. A narrator is a character like any other.
 - Speakers' names are stored in lower case. Spacing, invisible marks and the style of an apostrophe
   don't make a different character. A name has to fit in a path, so it can't have a slash, or a `.`
@@ -46,6 +50,8 @@
 - Blank text that's already saved stays, and such a line can be recorded as it's worded. Its script
   can only be submitted again once it's mended. A take's invisible text that isn't the script's gets
   409 `wording_changed`, like any other wording.
+- Blank text that's already saved doesn't hold up a release. An old take with a blank reference can
+  be accepted and released, as can an old script with a blank title or line.
 - A take of an old wording or by a former actor is kept but doesn't count. It counts again if that
   wording and actor return.
 - Accepting a take sends the line's earlier accepted take back to pending.
@@ -55,13 +61,25 @@
   keeps the part heard in more released episodes, then the one with more unreleased lines, then the
   one that speaks first.
 - Three or more parts that meet are settled pair by pair, even where that isn't the smallest total.
-  They're kept in order of most rerecording, and one is recast only if it meets one that was kept.
+  Locked parts are kept first, and then the rest, each in order of most rerecording. One is recast
+  only if it meets one that was kept.
+- A script that puts two locked parts of one actor in a scene gets 409 `locked_parts_meet`, which
+  names one such pair. Every other refusal comes first, apart from the serial's limits.
+- An open part can't be locked, and a locked one can't be opened or assigned to someone else.
+  Dismissing an actor opens and unlocks all their parts.
+- An editor may assign a part to any of the serial's actors who plays nobody that it meets, whatever
+  their languages. That locks nothing and moves no other part. Its lost lines are the part's
+  rerecording, or none if it was open or stays with its actor.
+- `no_longer_ready` lists, in rising order, the unreleased episodes that were ready before a script
+  or an assignment and aren't after it. That may include the script's own.
+- A preview reserves nothing, so a change that comes after it can alter what the script does. It
+  leaves its `idempotency-key` unused.
 - The service picks a recast part's stand-in without asking them, or leaves it open if none suits.
 - A stand-in speaks every language of the part's unreleased lines, and plays nobody that it meets.
   The one heard most in the part comes first, then the one with the fewest parts, then by name. An
   actor's languages don't limit what they claim for themselves.
-- Withdrawing or correcting a script doesn't undo its recast. An editor can open the part for its
-  former actor to claim.
+- Withdrawing or correcting a script doesn't undo its recast. An editor can assign the part to its
+  former actor.
 - Of two editors' versions of a script, the later replaces the earlier.
 - Episodes are numbered 1 to 10,000, and may be released in any order. A release keeps only the
   accepted takes.
