@@ -74,7 +74,7 @@ The rest are under `/serials/:serial`. Editors and the serial's actors may call 
 | `DELETE /characters/:name/actor` | its actor, editor | Opens the part |
 | `GET /jobs` | | Lists a job for each character in each unreleased episode. `?mine=true` narrows it |
 | `GET /episodes` | | Lists each episode as `recording`, `ready` or `released` |
-| `PUT /episodes/:n` | editor | Submits or replaces a script, and returns the parts that were `recast` |
+| `PUT /episodes/:n` | editor | Submits or replaces a script, and returns the parts that were `recast` and the episodes that are `no_longer_ready` |
 | `GET /episodes/:n` | | Shows the script |
 | `DELETE /episodes/:n` | editor | Withdraws an unreleased episode, and its takes |
 | `GET /episodes/:n/jobs/:name` | | Shows a character's lines, each `to_record`, `in_review` or `accepted` |

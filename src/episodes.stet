@@ -4,6 +4,7 @@ import json { Json }
 import server/http { Request, Response, SignedIn, Staff }
 import server/verbs { Verbs }
 import ./access
+import ./readiness
 import ./recasting { Recast }
 import ./script { EpisodeNumber, Script, ScriptError, SentScript }
 import ./state { database, State }
@@ -18,7 +19,7 @@ pub fn add_routes(edit router: http.Router<Text>) {
   router.write("DELETE /serials/:serial/episodes/:episode", withdraw)
 }
 
-data Submitted is Json { episode: Int, recast: List<Recast> }
+data Submitted is Json { episode: Int, recast: List<Recast>, no_longer_ready: List<Int> }
 
 fn submit(
   editor: Staff<Text>,
@@ -32,8 +33,10 @@ fn submit(
     _ = error.found(state.serials.get(serial))
     state.check_unreleased(serial, episode)
     is_new = not state.drafts.has((serial, episode))
+    were_ready = readiness.ready_episodes(state, serial)
     recast = recasting.save_script(edit state, serial, episode, script)
-    http.json_of(if is_new { 201 } else { 200 }, Submitted { episode, recast })
+    no_longer_ready = readiness.no_longer_ready(state, serial, were_ready)
+    http.json_of(if is_new { 201 } else { 200 }, Submitted { episode, recast, no_longer_ready })
   })
 }
 

@@ -229,6 +229,11 @@ pub fn Model.episodes(self) -> List<Episode> {
   numbers.map(episode => Episode { episode, status: @status(episode) })
 }
 
+pub fn Model.no_longer_ready(self, before: Model) -> List<Int> {
+  were_ready = before.episodes().filter(one => one.status == "ready").map(one => one.episode)
+  were_ready.filter(episode => @status(episode) == "recording")
+}
+
 pub fn Model.release(edit self, episode: Int) -> Int {
   if @lines_in(episode).is_empty() { return 404 }
   if @status(episode) != "ready" { return 409 }

@@ -107,10 +107,13 @@ fn Rehearsal.submit(edit self, episode: Int, take lines: List<Spoken>) {
   for i in 1..lines.size { lines[i].scene = lines[i - 1].scene + @rng.below(2) }
 
   script = lines.chunks_by(line => line.scene).map(run => run.map(short).join(",")).join("|")
+  before = copy @model
   reply = @studio.submit(episode, script)
   expect reply.status() == @model.submit(episode, lines)
   if reply.status() != 409 {
     expect json.decode<List<Recast>>(reply.json_at("recast")) == @model.recast
+    expect json.decode<List<Int>>(reply.json_at("no_longer_ready"))
+      == @model.no_longer_ready(before)
   }
 }
 
