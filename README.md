@@ -75,6 +75,7 @@ The rest are under `/serials/:serial`. Editors and the serial's actors may call 
 | `GET /jobs` | | Lists a job for each character in each unreleased episode. `?mine=true` narrows it |
 | `GET /episodes` | | Lists each episode as `recording`, `ready` or `released` |
 | `PUT /episodes/:n` | editor | Submits or replaces a script, and returns the parts that were `recast` and the episodes that are `no_longer_ready` |
+| `POST /episodes/:n/preview` | editor | Takes a script, saves nothing, and returns the body or the refusal that submitting it would |
 | `GET /episodes/:n` | | Shows the script |
 | `DELETE /episodes/:n` | editor | Withdraws an unreleased episode, and its takes |
 | `GET /episodes/:n/jobs/:name` | | Shows a character's lines, each `to_record`, `in_review` or `accepted` |

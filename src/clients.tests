@@ -64,6 +64,10 @@ pub fn Studio.submit(self, number: Int, short: Str) -> Reply {
   @editor.put(@episode(number), json.encode(script_of(short)))
 }
 
+pub fn Studio.preview(self, number: Int, short: Str) -> Reply {
+  @editor.post("{@episode(number)}/preview", json.encode(script_of(short)))
+}
+
 pub fn Studio.part(self, character: Str) -> Text {
   "{@path}/characters/{character.percent_encode()}"
 }

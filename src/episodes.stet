@@ -13,6 +13,7 @@ pub fn add_routes(edit router: http.Router<Text>) {
   // A recast in the largest serial takes about half a second.
   router.with(http.Options { max_body: 1 << 20, cpu: 5s }, group => {
     group.write("PUT /serials/:serial/episodes/:episode", submit)
+    group.write("POST /serials/:serial/episodes/:episode/preview", preview)
   })
 
   router.read("GET /serials/:serial/episodes/:episode", show)
@@ -30,14 +31,36 @@ fn submit(
 ) -> Response {
   script = sent.to_script() catch problem { fail refusal(problem) }
   database.write(request, editor, (state, _) => {
-    _ = error.found(state.serials.get(serial))
-    state.check_unreleased(serial, episode)
     is_new = not state.drafts.has((serial, episode))
-    were_ready = readiness.ready_episodes(state, serial)
-    recast = recasting.save_script(edit state, serial, episode, script)
-    no_longer_ready = readiness.no_longer_ready(state, serial, were_ready)
-    http.json_of(if is_new { 201 } else { 200 }, Submitted { episode, recast, no_longer_ready })
+    http.json_of(if is_new { 201 } else { 200 }, save(edit state, serial, episode, script))
   })
+}
+
+fn preview(
+  editor: Staff<Text>,
+  request: Request,
+  serial: Str,
+  episode: EpisodeNumber,
+  sent: SentScript,
+) -> Response {
+  script = sent.to_script() catch problem { fail refusal(problem) }
+  database.write(request, editor, (state, tx) => {
+    // Unlike a rollback or a read, a dry run is held to the rules that have the serial's limits.
+    tx.dry_run()
+    http.json_of(200, save(edit state, serial, episode, script))
+  })
+}
+
+fn save(edit state: State, serial: Str, episode: Int, script: Script) -> Submitted {
+  _ = error.found(state.serials.get(serial))
+  state.check_unreleased(serial, episode)
+  were_ready = readiness.ready_episodes(state, serial)
+  recast = recasting.save_script(edit state, serial, episode, script)
+  Submitted {
+    episode,
+    recast,
+    no_longer_ready: readiness.no_longer_ready(state, serial, were_ready),
+  }
 }
 
 fn refusal(problem: ScriptError) -> error.Error {

@@ -619,6 +619,7 @@ fn set_up_customer(name: Str) -> Customer {
   for part in [hero, extra] { _ = studio.claim_part(lead, part) }
   studio.record(lead, 1, "a {hero} {name}Hodi")
   _ = studio.release(1)
+  _ = studio.preview(3, "a {hero} {name}Nani, b {extra} {name}Mimi | c {hero} {name}Pita")
   _ = studio.submit(3, "a {hero} {name}Nani, b {extra} {name}Mimi")
   studio.record(lead, 2, "a {hero} {name}Kesho")
   Customer {
@@ -631,6 +632,7 @@ fn set_up_customer(name: Str) -> Customer {
       "POST /serials/:serial/actors",
       "DELETE /serials/:serial/actors/:actor",
       "PUT DELETE /serials/:serial/episodes/:episode",
+      "POST /serials/:serial/episodes/:episode/preview",
       "PUT /serials/:serial/episodes/:episode/takes/:line/:number",
       "POST /serials/:serial/episodes/:episode/release",
     ],
@@ -669,7 +671,8 @@ test "an actor is sent the same replies whether or not another serial exists" {
 }
 
 test "no sequence of requests breaks a rule or panics" (seed: request_search.Seed) {
-  request_search.run(with_server, seed, set_up_customer)
+  saves_nothing = "POST /serials/:serial/episodes/:episode/preview"
+  request_search.run(with_server, seed, set_up_customer, except: [saves_nothing])
 }
 
 test "the server agrees with a plain model" (seed: u64) {

@@ -100,15 +100,20 @@ fn Rehearsal.reworded(edit self, take lines: List<Spoken>) -> List<Spoken> {
   lines
 }
 
-// Submits the lines in a new order, and in new scenes.
+// Previews the lines in a new order and in new scenes, and then usually submits them.
 fn Rehearsal.submit(edit self, episode: Int, take lines: List<Spoken>) {
   @rng.shuffle(edit lines)
   lines[0].scene = 1
   for i in 1..lines.size { lines[i].scene = lines[i - 1].scene + @rng.below(2) }
 
   script = lines.chunks_by(line => line.scene).map(run => run.map(short).join(",")).join("|")
+  preview = @studio.preview(episode, script)
+  if @rng.below(8) == 0 { return }
+
   before = copy @model
   reply = @studio.submit(episode, script)
+  expect preview.body == reply.body
+  expect preview.status() == if reply.status() == 201 { 200 } else { reply.status() }
   expect reply.status() == @model.submit(episode, lines)
   if reply.status() != 409 {
     expect json.decode<List<Recast>>(reply.json_at("recast")) == @model.recast
