@@ -72,6 +72,7 @@ The rest are under `/serials/:serial`. Editors and the serial's actors may call 
 | `GET /characters/:name` | | Shows a character's actor, and whom they meet |
 | `PUT /characters/:name/actor` | actor | Claims an open part |
 | `DELETE /characters/:name/actor` | its actor, editor | Opens the part |
+| `POST /characters/:name/assign` | editor | Gives the part to `{actor}`, an id. Returns its `from`, `to`, `recorded_lines_lost` and `no_longer_ready` |
 | `GET /jobs` | | Lists a job for each character in each unreleased episode. `?mine=true` narrows it |
 | `GET /episodes` | | Lists each episode as `recording`, `ready` or `released` |
 | `PUT /episodes/:n` | editor | Submits or replaces a script, and returns the parts that were `recast` and the episodes that are `no_longer_ready` |

@@ -143,6 +143,13 @@ pub fn Cast.assign(edit self, character: Character, actor: ActorId) {
   @voices[character] = actor
 }
 
+// Gives a part to an actor, whether it's open or someone else's.
+pub fn Cast.hand_over(edit self, character: Character, actor: ActorId) {
+  if @plays(actor, character) { return }
+  if @would_double(actor, character) { fail Refusal.shares_scene }
+  @voices[character] = actor
+}
+
 pub fn Cast.vacate(edit self, character: Character) { @voices.swap_remove(character) }
 
 pub fn Cast.vacate_parts_of(edit self, actor: Str) { @voices.retain((_, voice) => voice != actor) }

@@ -1,11 +1,13 @@
-// The routes for seeing, claiming and giving up parts.
+// The routes for seeing, claiming, giving up and assigning parts.
 import error
 import json { Json }
-import server/http { Request, Response, SignedIn }
+import server/http { Request, Response, SignedIn, Staff }
 import server/verbs { Verbs }
 import ./access
 import ./cast { Cast, Refusal }
 import ./names { ActorId, Character, Speaker }
+import ./readiness
+import ./recasting
 import ./state { database, State }
 
 pub fn add_routes(edit router: http.Router<Text>) {
@@ -13,6 +15,11 @@ pub fn add_routes(edit router: http.Router<Text>) {
   router.read("GET /serials/:serial/characters/:character", show)
   router.write("PUT /serials/:serial/characters/:character/actor", claim_part)
   router.write("DELETE /serials/:serial/characters/:character/actor", open_part)
+
+  // Like a script, an assignment may read every unreleased line.
+  router.with(http.Options { cpu: 5s }, group => {
+    group.write("POST /serials/:serial/characters/:character/assign", assign)
+  })
 }
 
 pub data PartView { character: Character, actor: ActorId? }
@@ -100,11 +107,11 @@ pub fn claim_reply(
   PartView { character: name, actor: caller.id }
 }
 
-fn refusal(reason: Refusal) -> error.Error {
+fn refusal(reason: Refusal, player: Literal = "you play") -> error.Error {
   match reason {
     :already_cast => error.conflict("another actor has this part", code: "already_cast")
     :shares_scene =>
-      error.conflict("you play someone who meets this character", code: "shares_scene")
+      error.conflict("{player} someone who meets this character", code: "shares_scene")
   }
 }
 
@@ -137,6 +144,46 @@ pub fn open_reply(
   if not access.is_editor(caller) { access.check_plays(state, serial, caller.id, name) }
   state.edit_cast(serial, cast => cast.vacate(name))
   http.empty(204)
+}
+
+data Choice is Json { actor: ActorId }
+
+// If `from` is none, the part was open.
+data Assigned {
+  character: Character,
+  from: ActorId?,
+  to: ActorId,
+  recorded_lines_lost: Int,
+  no_longer_ready: List<Int>,
+}
+
+Assigned is Json { writes_null = true }
+
+fn assign(
+  editor: Staff<Text>,
+  request: Request,
+  serial: Str,
+  character: Speaker,
+  choice: Choice,
+) -> Response {
+  database.write(request, editor, (state, _) => {
+    http.json_of(200, save_assignment(edit state, serial, character, choice.actor))
+  })
+}
+
+fn save_assignment(edit state: State, serial: Str, character: Speaker, to: ActorId) -> Assigned {
+  name = find_character(state.cast_of(serial), character)
+  if not state.actors.has((serial, to)) { fail error.not_found("the serial has no such actor") }
+
+  from = state.cast_of(serial).voices.get(name)
+  recorded_lines_lost = if from == to { 0 } else { recasting.recorded_lines(state, serial, name) }
+  were_ready = readiness.ready_episodes(state, serial)
+  state.edit_cast(serial, cast => cast.hand_over(name, to)) catch reason {
+    fail refusal(reason, player: "that actor plays")
+  }
+
+  no_longer_ready = readiness.no_longer_ready(state, serial, were_ready)
+  Assigned { character: name, from, to, recorded_lines_lost, no_longer_ready }
 }
 
 spec fn keeps_other_voices(was: State, now: State, serial: Text, part: Character) -> Bool {

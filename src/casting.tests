@@ -1,7 +1,7 @@
 // Scenes about an editor's say in the casting, on the real server.
 import json
 import server/scenarios { Reply, power_loss, start, stored_rows }
-import ./clients { Person, script_of, Studio }
+import ./clients { Person, script_of, sign_up, Studio }
 import ./main
 
 with scenarios
@@ -133,5 +133,64 @@ test "a preview gets the refusal that submitting the script would" {
     expect too_many.status() == 409
     expect too_many.text_at("message") == "The serial has too many unreleased episodes."
     expect studio.preview(101, meeting).status() == 200
+  })
+}
+
+fn expect_assigned(reply: Reply, from: Text?, to: Person, lines_lost: Int, set_back: Str) {
+  expect reply.status() == 200
+  expect reply.json_at("from") == json.encode(from) and reply.text_at("to") == to.id
+  expect reply.int_at("recorded_lines_lost") == lines_lost
+  expect reply.json_at("no_longer_ready") == set_back
+}
+
+test "an editor hands a part back with its takes, or to someone new" {
+  with_company(company => {
+    Company { studio, amina, kamau, otieno } = company
+    _ = studio.submit(2, meeting)
+    expect_conflict(studio.assign("Bibi", amina), "shares_scene")
+    expect studio.actor_of("bibi") == kamau.id
+
+    _ = studio.editor.delete(studio.episode(2))
+    expect_assigned(studio.assign("Bibi", amina), kamau.id, amina, 0, "[]")
+    company.expect_untouched()
+    expect_assigned(studio.assign("Juma", amina), amina.id, amina, 0, "[]")
+    company.expect_untouched()
+
+    reply = studio.assign("Juma", otieno)
+    expect reply.text_at("character") == "juma"
+    expect_assigned(reply, amina.id, otieno, 2, "[1]")
+    expect otieno.client.get("{studio.path}/jobs?mine=true").json_at("jobs")
+      == "[\{\"episode\":1,\"character\":\"juma\",\"actor\":\"{otieno.id}\","
+        + `"to_record":2,"in_review":0,"accepted":0}]`
+  })
+}
+
+test "an open part may be assigned to an actor who lacks its language" {
+  with_company(company => {
+    studio = company.studio
+    alice = studio.hire("alice", `["en"]`)
+    _ = studio.editor.delete("{studio.part("bibi")}/actor")
+    expect_assigned(studio.assign("Bibi", alice), none, alice, 0, "[]")
+    expect studio.actor_of("bibi") == alice.id and studio.actor_of("juma") == company.amina.id
+  })
+}
+
+test "an assignment needs a serial, a character who's in it and one of its actors" {
+  with_company(company => {
+    Company { studio, amina, kamau, .. } = company
+    _ = studio.submit(2, "a Mzee Haya")
+    _ = studio.claim_part(amina, "mzee")
+    _ = studio.editor.delete(studio.episode(2))
+    for reply in [
+      Studio { ..studio, path: "/serials/none" }.assign("Bibi", kamau),
+      studio.assign("Nobody", kamau),
+      studio.assign("Mzee", kamau),
+      studio.assign("Bibi", sign_up("stranger")),
+      studio.assign("Bibi", Studio("Pwani").hire("baraka")),
+    ] {
+      expect reply.status() == 404
+    }
+
+    company.expect_untouched()
   })
 }

@@ -76,6 +76,10 @@ pub fn Studio.claim_part(self, actor: Person, character: Str) -> Reply {
   actor.client.put("{@part(character)}/actor", "")
 }
 
+pub fn Studio.assign(self, character: Str, actor: Person) -> Reply {
+  @editor.post("{@part(character)}/assign", json.object().put("actor", actor.id).finish())
+}
+
 pub fn Studio.actor_of(self, character: Str) -> Text? {
   json.decode<Text?>(@editor.get(@part(character)).json_at("actor"))
 }

@@ -621,6 +621,8 @@ fn set_up_customer(name: Str) -> Customer {
   _ = studio.release(1)
   _ = studio.preview(3, "a {hero} {name}Nani, b {extra} {name}Mimi | c {hero} {name}Pita")
   _ = studio.submit(3, "a {hero} {name}Nani, b {extra} {name}Mimi")
+  _ = studio.editor.delete("{studio.part(hero)}/actor")
+  _ = studio.assign(hero, lead)
   studio.record(lead, 2, "a {hero} {name}Kesho")
   Customer {
     people: [lead.client],
@@ -631,6 +633,7 @@ fn set_up_customer(name: Str) -> Customer {
       "POST /serials",
       "POST /serials/:serial/actors",
       "DELETE /serials/:serial/actors/:actor",
+      "POST /serials/:serial/characters/:character/assign",
       "PUT DELETE /serials/:serial/episodes/:episode",
       "POST /serials/:serial/episodes/:episode/preview",
       "PUT /serials/:serial/episodes/:episode/takes/:line/:number",

@@ -16,6 +16,14 @@ pub data Recast is Json {
   recorded_lines_lost: Int,
 }
 
+pub data Assigned is Json {
+  character: Text,
+  from: Text?,
+  to: Text,
+  recorded_lines_lost: Int,
+  no_longer_ready: List<Int>,
+}
+
 pub data Job is Json {
   episode: Int,
   character: Text,
@@ -161,6 +169,29 @@ pub fn Model.claim_part(edit self, character: Text, actor: Text) -> Int {
   if @voices.has(character) or @meets(character, actor) { return 409 }
   @voices[character] = actor
   200
+}
+
+pub fn Model.assign(edit self, character: Text, actor: Text) -> Int {
+  if not @languages.has(actor) or not @has_character(character) { return 404 }
+  if @voices.get(character) == actor { return 200 }
+
+  var opened = copy self
+  opened.voices.swap_remove(character)
+  if opened.claim_part(character, actor) != 200 { return 409 }
+  @voices[character] = actor
+  200
+}
+
+// The reply to an assignment that has been made.
+pub fn Model.assigned(self, before: Model, character: Text) -> Assigned {
+  (from, to) = (before.voices.get(character), @voices[character])
+  Assigned {
+    character,
+    from,
+    to,
+    recorded_lines_lost: if from == to { 0 } else { before.cost(character).0 },
+    no_longer_ready: @no_longer_ready(before),
+  }
 }
 
 pub fn Model.open_part(edit self, character: Text) -> Int {

@@ -123,6 +123,11 @@ pub fn save_script(
   recasts
 }
 
+// The number of unreleased lines that would have to be recorded again if the part changed hands.
+pub fn recorded_lines(state: State, serial: Str, character: Character) -> Int {
+  stake_of(survey(state, serial).stakes, character).recorded_lines
+}
+
 // What the unreleased episodes say about each character who has an actor and a line in them.
 data Survey { stakes: Stakes = Map(), languages: Map<Character, List<Language>> = Map() }
 

@@ -3,7 +3,7 @@ import json
 import random
 import server/scenarios { kill, start }
 import ./clients { Person, sign_up, Studio }
-import ./model { Episode, Job, JobLine, Model, Recast, Spoken, Track }
+import ./model { Assigned, Episode, Job, JobLine, Model, Recast, Spoken, Track }
 
 // With so few of each, parts often clash and a line often gets its old wording back.
 const characters: List<Text> = ["askari", "bibi", "juma", "zawadi"]
@@ -36,7 +36,7 @@ fn Rehearsal.step(edit self) {
   character = characters[@rng.below(characters.size)]
   actor = copy @actors[@rng.below(@actors.size)]
   lines = @model.lines_in(episode)
-  match @rng.below(32) {
+  match @rng.below(35) {
     0..=4 => @submit(episode, @new_lines(episode))
     5..=7 => if not lines.is_empty() { @submit(episode, lines) }
     8..=9 => if not lines.is_empty() { @submit(episode, @reworded(lines)) }
@@ -57,6 +57,7 @@ fn Rehearsal.step(edit self) {
     28 => expect @studio.editor.delete("{@studio.path}/actors/{actor.id}").status()
       == @model.dismiss(actor.id)
     29..=30 => @hire(actor)
+    31..=33 => @assign(character, actor)
     else => {
       kill()
       start([])
@@ -73,6 +74,15 @@ fn Rehearsal.hire(edit self, actor: Person) {
 
   @studio.take_on(actor, json.encode(languages))
   @model.hire(actor.id, languages)
+}
+
+fn Rehearsal.assign(edit self, character: Text, actor: Person) {
+  before = copy @model
+  reply = @studio.assign(character, actor)
+  expect reply.status() == @model.assign(character, actor.id)
+  if reply.status() == 200 {
+    expect json.decode<Assigned>(reply.body) == @model.assigned(before, character)
+  }
 }
 
 fn short(line: Spoken) -> Text { "{line.id} {line.speaker} {line.text} {line.language}" }
