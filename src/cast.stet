@@ -9,14 +9,21 @@ pub type Ensemble = List<Character>
 // A character who has no voice is open for an actor to claim.
 pub type Voices = Map<Character, ActorId>
 
+// The parts that an editor has locked to their actors.
+pub type Locks = Set<Character>
+
 // `scenes` has every episode, by number. Released ones stay, since characters who have met once are
 // likely to meet again.
 pub type Cast {
   pub readonly voices: Voices = Map(),
   pub readonly scenes: Map<Int, Frozen<List<Ensemble>>> = Map(),
+  pub readonly locks: Locks = Set(),
 }
   // No actor plays two characters in the same scene.
   claim every _, episode in @scenes { is_apart(@voices, episode) }
+
+  // An open part is never locked.
+  claim every part in @locks { @voices.has(part) }
 
 pub Cast is store.Row, Equal
 
@@ -28,20 +35,27 @@ pub fn is_apart(voices: Voices, scenes: [Ensemble]) -> Bool {
   })
 }
 
-pub data SavedCast { voices: Voices, scenes: Map<Int, Frozen<List<Ensemble>>> }
+pub data SavedCast {
+  voices: Voices,
+  scenes: Map<Int, Frozen<List<Ensemble>>>,
+  locks: Locks = Set(),
+}
 
 // The store tests each Cast that it saves or loads. This has it make one pass over each scene,
 // where the claim on Cast would try every pair.
 pub Cast is StandIn {
-  fn stand_in(self) -> SavedCast { SavedCast { voices: @voices, scenes: @scenes } }
+  fn stand_in(self) -> SavedCast {
+    SavedCast { voices: @voices, scenes: @scenes, locks: @locks }
+  }
 
   fn from_stand_in(take saved: SavedCast) -> Cast? {
-    SavedCast { voices, scenes } = take saved
+    SavedCast { voices, scenes, locks } = take saved
+    if not locks.all(part => voices.has(part)) { return none }
     if not scenes.all((_, episode) => episode.all(scene => is_scene_apart(voices, scene))) {
       return none
     }
 
-    Cast { voices, scenes }
+    Cast { voices, scenes, locks }
   }
 }
 
@@ -122,7 +136,7 @@ pub fn Cast.appearance_count(self) -> Int {
   count
 }
 
-pub type Refusal = already_cast | shares_scene
+pub type Refusal = already_cast | shares_scene | locked | not_cast
 
 // Gives an open part to an actor. It does nothing if the part is theirs already.
 pub fn Cast.assign(edit self, character: Character, actor: ActorId) {
@@ -146,41 +160,70 @@ pub fn Cast.assign(edit self, character: Character, actor: ActorId) {
 // Gives a part to an actor, whether it's open or someone else's.
 pub fn Cast.hand_over(edit self, character: Character, actor: ActorId) {
   if @plays(actor, character) { return }
+  if @locks.has(character) { fail Refusal.locked }
   if @would_double(actor, character) { fail Refusal.shares_scene }
   @voices[character] = actor
 }
 
-pub fn Cast.vacate(edit self, character: Character) { @voices.swap_remove(character) }
+pub fn Cast.vacate(edit self, character: Character) {
+  if @locks.has(character) { fail Refusal.locked }
+  @voices.swap_remove(character)
+}
 
-pub fn Cast.vacate_parts_of(edit self, actor: Str) { @voices.retain((_, voice) => voice != actor) }
+// Opens and unlocks every part that the actor has.
+pub fn Cast.vacate_parts_of(edit self, actor: Str) {
+  @locks.retain(part => @voices.get(part) != actor)
+  @voices.retain((_, voice) => voice != actor)
+}
+
+pub fn Cast.lock(edit self, character: Character) {
+  if not @voices.has(character) { fail Refusal.not_cast }
+  @locks.add(character)
+}
+
+pub fn Cast.unlock(edit self, character: Character) { @locks.swap_remove(character) }
+
+pub data LockedPartsMeet { one: Character, other: Character }
 
 // Adds an episode's scenes, or replaces them. Where they bring an actor's parts together, it opens
-// the one with less at stake.
+// the one that isn't locked, or else the one with less at stake.
 pub fn Cast.set_scenes(
   edit self,
   episode: Int,
   scenes: List<Ensemble>,
   stakes: Stakes = Map(),
 ) -> ignorable List<Clash> {
-  claim @scenes.get(episode) is some(saved) and saved.value == scenes
+  claim if succeeds {
+    @scenes.get(episode) is some(saved) and saved.value == scenes
+  }
+
   claim every other: Int {
     other == episode or @scenes.get(other) == (old @scenes).get(other)
   }
 
-  claim every clash in result {
-    is_fair(clash, old @voices, scenes, stakes) and @voices.has(clash.kept)
-  }
-
-  claim result.all_distinct(clash => clash.lost)
-  claim every part: Character {
-    if (any clash in result { clash.lost == part }) {
-      not @voices.has(part)
-    } else {
-      @voices.get(part) == (old @voices).get(part)
+  claim if succeeds {
+    result.all_distinct(clash => clash.lost) and every clash in result {
+      is_fair(clash, old @voices, @locks, scenes, stakes) and @voices.has(clash.kept)
     }
   }
 
-  clashes = find_clashes(@voices, scenes, stakes)
+  claim if succeeds {
+    every part: Character {
+      if (any clash in result { clash.lost == part }) {
+        not @voices.has(part)
+      } else {
+        @voices.get(part) == (old @voices).get(part)
+      }
+    }
+  }
+
+  clashes = find_clashes(@voices, @locks, scenes, stakes)
+
+  // A locked part only loses to another that's locked.
+  if clashes.first_where(clash => @locks.has(clash.lost)) is some(clash) {
+    fail LockedPartsMeet { one: clash.kept, other: clash.lost }
+  }
+
   @voices.retain((part, _) => not is_lost(clashes, part))
   @scenes[episode] = Frozen.of(scenes)
   clashes

@@ -50,3 +50,27 @@ test "a new scene opens the part with less at stake" {
     == [Clash { kept: "bibi", lost: "zawadi" }]
   expect cast.voices == Map.of_pairs([("bibi", "amina")])
 }
+
+test "a locked part stays with its actor until it's unlocked, or they leave" {
+  var cast = two_episodes()
+  expect cast.lock("bibi") fails :not_cast
+  for (part, actor) in [("bibi", "amina"), ("zawadi", "amina"), ("juma", "otieno")] {
+    cast.assign(part, actor)
+    cast.lock(part)
+  }
+
+  expect cast.vacate("bibi") fails :locked
+  expect cast.hand_over("zawadi", "otieno") fails :locked
+  expect cast.hand_over("zawadi", "amina") succeeds
+  expect cast.set_scenes(3, [["zawadi", "bibi"]]) fails LockedPartsMeet {
+    one: "zawadi",
+    other: "bibi",
+  }
+
+  expect cast.set_scenes(3, [["juma", "bibi"]]) == []
+
+  cast.unlock("zawadi")
+  expect cast.set_scenes(3, [["zawadi", "bibi"]]) == [Clash { kept: "bibi", lost: "zawadi" }]
+  cast.vacate_parts_of("amina")
+  expect cast.locks == Set.of<Text>(["juma"])
+}

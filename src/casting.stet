@@ -112,6 +112,8 @@ fn refusal(reason: Refusal, player: Literal = "you play") -> error.Error {
     :already_cast => error.conflict("another actor has this part", code: "already_cast")
     :shares_scene =>
       error.conflict("{player} someone who meets this character", code: "shares_scene")
+    :locked => error.conflict("the part is locked to its actor", code: "locked")
+    :not_cast => error.conflict("the part has no actor", code: "not_cast")
   }
 }
 
@@ -142,7 +144,7 @@ pub fn open_reply(
   _ = access.enter(state, caller, serial)
   name = find_character(state.cast_of(serial), character)
   if not access.is_editor(caller) { access.check_plays(state, serial, caller.id, name) }
-  state.edit_cast(serial, cast => cast.vacate(name))
+  state.edit_cast(serial, cast => cast.vacate(name)) catch reason { fail refusal(reason) }
   http.empty(204)
 }
 

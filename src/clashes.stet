@@ -1,5 +1,5 @@
 // Chooses which parts to recast, when a script brings one actor's characters together.
-import ./cast { Ensemble, is_doubled, Voices }
+import ./cast { Ensemble, is_doubled, Locks, Voices }
 import ./names { Character }
 
 // What it would cost to recast a part. Stakes compare by `recorded_lines`, and the other fields
@@ -22,9 +22,15 @@ pub fn stake_of(stakes: Stakes, character: Character) -> Stake {
 // The actor keeps one part, and loses the other.
 pub data Clash { kept: Character, lost: Character }
 
-// Goes through the parts from the highest stake down, and keeps each that clashes with none that's
-// been kept. Of parts with equal stakes, it keeps the one that speaks first.
-pub fn find_clashes(voices: Voices, scenes: [Ensemble], stakes: Stakes) -> List<Clash> {
+// Goes through the locked parts and then the rest, from the highest stake down, and keeps each that
+// clashes with none that's been kept. Of parts with equal stakes, it keeps the one that speaks
+// first.
+pub fn find_clashes(
+  voices: Voices,
+  locks: Locks,
+  scenes: [Ensemble],
+  stakes: Stakes,
+) -> List<Clash> {
   // Of two parts that clash, at least one is lost.
   claim every scene in scenes {
     every one in scene {
@@ -35,13 +41,13 @@ pub fn find_clashes(voices: Voices, scenes: [Ensemble], stakes: Stakes) -> List<
   }
 
   claim every clash in result {
-    is_fair(clash, voices, scenes, stakes) and not is_lost(result, clash.kept)
+    is_fair(clash, voices, locks, scenes, stakes) and not is_lost(result, clash.kept)
   }
 
   claim result.all_distinct(clash => clash.lost)
 
   var kept = List<Character>(), clashes = List<Clash>()
-  ranked = by_stake(scenes, stakes)
+  ranked = by_rank(locks, scenes, stakes)
   for done, part in ranked {
     invariant every other in kept { ranked[..done].has(other) and not is_lost(clashes, other) }
     invariant every other in ranked[..done] { kept.has(other) or is_lost(clashes, other) }
@@ -52,7 +58,7 @@ pub fn find_clashes(voices: Voices, scenes: [Ensemble], stakes: Stakes) -> List<
     }
 
     invariant every clash in clashes {
-      is_fair(clash, voices, scenes, stakes)
+      is_fair(clash, voices, locks, scenes, stakes)
         and kept.has(clash.kept)
         and ranked[..done].has(clash.lost)
     }
@@ -71,24 +77,25 @@ pub fn find_clashes(voices: Voices, scenes: [Ensemble], stakes: Stakes) -> List<
   clashes
 }
 
-// Returns each speaker once, from the highest stake down.
-fn by_stake(scenes: [Ensemble], stakes: Stakes) -> List<Character> {
+// Returns each speaker once: those who are locked and then the rest, from the highest stake down.
+fn by_rank(locks: Locks, scenes: [Ensemble], stakes: Stakes) -> List<Character> {
   claim every scene in scenes {
     every speaker in scene { result.has(speaker) }
   }
 
   claim every later in 0..result.size {
     every earlier in 0..later {
-      result[earlier] != result[later]
-        and stake_of(stakes, result[earlier]).recorded_lines
-          >= stake_of(stakes, result[later]).recorded_lines
+      result[earlier] != result[later] and outranks(locks, stakes, result[earlier], result[later])
     }
   }
 
   var speakers = Set<Character>()
   for scene in scenes { speakers.extend(scene) }
   var ranked = speakers.keys()
-  ranked.sort_with((one, other) => stake_of(stakes, one) > stake_of(stakes, other))
+  ranked.sort_with((one, other) => {
+    (locks.has(one), stake_of(stakes, one)) > (locks.has(other), stake_of(stakes, other))
+  })
+
   ranked
 }
 
@@ -100,11 +107,24 @@ pub fn is_lost(clashes: [Clash], character: Character) -> Bool {
   clashes.any(clash => clash.lost == character)
 }
 
-// The two parts have one actor and meet, and the lost one needs no more rerecording than the other.
-pub spec fn is_fair(clash: Clash, voices: Voices, scenes: [Ensemble], stakes: Stakes) -> Bool {
+// The two parts have one actor and meet, and the kept one outranks the other.
+pub spec fn is_fair(
+  clash: Clash,
+  voices: Voices,
+  locks: Locks,
+  scenes: [Ensemble],
+  stakes: Stakes,
+) -> Bool {
   clash.lost != clash.kept
     and voices.get(clash.lost) is some(actor)
     and voices.get(clash.kept) == actor
     and (any scene in scenes { scene.has(clash.lost) and scene.has(clash.kept) })
-    and stake_of(stakes, clash.lost).recorded_lines <= stake_of(stakes, clash.kept).recorded_lines
+    and outranks(locks, stakes, clash.kept, clash.lost)
+}
+
+// If just one of the parts is locked, it's the first. Otherwise the first needs at least as much
+// rerecording.
+spec fn outranks(locks: Locks, stakes: Stakes, one: Character, other: Character) -> Bool {
+  if locks.has(one) != locks.has(other) { return locks.has(one) }
+  stake_of(stakes, one).recorded_lines >= stake_of(stakes, other).recorded_lines
 }

@@ -1,9 +1,15 @@
 // One actor plays a, b and c, which have these stakes. Returns the parts that they lose.
-fn lost(scenes: List<Ensemble>, a: Stake, b: Stake, c: Stake = Stake {}) -> List<Character> {
+fn lost(
+  scenes: List<Ensemble>,
+  a: Stake,
+  b: Stake,
+  c: Stake = Stake {},
+  locked: List<Character> = [],
+) -> List<Character> {
   voices =
     Map.of_pairs<Text, Text>([("a", "amina"), ("b", "amina"), ("c", "amina"), ("d", "otieno")])
   stakes = Map.of_pairs<Text, Stake>([("a", a), ("b", b), ("c", c)])
-  find_clashes(voices, scenes, stakes).map(clash => clash.lost)
+  find_clashes(voices, Set.of(locked), scenes, stakes).map(clash => clash.lost)
 }
 
 fn recorded(lines: Int) -> Stake { Stake { recorded_lines: lines } }
@@ -31,4 +37,13 @@ test "of three parts, one is lost only if it meets one that's kept" {
   expect lost([["a", "b", "c"]], recorded(1), recorded(3), recorded(2)) == ["c", "a"]
   expect lost([["a", "b"], ["b", "c"]], recorded(1), recorded(2), recorded(3)) == ["b"]
   expect lost([["a", "b"], ["b", "c"]], recorded(2), recorded(3), recorded(2)) == ["a", "c"]
+}
+
+test "locked parts are kept first, and then the rest in the usual order" {
+  (few, some_more, most) = (recorded(1), recorded(2), recorded(3))
+  expect lost([["a", "b"]], Stake {}, most, locked: ["a"]) == ["b"]
+  expect lost([["a", "b", "c"]], few, some_more, most, locked: ["a"]) == ["c", "b"]
+  expect lost([["a", "b"], ["b", "c"]], few, most, some_more, locked: ["a"]) == ["b"]
+  expect lost([["a", "b"], ["b", "c"]], few, most, some_more, locked: ["a", "c"]) == ["b"]
+  expect lost([["a"], ["b", "c"]], few, some_more, most, locked: ["a"]) == ["b"]
 }

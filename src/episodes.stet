@@ -4,6 +4,7 @@ import json { Json }
 import server/http { Request, Response, SignedIn, Staff }
 import server/verbs { Verbs }
 import ./access
+import ./cast { LockedPartsMeet }
 import ./readiness
 import ./recasting { Recast }
 import ./script { EpisodeNumber, Script, ScriptError, SentScript }
@@ -55,12 +56,23 @@ fn save(edit state: State, serial: Str, episode: Int, script: Script) -> Submitt
   _ = error.found(state.serials.get(serial))
   state.check_unreleased(serial, episode)
   were_ready = readiness.ready_episodes(state, serial)
-  recast = recasting.save_script(edit state, serial, episode, script)
+  recast = recasting.save_script(edit state, serial, episode, script) catch pair {
+    fail locked_parts_meet(pair)
+  }
+
   Submitted {
     episode,
     recast,
     no_longer_ready: readiness.no_longer_ready(state, serial, were_ready),
   }
+}
+
+fn locked_parts_meet(pair: LockedPartsMeet) -> error.Error {
+  error.with_sentence(
+    error.conflict("two locked parts of one actor meet", code: "locked_parts_meet"),
+    `{one} and {other} are locked to one actor, and can't share a scene`,
+    [("one", pair.one), ("other", pair.other)],
+  )
 }
 
 fn refusal(problem: ScriptError) -> error.Error {

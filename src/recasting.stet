@@ -29,22 +29,28 @@ pub fn save_script(
   take script: Script,
 ) -> List<Recast> {
   spec was = (old state).cast_of(serial).voices
-  claim state.drafts.row((serial, episode)) is some(saved) and saved.value == old script
-
-  claim rules.spares_other_parts((old state).cast_of(serial), state.cast_of(serial), old script)
+  claim if succeeds {
+    state.drafts.row((serial, episode)) is some(saved)
+      and saved.value == old script
+      and rules.spares_other_parts((old state).cast_of(serial), state.cast_of(serial), old script)
+  }
 
   // The result lists just the parts that have left their actors, and says truly what became of
   // each.
-  claim every part: Character {
-    (any recast in result { recast.character == part })
-      == (state.cast_of(serial).voices.get(part) != was.get(part))
+  claim if succeeds {
+    every part: Character {
+      (any recast in result { recast.character == part })
+        == (state.cast_of(serial).voices.get(part) != was.get(part))
+    }
   }
 
-  claim every recast in result {
-    was.get(recast.character) == recast.from
-      and state.cast_of(serial).voices.get(recast.character) == recast.to
-      and recast.recorded_lines_lost == rerecording(state, serial, recast.character, recast.from)
-      and gives_way(old state, state, serial, old script, recast.character, recast.meets)
+  claim if succeeds {
+    every recast in result {
+      was.get(recast.character) == recast.from
+        and state.cast_of(serial).voices.get(recast.character) == recast.to
+        and recast.recorded_lines_lost == rerecording(state, serial, recast.character, recast.from)
+        and gives_way(old state, state, serial, old script, recast.character, recast.meets)
+    }
   }
 
   ensembles = script.ensembles()

@@ -9,8 +9,8 @@ import ./takes { Takes }
 pub type TakesTable = store.Table<(Text, Int, Text), Frozen<Takes>>
 
 // A new script may take `part` from its actor for the sake of `kept`: the two meet in it, the actor
-// had both and still has `kept`, and that one would need at least as much rerecording. Lines are
-// counted as they're worded after the change.
+// had both and still has `kept`, and that one is locked or would need at least as much rerecording.
+// Lines are counted as they're worded after the change.
 pub spec fn gives_way(
   before: State,
   after: State,
@@ -24,7 +24,8 @@ pub spec fn gives_way(
     and before.cast_of(serial).voices.get(kept) == actor
     and after.cast_of(serial).voices.get(kept) == actor
     and (any scene in script.scenes { scene.has_speaker(part) and scene.has_speaker(kept) })
-    and rerecording(after, serial, part, actor) <= rerecording(after, serial, kept, actor)
+    and (before.cast_of(serial).locks.has(kept)
+      or rerecording(after, serial, part, actor) <= rerecording(after, serial, kept, actor))
 }
 
 // The number of a character's unreleased lines that this actor has recorded.
