@@ -67,11 +67,12 @@ The rest are under `/serials/:serial`. Editors and the serial's actors may call 
 |-|-|-|
 | `GET /actors` | | Lists the actors' ids, names and languages |
 | `POST /actors` | editor | Hires an account, from `{name, languages}` |
-| `DELETE /actors/:id` | editor | Dismisses an actor, and opens their parts |
-| `GET /characters` | | Lists each character's actor |
-| `GET /characters/:name` | | Shows a character's actor, and whom they meet |
+| `DELETE /actors/:id` | editor | Dismisses an actor, and opens and unlocks their parts |
+| `GET /characters` | | Lists each character's actor, and whether the part is `locked` |
+| `GET /characters/:name` | | Shows the same of one character, and whom they meet |
 | `PUT /characters/:name/actor` | actor | Claims an open part |
-| `DELETE /characters/:name/actor` | its actor, editor | Opens the part |
+| `DELETE /characters/:name/actor` | its actor, editor | Opens the part, unless it's locked |
+| `PUT`, `DELETE /characters/:name/lock` | editor | Locks the part to its actor, or unlocks it |
 | `POST /characters/:name/assign` | editor | Gives the part to `{actor}`, an id. Returns its `from`, `to`, `recorded_lines_lost` and `no_longer_ready` |
 | `GET /jobs` | | Lists a job for each character in each unreleased episode. `?mine=true` narrows it |
 | `GET /episodes` | | Lists each episode as `recording`, `ready` or `released` |
@@ -87,8 +88,9 @@ The rest are under `/serials/:serial`. Editors and the serial's actors may call 
 | `POST /episodes/:n/release` | editor | Releases a ready episode, and returns its playlist |
 
 A refusal is `{"error": CODE, "message": …}`. The codes of a 409 include `already_cast`,
-`shares_scene`, `wording_changed`, `take_outdated`, `not_ready` and `released`. A write that's retried
-with the same `idempotency-key` header is done once.
+`shares_scene`, `locked`, `not_cast`, `locked_parts_meet`, `wording_changed`, `take_outdated`,
+`not_ready` and `released`. A write that's retried with the same `idempotency-key` header is done
+once.
 
 ## What's proved
 

@@ -1,4 +1,4 @@
-// The routes for seeing, claiming, giving up and assigning parts.
+// The routes for seeing, claiming, giving up, locking and assigning parts.
 import error
 import json { Json }
 import server/http { Request, Response, SignedIn, Staff }
@@ -15,6 +15,8 @@ pub fn add_routes(edit router: http.Router<Text>) {
   router.read("GET /serials/:serial/characters/:character", show)
   router.write("PUT /serials/:serial/characters/:character/actor", claim_part)
   router.write("DELETE /serials/:serial/characters/:character/actor", open_part)
+  router.write("PUT /serials/:serial/characters/:character/lock", lock)
+  router.write("DELETE /serials/:serial/characters/:character/lock", unlock)
 
   // Like a script, an assignment may read every unreleased line.
   router.with(http.Options { cpu: 5s }, group => {
@@ -22,9 +24,9 @@ pub fn add_routes(edit router: http.Router<Text>) {
   })
 }
 
-pub data PartView { character: Character, actor: ActorId? }
-pub PartView is Json { writes_null = true }
-pub data PartList is Json { characters: List<PartView> }
+pub data ListedPart { character: Character, actor: ActorId?, locked: Bool }
+pub ListedPart is Json { writes_null = true }
+pub data PartList is Json { characters: List<ListedPart> }
 
 fn list(caller: SignedIn<Text>, request: Request, serial: Str) -> PartList {
   database.read(request, state => list_reply(state, caller, serial))
@@ -37,12 +39,21 @@ pub fn list_reply(state: State, caller: SignedIn<Text>, serial: Str) -> PartList
 
 fn parts_in(cast: Cast) -> PartList {
   PartList {
-    characters: cast.characters()
-      .map(character => PartView { character, actor: cast.voices.get(character) }),
+    characters: cast.characters().map(character => ListedPart {
+      character,
+      actor: cast.voices.get(character),
+      locked: cast.locks.has(character),
+    }),
   }
 }
 
-pub data CharacterView { character: Character, actor: ActorId?, meets: List<Character> }
+pub data CharacterView {
+  character: Character,
+  actor: ActorId?,
+  meets: List<Character>,
+  locked: Bool,
+}
+
 pub CharacterView is Json { writes_null = true }
 
 fn show(
@@ -63,7 +74,12 @@ pub fn show_reply(
   _ = access.enter(state, caller, serial)
   cast = state.cast_of(serial)
   name = find_character(cast, character)
-  CharacterView { character: name, actor: cast.voices.get(name), meets: cast.met_by(name) }
+  CharacterView {
+    character: name,
+    actor: cast.voices.get(name),
+    meets: cast.met_by(name),
+    locked: cast.locks.has(name),
+  }
 }
 
 fn find_character(cast: Cast, typed: Speaker) -> Character {
@@ -71,6 +87,9 @@ fn find_character(cast: Cast, typed: Speaker) -> Character {
   if not cast.has_character(name) { fail error.not_found() }
   name
 }
+
+pub data PartView { character: Character, actor: ActorId? }
+pub PartView is Json { writes_null = true }
 
 fn claim_part(
   caller: SignedIn<Text>,
@@ -146,6 +165,36 @@ pub fn open_reply(
   if not access.is_editor(caller) { access.check_plays(state, serial, caller.id, name) }
   state.edit_cast(serial, cast => cast.vacate(name)) catch reason { fail refusal(reason) }
   http.empty(204)
+}
+
+fn lock(editor: Staff<Text>, request: Request, serial: Str, character: Speaker) -> Response {
+  database.write(request, editor, (state, _) => {
+    save_lock(edit state, serial, character)
+    http.empty(204)
+  })
+}
+
+fn save_lock(edit state: State, serial: Str, character: Speaker) {
+  name = find_character(state.cast_of(serial), character)
+  state.edit_cast(serial, cast => cast.lock(name)) catch reason { fail refusal(reason) }
+}
+
+fn unlock(editor: Staff<Text>, request: Request, serial: Str, character: Speaker) -> Response {
+  database.write(request, editor, (state, _) => {
+    save_unlock(edit state, serial, character)
+    http.empty(204)
+  })
+}
+
+fn save_unlock(edit state: State, serial: Str, character: Speaker) {
+  name = find_even_if_written_out(state.cast_of(serial), character)
+  state.edit_cast(serial, cast => cast.unlock(name))
+}
+
+// A part that's written out is in no scene, but is still known while it has an actor.
+fn find_even_if_written_out(cast: Cast, typed: Speaker) -> Character {
+  name = if cast.voices.has(typed) { typed } else { cast.name_for(typed) }
+  if cast.voices.has(name) { name } else { find_character(cast, typed) }
 }
 
 data Choice is Json { actor: ActorId }

@@ -1,6 +1,6 @@
 // Scenes about an editor's say in the casting, on the real server.
 import json
-import server/scenarios { Reply, power_loss, start, stored_rows }
+import server/scenarios { kill, Reply, power_loss, start, stored_rows }
 import ./clients { Person, script_of, sign_up, Studio }
 import ./main
 
@@ -192,5 +192,156 @@ test "an assignment needs a serial, a character who's in it and one of its actor
     }
 
     company.expect_untouched()
+  })
+}
+
+fn is_locked(studio: Studio, character: Str) -> Bool {
+  json.decode<Bool>(studio.editor.get(studio.part(character)).json_at("locked"))
+}
+
+test "a lock outlasts a restart, and has the other part recast" {
+  with_company(company => {
+    Company { studio, amina, kamau, .. } = company
+    for _ in 0..2 { expect studio.lock("Bibi").status() == 204 }
+    kill()
+    start([])
+
+    expect_script_reply(studio.submit(2, meeting), 201, 2, company.recast("juma", "bibi", 2), "[1]")
+    expect kamau.client.get("{studio.path}/characters").json_at("characters")
+      == "[\{\"character\":\"bibi\",\"actor\":\"{amina.id}\",\"locked\":true},"
+        + "\{\"character\":\"juma\",\"actor\":\"{kamau.id}\",\"locked\":false}]"
+  })
+}
+
+test "a script can't bring two locked parts of one actor together" {
+  with_company(company => {
+    studio = company.studio
+    for part in ["Bibi", "Juma"] { _ = studio.lock(part) }
+    reply = refusal_of(studio, 2, json.encode(script_of(meeting)))
+    expect_conflict(reply, "locked_parts_meet")
+    expect reply.text_at("message")
+      == "juma and bibi are locked to one actor, and can't share a scene"
+    company.expect_untouched()
+
+    for _ in 0..2 { expect studio.unlock("Juma").status() == 204 }
+    expect_script_reply(studio.submit(2, meeting), 201, 2, company.recast("juma", "bibi", 2), "[1]")
+  })
+}
+
+test "locked parts that meet are refused after any other fault, but before the serial's limits" {
+  with_company(company => {
+    studio = company.studio
+    for part in ["Bibi", "Juma"] { _ = studio.lock(part) }
+    expect studio.submit(2, "a Bibi Hodi, a Juma Hodi").text_at("error") == "repeated_line_id"
+    _ = studio.release(1)
+    expect_conflict(studio.submit(1, meeting), "released")
+    for episode in 2..=101 { _ = studio.submit(episode, "a Bibi Hodi") }
+    expect_conflict(refusal_of(studio, 102, json.encode(script_of(meeting))), "locked_parts_meet")
+  })
+}
+
+test "only a dismissal takes a locked part from its actor" {
+  with_company(company => {
+    Company { studio, amina, kamau, .. } = company
+    _ = studio.lock("Bibi")
+    voice = "{studio.part("Bibi")}/actor"
+    for client in [amina.client, studio.editor] { expect_conflict(client.delete(voice), "locked") }
+    expect_conflict(studio.assign("Bibi", kamau), "locked")
+    expect kamau.client.delete(voice).status() == 403
+    expect_conflict(studio.claim_part(kamau, "Bibi"), "already_cast")
+    expect_assigned(studio.assign("Bibi", amina), amina.id, amina, 0, "[]")
+    expect studio.claim_part(amina, "Bibi").body
+      == "\{\"character\":\"bibi\",\"actor\":\"{amina.id}\"}"
+    company.expect_untouched()
+    expect is_locked(studio, "bibi")
+
+    expect studio.editor.delete("{studio.path}/actors/{amina.id}").status() == 204
+    for part in ["bibi", "juma"] {
+      expect studio.actor_of(part) is none and not is_locked(studio, part)
+    }
+
+    expect_conflict(studio.lock("Bibi"), "not_cast")
+    expect studio.unlock("Bibi").status() == 204
+    expect_assigned(studio.assign("Bibi", kamau), none, kamau, 0, "[]")
+    expect not is_locked(studio, "bibi")
+  })
+}
+
+test "an assignment is refused for its actor, then for a lock, and then for a shared scene" {
+  with_company(company => {
+    Company { studio, amina, .. } = company
+    _ = studio.submit(2, meeting)
+    _ = studio.lock("Bibi")
+    expect studio.assign("Bibi", sign_up("stranger")).status() == 404
+    expect_conflict(studio.assign("Bibi", amina), "locked")
+    _ = studio.unlock("Bibi")
+    expect_conflict(studio.assign("Bibi", amina), "shares_scene")
+  })
+}
+
+test "a locked lead keeps her voice against a waiter with one pending take" {
+  with_company(company => {
+    Company { studio, amina, otieno, .. } = company
+    released = studio.release(1).body
+    _ = studio.lock("Bibi")
+    _ = studio.submit(2, "a Mhudumu Karibu")
+    _ = studio.claim_part(amina, "Mhudumu")
+    _ = studio.report(amina, 2, "a Mhudumu Karibu", "1.wav")
+
+    reply = studio.submit(3, "a Bibi Chai, b Mhudumu Sawa")
+    expect_script_reply(reply, 201, 3, company.recast("mhudumu", "bibi", 1), "[]")
+    expect_assigned(studio.assign("Juma", otieno), amina.id, otieno, 0, "[]")
+    expect studio.playlist(1).body == released
+  })
+}
+
+test "a part that's written out keeps its lock, and can be unlocked" {
+  with_company(company => {
+    Company { studio, amina, .. } = company
+    alone = "a Mzee Haya"
+    _ = studio.submit(2, alone)
+    _ = studio.claim_part(amina, "Mzee")
+    _ = studio.lock("Mzee")
+    reply = studio.submit(3, "a Mzee Nani, b Juma Mimi | c Juma Hodi, d Bibi Karibu")
+    expect_script_reply(reply, 201, 3, company.recast("juma", "mzee", 2), "[1]")
+
+    for episode in [2, 3] { _ = studio.editor.delete(studio.episode(episode)) }
+    expect not studio.editor.get("{studio.path}/characters").contains("mzee")
+    _ = studio.submit(2, alone)
+    expect studio.actor_of("mzee") == amina.id and is_locked(studio, "mzee")
+
+    _ = studio.editor.delete(studio.episode(2))
+    for _ in 0..2 { expect studio.unlock("Mzee").status() == 204 }
+    expect studio.lock("Mzee").status() == 404
+    _ = studio.submit(2, alone)
+    expect studio.actor_of("mzee") == amina.id and not is_locked(studio, "mzee")
+  })
+}
+
+test "only an editor locks, unlocks, assigns or previews, and only what exists" {
+  with_company(company => {
+    Company { studio, amina, kamau, .. } = company
+    stranger = sign_up("stranger")
+    for (client, path, character, status) in [
+      (amina.client, studio.path, "Bibi", 403),
+      (stranger.client, studio.path, "Bibi", 403),
+      (stranger.client, "/serials/none", "Nobody", 403),
+      (stranger.client, studio.path, "?", 403),
+      (studio.editor, "/serials/none", "Bibi", 404),
+    ] {
+      other = Studio { editor: client, path }
+      for reply in [
+        other.lock(character),
+        other.unlock(character),
+        other.assign(character, kamau),
+        other.preview(2, meeting),
+      ] {
+        expect reply.status() == status
+      }
+    }
+
+    expect studio.lock("Nobody").status() == 404 and studio.unlock("Nobody").status() == 404
+    company.expect_untouched()
+    expect not is_locked(studio, "bibi")
   })
 }

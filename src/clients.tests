@@ -76,6 +76,10 @@ pub fn Studio.claim_part(self, actor: Person, character: Str) -> Reply {
   actor.client.put("{@part(character)}/actor", "")
 }
 
+pub fn Studio.lock(self, character: Str) -> Reply { @editor.put("{@part(character)}/lock", "") }
+
+pub fn Studio.unlock(self, character: Str) -> Reply { @editor.delete("{@part(character)}/lock") }
+
 pub fn Studio.assign(self, character: Str, actor: Person) -> Reply {
   @editor.post("{@part(character)}/assign", json.object().put("actor", actor.id).finish())
 }

@@ -180,7 +180,7 @@ test "actors claim parts that never meet, and give them up" {
     (amina, otieno) = (studio.hire("amina"), studio.hire("otieno"))
     _ = studio.submit(1, "a Juma Hodi, b Zawadi Karibu | c Bibi Polepole")
     expect amina.client.get(studio.part("JUMA")).body
-      == `{"character":"juma","actor":null,"meets":["zawadi"]}`
+      == `{"character":"juma","actor":null,"meets":["zawadi"],"locked":false}`
 
     expect studio.claim_part(amina, "Juma").text_at("actor") == amina.id
     expect studio.claim_part(amina, "bibi").status() == 200
@@ -199,7 +199,7 @@ test "actors claim parts that never meet, and give them up" {
     // A dismissed actor's parts are open again.
     _ = studio.editor.delete("{studio.path}/actors/{otieno.id}")
     expect amina.client.get("{studio.path}/characters").json_at("characters.0")
-      == `{"character":"bibi","actor":null}`
+      == `{"character":"bibi","actor":null,"locked":false}`
   })
 }
 
@@ -619,8 +619,10 @@ fn set_up_customer(name: Str) -> Customer {
   for part in [hero, extra] { _ = studio.claim_part(lead, part) }
   studio.record(lead, 1, "a {hero} {name}Hodi")
   _ = studio.release(1)
+  _ = studio.lock(hero)
   _ = studio.preview(3, "a {hero} {name}Nani, b {extra} {name}Mimi | c {hero} {name}Pita")
   _ = studio.submit(3, "a {hero} {name}Nani, b {extra} {name}Mimi")
+  _ = studio.unlock(hero)
   _ = studio.editor.delete("{studio.part(hero)}/actor")
   _ = studio.assign(hero, lead)
   studio.record(lead, 2, "a {hero} {name}Kesho")
@@ -633,6 +635,7 @@ fn set_up_customer(name: Str) -> Customer {
       "POST /serials",
       "POST /serials/:serial/actors",
       "DELETE /serials/:serial/actors/:actor",
+      "PUT DELETE /serials/:serial/characters/:character/lock",
       "POST /serials/:serial/characters/:character/assign",
       "PUT DELETE /serials/:serial/episodes/:episode",
       "POST /serials/:serial/episodes/:episode/preview",
