@@ -1,5 +1,6 @@
 // Scenes about an editor's say in the casting, on the real server.
 import json
+import tasks
 import server/scenarios { kill, Reply, power_loss, start, stored_rows }
 import ./clients { Person, script_of, sign_up, Studio }
 import ./main
@@ -343,5 +344,44 @@ test "only an editor locks, unlocks, assigns or previews, and only what exists" 
     expect studio.lock("Nobody").status() == 404 and studio.unlock("Nobody").status() == 404
     company.expect_untouched()
     expect not is_locked(studio, "bibi")
+  })
+}
+
+test "a lock that races a script and an assignment holds whoever had the part at that moment" {
+  with_company(company => {
+    Company { studio, amina, kamau, otieno } = company
+    replies = simulate(only: [], () => tasks.map_index(4, i => match i {
+      0 => studio.lock("Bibi")
+      1 => studio.preview(3, meeting)
+      2 => studio.submit(2, meeting)
+      else => studio.assign("Bibi", otieno)
+    }))
+
+    expect replies[..3].map(reply => reply.status()) == [204, 200, 201]
+    expect is_locked(studio, "bibi") and studio.editor.get(studio.episode(3)).status() == 404
+    voices = (studio.actor_of("bibi") else "open", studio.actor_of("juma") else "open")
+    if replies[3].status() == 200 {
+      expect voices == (otieno.id, amina.id)
+    } else {
+      expect_conflict(replies[3], "locked")
+      is_spared = replies[2].text_at("recast.0.character") == "juma"
+      expect voices == if is_spared { (amina.id, kamau.id) } else { (kamau.id, amina.id) }
+    }
+  })
+}
+
+test "whatever fails, a lock or an assignment that was acknowledged is kept, and a preview isn't" {
+  with_company(company => {
+    Company { studio, amina, otieno, .. } = company
+    replies = simulate(() => tasks.map_index(3, i => match i {
+      0 => studio.lock("Bibi")
+      1 => studio.preview(2, meeting)
+      else => studio.assign("Juma", otieno)
+    }))
+
+    if replies[0].end is :status(204) { expect is_locked(studio, "bibi") }
+    if replies[2].end is :status(200) { expect studio.actor_of("juma") == otieno.id }
+    expect studio.actor_of("bibi") == amina.id
+    expect studio.editor.get(studio.episode(2)).status() == 404
   })
 }

@@ -42,6 +42,7 @@ pub data Model {
   actors: List<Text>,                        // everyone who has an account, in order of name
   languages: Map<Text, List<Text>> = Map(),  // of those who are hired
   voices: Map<Text, Text> = Map(),
+  locked: List<Text> = [],
   lines: List<Spoken> = [],
   takes: List<Attempt> = [],
   released: Map<Int, List<Track>> = Map(),
@@ -101,21 +102,39 @@ fn Model.cost(self, character: Text) -> (Int, Int, Int) {
   (recorded, @times_heard(character, @voices.get(character) else ""), ahead.size)
 }
 
+// The pairs of one actor's locked parts that these lines put in a scene, each in both orders.
+pub fn Model.locked_pairs(self, lines: List<Spoken>) -> List<(Text, Text)> {
+  var pairs = List<(Text, Text)>()
+  for one in lines.filter(line => @locked.has(line.speaker)) {
+    for other in lines.filter(line => @locked.has(line.speaker) and line.scene == one.scene) {
+      if one.speaker != other.speaker and @voices[one.speaker] == @voices[other.speaker] {
+        pairs.push((one.speaker, other.speaker))
+      }
+    }
+  }
+
+  pairs
+}
+
 pub fn Model.submit(edit self, episode: Int, lines: List<Spoken>) -> Int {
   if @released.has(episode) { return 409 }
+  if not @locked_pairs(lines).is_empty() { return 409 }
   is_new = @lines_in(episode).is_empty()
   @lines = @lines.filter(line => line.episode != episode) + lines
 
-  // Start from an empty cast, and give the parts back from the costliest down.
+  // Start from an empty cast, and give back the locked parts and then the rest, each from the
+  // costliest down.
   var waiting =
     @voices.keys().sorted_by(part => lines.find_where(line => line.speaker == part) else -1)
   before = copy self
   var lost = List<Recast>()
   @voices = Map()
-  while waiting.map(part => before.cost(part)).max() is some(highest) {
-    part = waiting.remove(
-      waiting.find_where(part => before.cost(part) == highest) else panic("it's there")
-    )
+  while not waiting.is_empty() {
+    still_locked = waiting.filter(part => @locked.has(part))
+    group = if still_locked.is_empty() { copy waiting } else { still_locked }
+    highest = group.map(part => before.cost(part)).max() else panic("it isn't empty")
+    part = copy group.first_where(one => before.cost(one) == highest) else panic("it's there")
+    waiting.retain(other => other != part)
     actor = before.voices[part]
     if @rival(part, actor) is some(meets) {
       lost.push(Recast {
@@ -160,6 +179,7 @@ pub fn Model.hire(edit self, actor: Text, languages: List<Text>) { @languages[ac
 pub fn Model.dismiss(edit self, actor: Text) -> Int {
   if @languages.swap_remove(actor) is none { return 404 }
   @voices.retain((_, voice) => voice != actor)
+  @locked = @locked.filter(part => @voices.has(part))
   204
 }
 
@@ -174,6 +194,7 @@ pub fn Model.claim_part(edit self, character: Text, actor: Text) -> Int {
 pub fn Model.assign(edit self, character: Text, actor: Text) -> Int {
   if not @languages.has(actor) or not @has_character(character) { return 404 }
   if @voices.get(character) == actor { return 200 }
+  if @locked.has(character) { return 409 }
 
   var opened = copy self
   opened.voices.swap_remove(character)
@@ -196,7 +217,21 @@ pub fn Model.assigned(self, before: Model, character: Text) -> Assigned {
 
 pub fn Model.open_part(edit self, character: Text) -> Int {
   if not @has_character(character) { return 404 }
+  if @locked.has(character) { return 409 }
   @voices.swap_remove(character)
+  204
+}
+
+pub fn Model.lock(edit self, character: Text) -> Int {
+  if not @has_character(character) { return 404 }
+  if not @voices.has(character) { return 409 }
+  @locked.push_unique(character)
+  204
+}
+
+pub fn Model.unlock(edit self, character: Text) -> Int {
+  if not @has_character(character) and not @voices.has(character) { return 404 }
+  @locked.retain(part => part != character)
   204
 }
 

@@ -36,7 +36,7 @@ fn Rehearsal.step(edit self) {
   character = characters[@rng.below(characters.size)]
   actor = copy @actors[@rng.below(@actors.size)]
   lines = @model.lines_in(episode)
-  match @rng.below(35) {
+  match @rng.below(40) {
     0..=4 => @submit(episode, @new_lines(episode))
     5..=7 => if not lines.is_empty() { @submit(episode, lines) }
     8..=9 => if not lines.is_empty() { @submit(episode, @reworded(lines)) }
@@ -58,6 +58,8 @@ fn Rehearsal.step(edit self) {
       == @model.dismiss(actor.id)
     29..=30 => @hire(actor)
     31..=33 => @assign(character, actor)
+    34..=37 => expect @studio.lock(character).status() == @model.lock(character)
+    38 => expect @studio.unlock(character).status() == @model.unlock(character)
     else => {
       kill()
       start([])
@@ -129,6 +131,9 @@ fn Rehearsal.submit(edit self, episode: Int, take lines: List<Spoken>) {
     expect json.decode<List<Recast>>(reply.json_at("recast")) == @model.recast
     expect json.decode<List<Int>>(reply.json_at("no_longer_ready"))
       == @model.no_longer_ready(before)
+  } else if not @model.released.has(episode) {
+    expect reply.text_at("error") == "locked_parts_meet"
+    expect @model.locked_pairs(lines).any(((one, other)) => reply.contains("{one} and {other}"))
   }
 }
 
@@ -154,6 +159,7 @@ fn Rehearsal.compare_cast(self) {
     expect reply.status() == if @model.has_character(character) { 200 } else { 404 }
     if reply.status() == 404 { continue }
     expect json.decode<Text?>(reply.json_at("actor")) == @model.voices.get(character)
+    expect json.decode<Bool>(reply.json_at("locked")) == @model.locked.has(character)
     expect json.decode<List<Text>>(reply.json_at("meets"))
       == characters.filter(other => @model.have_met(character, other))
   }
