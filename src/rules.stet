@@ -34,6 +34,12 @@ fn enforce_permissions(before: State, after: State, edit tx: Tx) {
 
   tx.guard_rule("an actor claims and gives up only their own parts", only_own_parts)
 
+  same_locks = by_editor or after.casts.all_changes(before.casts, (serial, _, _) => {
+    after.cast_of(serial).locks == before.cast_of(serial).locks
+  })
+
+  tx.guard_rule("only an editor locks or unlocks a part", same_locks)
+
   only_own_takes = by_editor
     or after.takes.all_changes(before.takes, ((serial, episode, line), _, _) => {
       (was, now) = (before.takes_of(serial, episode, line), after.takes_of(serial, episode, line))
@@ -79,6 +85,26 @@ fn enforce_casting(before: State, after: State, edit tx: Tx) {
 
 fn is_all_hired(state: State, serial: Str) -> Bool {
   state.cast_of(serial).voices.all((_, actor) => state.actors.has((serial, actor)))
+}
+
+// A part that was locked still has its actor, unless this change dismisses them. So unlocking a
+// part and moving it take two changes.
+pub fn keeps_locked_parts(before: State, after: State) -> Bool {
+  after.casts.all_changes(before.casts, (serial, _, _) => {
+    (was, now) = (before.cast_of(serial), after.cast_of(serial))
+    was.voices.all((part, actor) => {
+      not was.locks.has(part)
+        or now.plays(actor, part)
+        or (before.actors.has((serial, actor)) and not after.actors.has((serial, actor)))
+    })
+  })
+}
+
+// Saving, withdrawing or releasing a script neither locks a part nor unlocks one.
+pub fn scripts_keep_locks(before: State, after: State) -> Bool {
+  after.drafts.all_changes(before.drafts, ((serial, _), _, _) => {
+    after.cast_of(serial).locks == before.cast_of(serial).locks
+  })
 }
 
 // Only a take's verdict ever changes, and it's only removed along with its episode's draft.
@@ -183,8 +209,8 @@ pub fn spares_other_parts(was: Cast, now: Cast, script: Script) -> Bool {
   })
 }
 
-// The same, with the rerecording compared. It's only proved, since checking it would mean counting
-// every unreleased line a second time.
+// The same, with the locks and the rerecording compared. It's only proved, since checking it would
+// mean counting every unreleased line a second time.
 pub spec fn recasts_only_cheaper_parts(before: State, after: State) -> Bool {
   every serial: Text {
     every episode: Int {

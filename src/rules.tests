@@ -205,6 +205,62 @@ test "a script only recasts parts that it brings together" {
   }) == rule
 }
 
+fn with_juma_locked() -> State {
+  var state = in_production()
+  state.edit_cast("s", cast => cast.lock("juma"))
+  state
+}
+
+test "only an editor locks or unlocks a part" {
+  for (role, broken) in [
+    (editor_role, ""),
+    (actor_role, "only an editor locks or unlocks a part"),
+  ] {
+    expect broken_rule(
+      in_production(),
+      "0",
+      role,
+      state => state.edit_cast("s", cast => cast.lock("juma")),
+    ) == broken
+    expect broken_rule(
+      with_juma_locked(),
+      "0",
+      role,
+      state => state.edit_cast("s", cast => cast.unlock("juma")),
+    ) == broken
+  }
+}
+
+fn broken_with_lock(make_edit: fn(edit State)) -> Text {
+  broken_rule(with_juma_locked(), "ed", editor_role, make_edit)
+}
+
+test "a locked part keeps its actor, unless they're dismissed" {
+  rule = "a locked part keeps its actor"
+  expect broken_with_lock(state => state.edit_cast("s", cast => {
+    cast.unlock("juma")
+    cast.hand_over("juma", "1")
+    cast.lock("juma")
+  })) == rule
+
+  for (dismissed, broken) in [("0", ""), ("1", rule)] {
+    expect broken_with_lock(state => {
+      state.actors.remove(("s", dismissed))
+      state.edit_cast("s", cast => cast.vacate_parts_of("0"))
+    }) == broken
+  }
+}
+
+test "a script changes no lock" {
+  expect broken_with_lock(state => add_draft(edit state, 2, "a juma Hodi")) == ""
+  expect broken_with_lock(state => {
+    state.remove_draft("s", 1)
+    state.edit_cast("s", cast => cast.unlock("juma"))
+  }) == "a script changes no lock"
+
+  expect broken_by_script("a juma Hodi", cast => cast.lock("juma")) == "a script changes no lock"
+}
+
 test "only a serial's actors have its parts" {
   rule = "only a serial's actors have its parts"
   expect broken_by_editor(state => state.actors.remove(("s", "1"))) == ""

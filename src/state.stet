@@ -90,6 +90,13 @@ pub State is saved_state.Stored {
       tx.keeps_rule("a script only recasts parts that it brings together", spares_others)
     proved require kept_others
 
+    kept_locked =
+      tx.keeps_rule("a locked part keeps its actor", rules.keeps_locked_parts(before, after))
+    proved require kept_locked
+
+    kept_locks = tx.keeps_rule("a script changes no lock", rules.scripts_keep_locks(before, after))
+    proved require kept_locks
+
     if not tx.skips_proof {
       proved require rules.recasts_only_cheaper_parts(before, after)
       proved require if before.casts_know_drafts() { after.casts_know_drafts() }
