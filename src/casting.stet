@@ -228,12 +228,12 @@ fn save_assignment(edit state: State, serial: Str, character: Speaker, to: Actor
 
   from = state.cast_of(serial).voices.get(name)
   recorded_lines_lost = if from == to { 0 } else { recasting.recorded_lines(state, serial, name) }
-  were_ready = readiness.ready_episodes(state, serial)
+  before = copy state
   state.edit_cast(serial, cast => cast.hand_over(name, to)) catch reason {
     fail refusal(reason, player: "that actor plays")
   }
 
-  no_longer_ready = readiness.no_longer_ready(state, serial, were_ready)
+  no_longer_ready = readiness.no_longer_ready(before, state, serial)
   Assigned { character: name, from, to, recorded_lines_lost, no_longer_ready }
 }
 

@@ -57,16 +57,12 @@ fn preview(
 fn save(edit state: State, serial: Str, episode: Int, script: Script) -> Submitted {
   _ = error.found(state.serials.get(serial))
   state.check_unreleased(serial, episode)
-  were_ready = readiness.ready_episodes(state, serial)
+  before = copy state
   recast = recasting.save_script(edit state, serial, episode, script) catch pair {
     fail locked_parts_meet(pair)
   }
 
-  Submitted {
-    episode,
-    recast,
-    no_longer_ready: readiness.no_longer_ready(state, serial, were_ready),
-  }
+  Submitted { episode, recast, no_longer_ready: readiness.no_longer_ready(before, state, serial) }
 }
 
 fn locked_parts_meet(pair: LockedPartsMeet) -> error.Error {

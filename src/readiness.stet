@@ -3,15 +3,20 @@ import ./cast { Voices }
 import ./script { Line }
 import ./state { State }
 
-// The unreleased episodes that are ready, in rising order.
-pub fn ready_episodes(state: State, serial: Str) -> List<Int> {
-  numbers = state.drafts_of(serial).map(row => row.0.1)
-  numbers.filter(episode => is_ready(state, serial, episode))
-}
+// The episodes that were ready before a change of scripts or voices, and aren't after it, in rising
+// order.
+pub fn no_longer_ready(before: State, after: State, serial: Str) -> List<Int> {
+  proved require identical(before.takes, after.takes)
 
-// `were_ready` is what `ready_episodes` returned before the change.
-pub fn no_longer_ready(state: State, serial: Str, were_ready: [Int]) -> List<Int> {
-  were_ready.filter(episode => not is_ready(state, serial, episode))
+  // Most scripts recast nobody, and then no other episode's takes need reading.
+  same_voices = before.cast_of(serial).voices == after.cast_of(serial).voices
+  set_back = before.drafts_of(serial).filter(((key, script)) => {
+    not (same_voices and after.drafts.get(key) == script)
+      and not is_ready(after, serial, key.1)
+      and is_ready(before, serial, key.1)
+  })
+
+  set_back.map(((key, _)) => key.1)
 }
 
 // Unlike a playlist, this copies no line, and stops at the first that isn't recorded.

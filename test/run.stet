@@ -112,9 +112,20 @@ fn main() {
   expect_size(released, "tracks", line_count)
 
   crowds = script(lines_per_scene: character_count)
-  timed("a script in which everyone meets", () => {
+  lead = character(character_count - 1)
+  timed("a lock", () => {
+    _ = send(editor, "PUT", "/serials/{serial}/characters/{lead}/lock")
+  })
+
+  var preview: json.Tree? = none
+  timed("a preview of a script in which everyone meets", () => {
+    preview = send(editor, "POST", "/serials/{serial}/episodes/2/preview", crowds)
+  })
+
+  timed("that script", () => {
     reply = send(editor, "PUT", "/serials/{serial}/episodes/2", crowds)
     expect_size(reply, "recast", character_count - 1)
+    if preview != reply { panic("the preview was wrong") }
   })
 
   timed("98 more like it", () => {
@@ -123,9 +134,20 @@ fn main() {
     }
   })
 
+  timed("unlocking a part", () => {
+    _ = send(editor, "DELETE", "/serials/{serial}/characters/{lead}/lock")
+  })
+
   timed("giving up a part and claiming it", () => {
-    _ = send(actors[0], "DELETE", "/serials/{serial}/characters/{character(0)}/actor")
-    _ = send(actors[0], "PUT", "/serials/{serial}/characters/{character(0)}/actor")
+    _ = send(actors[0], "DELETE", "/serials/{serial}/characters/{lead}/actor")
+    _ = send(actors[0], "PUT", "/serials/{serial}/characters/{lead}/actor")
+  })
+
+  // Stand-ins are picked by name, so the last of them has no part yet.
+  spare = send(editor, "POST", "/serials/{serial}/actors", `{"name":"actor99","languages":["sw"]}`)
+  choice = json.object().put("actor", spare.at("id").text()).finish()
+  timed("an assignment", () => {
+    _ = send(editor, "POST", "/serials/{serial}/characters/{lead}/assign", choice)
   })
 
   timed("every job", () => {
