@@ -149,7 +149,7 @@ pub fn Cast.assign(edit self, character: Character, actor: ActorId) {
     other == character or @voices.get(other) == (old @voices).get(other)
   }
 
-  claim identical(@scenes, old @scenes)
+  claim identical(@scenes, old @scenes) and identical(@locks, old @locks)
 
   if @plays(actor, character) { return }
   if @voices.has(character) { fail Refusal.already_cast }
@@ -159,6 +159,11 @@ pub fn Cast.assign(edit self, character: Character, actor: ActorId) {
 
 // Gives a part to an actor, whether it's open or someone else's.
 pub fn Cast.hand_over(edit self, character: Character, actor: ActorId) {
+  claim if succeeds { @plays(actor, character) }
+  claim succeeds
+    == ((old self).plays(actor, character)
+      or not ((old @locks).has(character) or (old self).would_double(actor, character)))
+
   if @plays(actor, character) { return }
   if @locks.has(character) { fail Refusal.locked }
   if @would_double(actor, character) { fail Refusal.shares_scene }
@@ -172,6 +177,14 @@ pub fn Cast.vacate(edit self, character: Character) {
 
 // Opens and unlocks every part that the actor has.
 pub fn Cast.vacate_parts_of(edit self, actor: Str) {
+  claim every part: Character {
+    if (old self).plays(actor, part) {
+      not @voices.has(part) and not @locks.has(part)
+    } else {
+      @voices.get(part) == (old @voices).get(part) and @locks.has(part) == (old @locks).has(part)
+    }
+  }
+
   @locks.retain(part => @voices.get(part) != actor)
   @voices.retain((_, voice) => voice != actor)
 }
@@ -193,6 +206,16 @@ pub fn Cast.set_scenes(
   scenes: List<Ensemble>,
   stakes: Stakes = Map(),
 ) -> ignorable List<Clash> {
+  claim succeeds == every scene in scenes {
+    every one in scene {
+      every other in scene {
+        not (is_doubled(old @voices, one, other) and @locks.has(one) and @locks.has(other))
+      }
+    }
+  }
+
+  claim identical(@locks, old @locks)
+  claim if fails { identical(self, old self) }
   claim if succeeds {
     @scenes.get(episode) is some(saved) and saved.value == scenes
   }

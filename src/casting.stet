@@ -8,6 +8,7 @@ import ./cast { Cast, Refusal }
 import ./names { ActorId, Character, Speaker }
 import ./readiness
 import ./recasting
+import ./rerecording { rerecording }
 import ./state { database, State }
 
 pub fn add_routes(edit router: http.Router<Text>) {
@@ -175,6 +176,13 @@ fn lock(editor: Staff<Text>, request: Request, serial: Str, character: Speaker) 
 }
 
 fn save_lock(edit state: State, serial: Str, character: Speaker) {
+  spec was = (old state).cast_of(serial)
+  spec part = was.name_for(character)
+  claim succeeds == (was.has_character(part) and was.voices.has(part))
+  claim if succeeds {
+    state.cast_of(serial).locks.has(part) and changes_only_lock(old state, state, serial, part)
+  }
+
   name = find_character(state.cast_of(serial), character)
   state.edit_cast(serial, cast => cast.lock(name)) catch reason { fail refusal(reason) }
 }
@@ -187,6 +195,13 @@ fn unlock(editor: Staff<Text>, request: Request, serial: Str, character: Speaker
 }
 
 fn save_unlock(edit state: State, serial: Str, character: Speaker) {
+  spec was = (old state).cast_of(serial)
+  spec part = if was.voices.has(character) { character } else { was.name_for(character) }
+  claim succeeds == (was.has_character(part) or was.voices.has(part))
+  claim if succeeds {
+    not state.cast_of(serial).locks.has(part) and changes_only_lock(old state, state, serial, part)
+  }
+
   name = find_even_if_written_out(state.cast_of(serial), character)
   state.edit_cast(serial, cast => cast.unlock(name))
 }
@@ -195,6 +210,14 @@ fn save_unlock(edit state: State, serial: Str, character: Speaker) {
 fn find_even_if_written_out(cast: Cast, typed: Speaker) -> Character {
   name = if cast.voices.has(typed) { typed } else { cast.name_for(typed) }
   if cast.voices.has(name) { name } else { find_character(cast, typed) }
+}
+
+spec fn changes_only_lock(was: State, now: State, serial: Text, part: Character) -> Bool {
+  now.casts.differs_only_at(was.casts, serial)
+    and now.cast_of(serial).voices == was.cast_of(serial).voices
+    and every other: Character {
+      other == part or now.cast_of(serial).locks.has(other) == was.cast_of(serial).locks.has(other)
+    }
 }
 
 data Choice is Json { actor: ActorId }
@@ -223,11 +246,41 @@ fn assign(
 }
 
 fn save_assignment(edit state: State, serial: Str, character: Speaker, to: ActorId) -> Assigned {
+  spec was = (old state).cast_of(serial)
+  spec part = was.name_for(character)
+  claim succeeds
+    == (was.has_character(part)
+      and (old state).actors.row((serial, to)) is not none
+      and (was.voices.get(part) == to or not (was.locks.has(part) or was.would_double(to, part))))
+  claim if succeeds {
+    state.cast_of(serial).voices.get(part) == to
+      and keeps_other_voices(old state, state, serial, part)
+      and identical(state, State { ..old state, casts: state.casts })
+  }
+
+  claim if succeeds {
+    result.character == part and result.from == was.voices.get(part) and result.to == to
+  }
+
+  claim if succeeds {
+    result.recorded_lines_lost
+      == if was.voices.get(part) is some(actor) and actor != to {
+        rerecording(old state, serial, part, actor)
+      } else {
+        0
+      }
+  }
+
+  claim if succeeds {
+    readiness.lists_set_back(result.no_longer_ready, old state, state, serial)
+  }
+
   name = find_character(state.cast_of(serial), character)
   if not state.actors.has((serial, to)) { fail error.not_found("the serial has no such actor") }
 
   from = state.cast_of(serial).voices.get(name)
-  recorded_lines_lost = if from == to { 0 } else { recasting.recorded_lines(state, serial, name) }
+  is_taken = from is some(actor) and actor != to
+  recorded_lines_lost = if is_taken { recasting.recorded_lines(state, serial, name) } else { 0 }
   before = copy state
   state.edit_cast(serial, cast => cast.hand_over(name, to)) catch reason {
     fail refusal(reason, player: "that actor plays")
@@ -237,8 +290,12 @@ fn save_assignment(edit state: State, serial: Str, character: Speaker, to: Actor
   Assigned { character: name, from, to, recorded_lines_lost, no_longer_ready }
 }
 
+// No other part's voice has changed, and nor has any lock.
 spec fn keeps_other_voices(was: State, now: State, serial: Text, part: Character) -> Bool {
-  now.casts.differs_only_at(was.casts, serial) and every other: Character {
-    other == part or now.cast_of(serial).voices.get(other) == was.cast_of(serial).voices.get(other)
-  }
+  now.casts.differs_only_at(was.casts, serial)
+    and now.cast_of(serial).locks == was.cast_of(serial).locks
+    and every other: Character {
+      other == part
+        or now.cast_of(serial).voices.get(other) == was.cast_of(serial).voices.get(other)
+    }
 }

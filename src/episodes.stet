@@ -55,6 +55,10 @@ fn preview(
 }
 
 fn save(edit state: State, serial: Str, episode: Int, script: Script) -> Submitted {
+  claim if succeeds {
+    readiness.lists_set_back(result.no_longer_ready, old state, state, serial)
+  }
+
   _ = error.found(state.serials.get(serial))
   state.check_unreleased(serial, episode)
   before = copy state

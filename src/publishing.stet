@@ -32,7 +32,7 @@ spec fn is_recorded(state: State, serial: Text, episode: Int, line: Line) -> Boo
     and takes.list.count(one => is_usable(one, line, state.cast_of(serial).voices)) == 1
 }
 
-spec fn has_status(state: State, serial: Text, episode: Int, status: Status) -> Bool {
+pub spec fn has_status(state: State, serial: Text, episode: Int, status: Status) -> Bool {
   if status is :released { return state.releases.row((serial, episode)) is not none }
   state.drafts.row((serial, episode)) is some(script)
     and (status is :ready) == every line in script.scenes.flat_map(scene => scene.lines) {

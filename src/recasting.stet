@@ -35,6 +35,9 @@ pub fn save_script(
       and rules.spares_other_parts((old state).cast_of(serial), state.cast_of(serial), old script)
   }
 
+  claim identical(state.takes, (old state).takes)
+  claim state.cast_of(serial).locks == (old state).cast_of(serial).locks
+
   // The result lists just the parts that have left their actors, and says truly what became of
   // each.
   claim if succeeds {
@@ -131,6 +134,10 @@ pub fn save_script(
 
 // The number of unreleased lines that would have to be recorded again if the part changed hands.
 pub fn recorded_lines(state: State, serial: Str, character: Character) -> Int {
+  claim if state.cast_of(serial).voices.get(character) is some(actor) {
+    result == rerecording(state, serial, character, actor)
+  }
+
   stake_of(survey(state, serial).stakes, character).recorded_lines
 }
 
