@@ -171,6 +171,9 @@ pub fn Cast.hand_over(edit self, character: Character, actor: ActorId) {
 }
 
 pub fn Cast.vacate(edit self, character: Character) {
+  claim succeeds == not (old @locks).has(character)
+  claim if succeeds { not @voices.has(character) }
+
   if @locks.has(character) { fail Refusal.locked }
   @voices.swap_remove(character)
 }

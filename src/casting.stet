@@ -165,6 +165,7 @@ pub fn open_reply(
   name = find_character(state.cast_of(serial), character)
   if not access.is_editor(caller) { access.check_plays(state, serial, caller.id, name) }
   state.edit_cast(serial, cast => cast.vacate(name)) catch reason { fail refusal(reason) }
+  prove not state.cast_of(serial).voices.has(name)  // Without this, the search is a long one.
   http.empty(204)
 }
 
