@@ -73,7 +73,7 @@
 - `no_longer_ready` lists, in rising order, the unreleased episodes that were ready before a script
   or an assignment and aren't after it. That may include the script's own.
 - A preview reserves nothing, so a change that comes after it can alter what the script does. It
-  leaves its `idempotency-key` unused.
+  leaves its `idempotency-key` unused. It writes nothing, so it can't foresee a full disk.
 - The service picks a recast part's stand-in without asking them, or leaves it open if none suits.
 - A stand-in speaks every language of the part's unreleased lines, and plays nobody that it meets.
   The one heard most in the part comes first, then the one with the fewest parts, then by name. An

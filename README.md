@@ -3,8 +3,9 @@
 An HTTP service that splits serial fiction into recording jobs for voice actors. Editors submit
 scripts in English or Swahili, actors claim characters and report a recording for each line, and
 the service returns each episode's playlist. One actor may play several parts. When a script brings
-two of them together, the one that needs less rerecording goes to another actor. NOTES.md has the
-rules, and the choices made where SPEC.md is silent.
+two of them together, the one that needs less rerecording goes to another actor. An editor can
+preview that, lock a part to its actor, or choose who gets it. NOTES.md has the rules, and the
+choices made where SPEC.md is silent.
 
 ## Running it
 
@@ -102,8 +103,11 @@ Of the saved data, for every route, including any that's added later:
 - A new release has the title, lines and scenes of the draft that it replaces. Each line has that
   episode's own accepted take of its wording, by whoever plays its speaker at that moment.
 - A new script leaves every part with its actor, unless it has the part meet another that the actor
-  keeps, and that one has at least as many lines to rerecord. Those are the unreleased lines for
-  which the actor has an accepted or pending take of the wording, with the new script in place.
+  keeps, and that one is locked or has at least as many lines to rerecord. Those are the unreleased
+  lines for which the actor has an accepted or pending take of the wording, with the new script in
+  place.
+- No request takes a locked part from its actor, unless it dismisses them. An open part is never
+  locked. Submitting, withdrawing or releasing a script changes no lock.
 - A new take is pending, and is the caller's reading of their own line as it's now worded. After
   that only its verdict changes, and it's only removed along with its draft. A line never has two
   accepted takes.
@@ -114,7 +118,14 @@ Of the saved data, for every route, including any that's added later:
 Of today's routes:
 
 - Claiming a part gives it to the caller, and never takes it from another actor. Only its actor or
-  an editor opens a part. Neither changes any other part's voice.
+  an editor opens a part. Neither changes a lock, or any other part's voice.
+- Locking succeeds just when the part is listed and has an actor, and unlocking when it's listed or
+  has one. Each sets that part's lock, and changes no other lock and no voice.
+- An assignment succeeds just when the part is listed, the actor is hired, and either it's theirs
+  already, or it's unlocked and they play nobody that it meets. It gives them the part, and changes
+  no other voice, no lock and no take. Its reply has the true former actor and number of lines lost.
+- `no_longer_ready` lists just the episodes that were ready before the script or the assignment and
+  aren't after it, in rising order.
 - Reporting a take succeeds just when the line is unreleased, is the actor's, has that wording and
   has room, which a line that still needs recording always has. It saves the wording, actor and
   reference that it's given, or finds the same take and changes nothing.
@@ -144,26 +155,30 @@ Where the proofs stop:
   that another program wrote.
 - They take two names to be two characters. A name that's misspelled in a script is a second part,
   and can get a second voice.
-- They wouldn't stop a new route for editors from changing a voice or a verdict, or removing a
-  draft.
+- They wouldn't stop a new route for editors from changing a lock, a verdict or an unlocked part's
+  voice, or removing a draft.
 - The proof of privacy covers the routes that are listed in src/privacy.stet, and says nothing of
   how long a reply takes. For `GET /serials`, it leaves out the cursor and which page a serial is
   on.
 
 ## What's checked at run time, or only tested
 
-Every change is checked before it's saved: only editors change scripts, verdicts and releases, an
-actor changes only their own parts and takes, only hired actors have parts, and a serial stays
-within its limits. The proved rules on the saved data are checked then too, apart from the count of
-lines to rerecord and the forgetting of withdrawn scenes.
+Every change is checked before it's saved: only editors change scripts, locks, verdicts and
+releases, an actor changes only their own parts and takes, only hired actors have parts, and a
+serial stays within its limits. The proved rules on the saved data are checked then too, apart from
+which of two parts is kept when neither is locked, and the forgetting of withdrawn scenes.
+
+A preview runs the same function as a submission, under the same checks, and the store then discards
+the change. That it saves nothing, and gets the same reply or refusal, is only tested.
 
 These are only tested: the jobs, the breaking of ties, the choice of a stand-in, the matching of
 names, the pages of `GET /serials`, the script that's shown for a released episode, that the list of
 episodes leaves none out, that a valid script is accepted and read as it was sent, that a fair claim
-is granted, and what hiring and dismissing do. So is the rest of replacing a password, most of
-which the accounts library does: that its holder needs the old one, which new ones are refused, that
-the old password and tokens stop working, and that no serial is changed or shown.
+is granted, which code a refusal has, which pair `locked_parts_meet` names, and what hiring and
+dismissing do. So is the rest of replacing a password, most of which the accounts library does: that
+its holder needs the old one, which new ones are refused, that the old password and tokens stop
+working, and that no serial is changed or shown.
 
-The tests compare the server with a plain model, including its jobs, playlists and recasts, and
-compare an actor's replies with and without another serial. They also cover racing requests, crashes
-and disk faults, and the largest serial through the built server.
+The tests compare the server with a plain model, including its jobs, playlists, recasts, locks and
+assignments, and compare an actor's replies with and without another serial. They also cover racing
+requests, crashes and disk faults, and the largest serial through the built server.
