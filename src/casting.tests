@@ -347,6 +347,20 @@ test "only an editor locks, unlocks, assigns or previews, and only what exists" 
   })
 }
 
+test "when a lock races its actor's giving the part up, exactly one succeeds" {
+  with_company(company => {
+    Company { studio, amina, .. } = company
+    statuses = simulate(only: [], () => tasks.map_index(2, i => match i {
+      0 => studio.lock("Bibi").status()
+      else => amina.client.delete("{studio.part("Bibi")}/actor").status()
+    }))
+
+    part = (studio.actor_of("bibi") else "open", is_locked(studio, "bibi"))
+    expect (statuses == [204, 409] and part == (amina.id, true))
+      or (statuses == [409, 204] and part == ("open", false))
+  })
+}
+
 test "a lock that races a script and an assignment holds whoever had the part at that moment" {
   with_company(company => {
     Company { studio, amina, kamau, otieno } = company
