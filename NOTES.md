@@ -1,9 +1,10 @@
 # Notes
 
 ## Open questions
-- **Should an editor be able to lock or assign a part that's written out?** Both get 404, as opening
-  it does, since the ticket only makes an exception for unlocking. So a part can't be protected
-  while it's away, and may be recast by the very script that brings it back. A preview shows that.
+- **Which take should accepting an episode choose, when a line has several?** The ticket says "the
+  episode's pending takes", but a line has only one accepted take (rule 4). So the newest pending
+  one is accepted, unless the line already has an accepted take that counts. That one stays, even
+  against a later retake, since an editor chose it. The retake can be accepted on its own.
 
 ## Rules that must always hold
 1. No actor plays two characters in the same scene. A meeting in a released episode keeps them apart
@@ -28,6 +29,8 @@
 11. A change of password changes nothing in any serial, and tells the caller nothing of one.
 12. A locked part keeps its actor until an editor unlocks it or dismisses that actor.
 13. A preview changes nothing, and says just what submitting that script would do.
+14. Accepting an episode's takes never accepts one that's rejected. It changes nothing but verdicts,
+    and only in the episode, and any character, that it names. It's saved whole or not at all.
 
 ## Other rules
 - Anyone may sign up, and sees nothing until an editor hires their account by name. Accounts can't
@@ -55,6 +58,10 @@
 - A take of an old wording or by a former actor is kept but doesn't count. It counts again if that
   wording and actor return.
 - Accepting a take sends the line's earlier accepted take back to pending.
+- Accepting an episode's takes accepts one for each line that's `in_review`: its newest pending take
+  that counts. Its spares stay pending, as do takes of an old wording or by a former actor.
+- There, any `?character=` that has no line in the episode gets 404, even one that no script could
+  have, which gets 400 in a path.
 - Reporting the same take again returns the first, unless that was rejected.
 - A part's rerecording is its unreleased lines that have an accepted or pending take, leaving out
   those that the new script rewords. Released lines don't count, and only break a tie: the actor
