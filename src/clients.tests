@@ -98,6 +98,8 @@ pub fn Studio.judge(self, episode: Int, which: Str, verdict: Str) -> Reply {
   @editor.put("{@episode(episode)}/takes/{which}", json.object().put("verdict", verdict).finish())
 }
 
+pub fn Studio.accept(self, episode: Int) -> Reply { @editor.post("{@episode(episode)}/accept", "") }
+
 // Reports a take and accepts it. Its reference is the actor's name and the line's text.
 pub fn Studio.record(self, actor: Person, episode: Int, short: Str) {
   number = @report(actor, episode, short, "{actor.client.name}/{line(short).text}").int_at("number")

@@ -617,7 +617,8 @@ fn set_up_customer(name: Str) -> Customer {
   _ = studio.submit(1, "a {hero} {name}Hodi")
   _ = studio.submit(2, "a {hero} {name}Kesho | b {extra} {name}Haya")
   for part in [hero, extra] { _ = studio.claim_part(lead, part) }
-  studio.record(lead, 1, "a {hero} {name}Hodi")
+  _ = studio.report(lead, 1, "a {hero} {name}Hodi", "{name}/{name}Hodi")
+  _ = studio.accept(1)
   _ = studio.release(1)
   _ = studio.lock(hero)
   _ = studio.preview(3, "a {hero} {name}Nani, b {extra} {name}Mimi | c {hero} {name}Pita")
@@ -640,6 +641,7 @@ fn set_up_customer(name: Str) -> Customer {
       "PUT DELETE /serials/:serial/episodes/:episode",
       "POST /serials/:serial/episodes/:episode/preview",
       "PUT /serials/:serial/episodes/:episode/takes/:line/:number",
+      "POST /serials/:serial/episodes/:episode/accept",
       "POST /serials/:serial/episodes/:episode/release",
     ],
     leavers: [

@@ -51,7 +51,7 @@ pub spec fn lists_set_back(episodes: [Int], before: State, after: State, serial:
 }
 
 // Unlike a playlist, this copies no line, and stops at the first that isn't recorded.
-fn is_ready(state: State, serial: Str, episode: Int) -> Bool {
+pub fn is_ready(state: State, serial: Str, episode: Int) -> Bool {
   claim result == has_status(state, serial, episode, :ready)
 
   script = state.drafts.get((serial, episode)) else return false

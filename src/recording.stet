@@ -7,6 +7,8 @@ import server/verbs { Verbs }
 import ./access
 import ./cast { Cast, Voices }
 import ./names { ActorId, Language, LineId, Reference, Speaker }
+import ./publishing { Status }
+import ./readiness
 import ./rerecording { is_recorded }
 import ./script { EpisodeNumber, Line }
 import ./state { database, State }
@@ -16,6 +18,7 @@ pub fn add_routes(edit router: http.Router<Text>) {
   router.write("POST /serials/:serial/episodes/:episode/takes", report)
   router.read("GET /serials/:serial/episodes/:episode/takes/:line", list)
   router.write("PUT /serials/:serial/episodes/:episode/takes/:line/:number", judge)
+  router.write("POST /serials/:serial/episodes/:episode/accept", accept)
 }
 
 pub data TakeView is Json {
@@ -246,4 +249,35 @@ fn save_verdict(
 
   takes.judge(position, verdict)
   state.takes.put((serial, episode, id), Frozen.of(takes))
+}
+
+data AcceptedTake is Json { line: Text, number: Int }
+data Acceptance is Json { episode: Int, accepted: List<AcceptedTake>, status: Status }
+
+fn accept(editor: Staff<Text>, request: Request, serial: Str, episode: EpisodeNumber) -> Response {
+  database.write(request, editor, (state, _) => {
+    http.json_of(200, save_acceptance(edit state, serial, episode))
+  })
+}
+
+fn save_acceptance(edit state: State, serial: Str, episode: Int) -> Acceptance {
+  lines = state.draft(serial, episode).lines()
+  accepted = accept_lines(edit state, serial, episode, lines)
+  is_ready = readiness.is_ready(state, serial, episode)
+  Acceptance { episode, accepted, status: if is_ready { :ready } else { :recording } }
+}
+
+fn accept_lines(edit state: State, serial: Str, episode: Int, lines: [Line]) -> List<AcceptedTake> {
+  cast = state.cast_of(serial)
+  var accepted = List<AcceptedTake>()
+  for line in lines {
+    saved = state.takes_of(serial, episode, line.id)
+    position = saved.to_accept(line, cast.voices) else continue
+    var takes = copy saved.value
+    takes.judge(position, :accepted)
+    state.takes.put((serial, episode, line.id), Frozen.of(takes))
+    accepted.push(AcceptedTake { line: line.id, number: position + 1 })
+  }
+
+  accepted
 }

@@ -121,6 +121,13 @@ pub fn Takes.progress(self, line: Line, voices: Voices) -> Progress {
   if @has_current(:pending, line, voices) { :in_review } else { :to_record }
 }
 
+// The position of the take to accept when an editor doesn't name one. There's none unless the line
+// is in review, so a spare never replaces a take that an editor chose.
+pub fn Takes.to_accept(self, line: Line, voices: Voices) -> Size? {
+  if @has_current(:accepted, line, voices) { return none }
+  @list.find_last_where(one => one.verdict is :pending and one.is_current(line, voices))
+}
+
 fn Takes.has_current(self, verdict: Verdict, line: Line, voices: Voices) -> Bool {
   @list.any(one => one.verdict == verdict and one.is_current(line, voices))
 }

@@ -1,0 +1,167 @@
+// Scenes about accepting an episode's takes in one call, on the real server.
+import json
+import server/scenarios { kill, Reply, start, stored_rows }
+import ./clients { line, Person, sign_up, Studio }
+import ./main
+import ./recording { TakeList }
+
+with scenarios
+
+const first_episode = "z Bibi Hodi, m Juma Karibu, a Bibi Asante"
+
+data Booth { studio: Studio, amina: Person, kamau: Person }
+
+// Amina plays Bibi, Kamau plays Juma, and nothing is recorded.
+fn with_booth(scene: fn(Booth)) {
+  scenarios.run(main.main, settings: ["ADMIN_NAME=admin", "ADMIN_PASSWORD=admin password"], () => {
+    studio = Studio()
+    (amina, kamau) = (studio.hire("amina"), studio.hire("kamau"))
+    _ = studio.submit(1, first_episode)
+    _ = studio.submit(2, "z Bibi Hodi, y Mzee Haya")
+    _ = studio.claim_part(amina, "Bibi")
+    _ = studio.claim_part(kamau, "Juma")
+    scene(Booth { studio, amina, kamau })
+  })
+}
+
+// Reports a take in episode 1, by the speaker's first actor.
+fn Booth.report(self, short: Str, reference: Str) {
+  actor = if line(short).speaker == "Bibi" { @amina } else { @kamau }
+  expect @studio.report(actor, 1, short, reference).status() == 201
+}
+
+// The references are z1, m1 and a1.
+fn Booth.report_each_line(self) {
+  for short in first_episode.split(',') { @report(short, "{line(short).id}1") }
+}
+
+fn verdicts(studio: Studio, episode: Int, id: Str) -> Text {
+  reply = studio.editor.get("{studio.episode(episode)}/takes/{id}")
+  json.decode<TakeList>(reply.body).takes.map(one => one.verdict.name).join(" ")
+}
+
+// `takes` has each line's id and take's number, as in "z/1 m/2".
+fn expect_accepted(reply: Reply, takes: Str, status: Str) {
+  listed = takes.words().map(which => "\{\"line\":\"{which.replace("/", `","number":`)}}").join(",")
+  expect reply.status() == 200
+  expect reply.body == "\{\"episode\":1,\"accepted\":[{listed}],\"status\":\"{status}\"}"
+}
+
+test "one call accepts an episode's takes in the script's order, and no other episode's" {
+  with_booth(booth => {
+    Booth { studio, amina, .. } = booth
+    booth.report_each_line()
+    _ = studio.report(amina, 2, "z Bibi Hodi", "next")
+    other = Studio("Pwani")
+    other.take_on(amina)
+    _ = other.submit(1, first_episode)
+    _ = other.claim_part(amina, "Bibi")
+    _ = other.report(amina, 1, "z Bibi Hodi", "elsewhere")
+    expect_accepted(studio.accept(1), "z/1 m/1 a/1", "ready")
+
+    kill()
+    start([])
+    expect_accepted(studio.accept(1), "", "ready")
+    expect verdicts(studio, 2, "z") == "pending" and verdicts(other, 1, "z") == "pending"
+    expect studio.release(1).status() == 201
+    expect studio.heard(1) == "released: z1 m1 a1"
+  })
+}
+
+test "a rejected take stays rejected, and its retake is accepted" {
+  with_booth(booth => {
+    studio = booth.studio
+    booth.report_each_line()
+    _ = studio.judge(1, "m/1", "rejected")
+    expect_accepted(studio.accept(1), "z/1 a/1", "recording")
+    booth.report("m Juma Karibu", "m2")
+    expect_accepted(studio.accept(1), "m/2", "ready")
+    expect verdicts(studio, 1, "m") == "rejected accepted"
+    expect studio.heard(1) == "ready: z1 m2 a1"
+  })
+}
+
+test "a line that's still to be recorded doesn't stop the others from being accepted" {
+  with_booth(booth => {
+    studio = booth.studio
+    expect_accepted(studio.accept(1), "", "recording")
+    booth.report("a Bibi Asante", "a1")
+    expect_accepted(studio.accept(1), "a/1", "recording")
+    reply = studio.release(1)
+    expect reply.status() == 409 and reply.text_at("error") == "not_ready"
+  })
+}
+
+test "a take can be judged on its own, before or after its episode's are accepted" {
+  with_booth(booth => {
+    studio = booth.studio
+    booth.report_each_line()
+    _ = studio.judge(1, "z/1", "accepted")
+    expect_accepted(studio.accept(1), "m/1 a/1", "ready")
+    expect studio.judge(1, "a/1", "rejected").status() == 200
+    expect studio.heard(1) == "recording: z1 m1 -"
+  })
+}
+
+test "of a line's pending takes the newest is accepted, unless an editor has chosen one" {
+  with_booth(booth => {
+    studio = booth.studio
+    for short in first_episode.split(',') {
+      for number in 1..=3 { booth.report(short, "{line(short).id}{number}") }
+    }
+
+    _ = studio.judge(1, "m/3", "rejected")
+    _ = studio.judge(1, "a/2", "accepted")
+    expect_accepted(studio.accept(1), "z/3 m/2", "ready")
+    expect verdicts(studio, 1, "z") == "pending pending accepted"
+
+    booth.report("z Bibi Hodi", "z4")
+    expect_accepted(studio.accept(1), "", "ready")
+    expect studio.heard(1) == "ready: z3 m2 a2"
+  })
+}
+
+test "a take of an old wording or voice isn't accepted, and doesn't hold up one that counts" {
+  with_booth(booth => {
+    studio = booth.studio
+    booth.report_each_line()
+    _ = studio.judge(1, "a/1", "accepted")
+    _ = studio.submit(1, "z Bibi Jambo, m Juma Karibu, a Bibi Kwaheri")
+    _ = studio.assign("Juma", studio.hire("otieno"))
+    expect_accepted(studio.accept(1), "", "recording")
+
+    booth.report("a Bibi Kwaheri", "a2")
+    expect_accepted(studio.accept(1), "a/2", "recording")
+    expect verdicts(studio, 1, "a") == "pending accepted"
+
+    // The first wording of z returns, and m is cut though Kamau has the part again.
+    booth.report("z Bibi Jambo", "z2")
+    _ = studio.assign("Juma", booth.kamau)
+    _ = studio.submit(1, "z Bibi Hodi, a Bibi Kwaheri")
+    expect_accepted(studio.accept(1), "z/1", "ready")
+    _ = studio.submit(1, first_episode)
+    expect verdicts(studio, 1, "m") == "pending"
+  })
+}
+
+test "only an editor accepts an episode's takes, and only if it exists and isn't released" {
+  with_booth(booth => {
+    Booth { studio, amina, .. } = booth
+    booth.report_each_line()
+    stranger = sign_up("stranger")
+    rows = stored_rows()
+    for caller in [amina, stranger] {
+      expect Studio { ..studio, editor: caller.client }.accept(1).status() == 403
+    }
+
+    expect studio.accept(3).status() == 404
+    expect Studio { ..studio, path: "/serials/none" }.accept(1).status() == 404
+    for id in ["z", "m", "a"] { expect verdicts(studio, 1, id) == "pending" }
+    expect stored_rows() == rows
+
+    _ = studio.accept(1)
+    _ = studio.release(1)
+    reply = studio.accept(1)
+    expect reply.status() == 409 and reply.text_at("error") == "released"
+  })
+}
