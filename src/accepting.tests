@@ -68,6 +68,17 @@ test "one call accepts an episode's takes in the script's order, and no other ep
   })
 }
 
+test "a call that names a character accepts only that character's takes" {
+  with_booth(booth => {
+    Booth { studio, kamau, .. } = booth
+    booth.report_each_line()
+    expect_accepted(studio.accept_for(1, "BIBI"), "z/1 a/1", "recording")
+    expect kamau.client.get("{studio.path}/jobs?mine=true").int_at("jobs.0.in_review") == 1
+    expect_accepted(studio.accept_for(1, "juma"), "m/1", "ready")
+    expect_accepted(studio.accept_for(1, " Ju\u{200d}ma "), "", "ready")
+  })
+}
+
 test "a rejected take stays rejected, and its retake is accepted" {
   with_booth(booth => {
     studio = booth.studio
@@ -144,16 +155,22 @@ test "a take of an old wording or voice isn't accepted, and doesn't hold up one 
   })
 }
 
-test "only an editor accepts an episode's takes, and only if it exists and isn't released" {
+test "accepting needs an editor, then an unreleased episode, and then a name with a line in it" {
   with_booth(booth => {
     Booth { studio, amina, .. } = booth
     booth.report_each_line()
     stranger = sign_up("stranger")
     rows = stored_rows()
     for caller in [amina, stranger] {
-      expect Studio { ..studio, editor: caller.client }.accept(1).status() == 403
+      other = Studio { ..studio, editor: caller.client }
+      for reply in [other.accept(1), other.accept_for(3, "")] { expect reply.status() == 403 }
     }
 
+    for name in ["Mzee", "Nobody", "", " ", "\u{200b}", "Bibi/Juma", "m".repeat(61)] {
+      expect studio.accept_for(1, name).status() == 404
+    }
+
+    expect studio.editor.post("{studio.episode(1)}/accept?character", "").status() == 404
     expect studio.accept(3).status() == 404
     expect Studio { ..studio, path: "/serials/none" }.accept(1).status() == 404
     for id in ["z", "m", "a"] { expect verdicts(studio, 1, id) == "pending" }
@@ -161,7 +178,8 @@ test "only an editor accepts an episode's takes, and only if it exists and isn't
 
     _ = studio.accept(1)
     _ = studio.release(1)
-    reply = studio.accept(1)
-    expect reply.status() == 409 and reply.text_at("error") == "released"
+    for reply in [studio.accept(1), studio.accept_for(1, "Nobody"), studio.accept_for(1, "")] {
+      expect reply.status() == 409 and reply.text_at("error") == "released"
+    }
   })
 }

@@ -100,6 +100,10 @@ pub fn Studio.judge(self, episode: Int, which: Str, verdict: Str) -> Reply {
 
 pub fn Studio.accept(self, episode: Int) -> Reply { @editor.post("{@episode(episode)}/accept", "") }
 
+pub fn Studio.accept_for(self, episode: Int, character: Str) -> Reply {
+  @editor.post("{@episode(episode)}/accept?character={character.percent_encode()}", "")
+}
+
 // Reports a take and accepts it. Its reference is the actor's name and the line's text.
 pub fn Studio.record(self, actor: Person, episode: Int, short: Str) {
   number = @report(actor, episode, short, "{actor.client.name}/{line(short).text}").int_at("number")

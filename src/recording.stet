@@ -251,20 +251,44 @@ fn save_verdict(
   state.takes.put((serial, episode, id), Frozen.of(takes))
 }
 
+// An empty name mustn't be read as none, which would accept everyone's takes. It isn't a `Speaker`,
+// since any name without a line gets 404, and only after the episode's own refusals.
+data Whose { character: Text? }
+Whose is http.Query { null_is_none = false }
+
 data AcceptedTake is Json { line: Text, number: Int }
 data Acceptance is Json { episode: Int, accepted: List<AcceptedTake>, status: Status }
 
-fn accept(editor: Staff<Text>, request: Request, serial: Str, episode: EpisodeNumber) -> Response {
+fn accept(
+  editor: Staff<Text>,
+  request: Request,
+  serial: Str,
+  episode: EpisodeNumber,
+  whose: Whose,
+) -> Response {
   database.write(request, editor, (state, _) => {
-    http.json_of(200, save_acceptance(edit state, serial, episode))
+    http.json_of(200, save_acceptance(edit state, serial, episode, whose.character))
   })
 }
 
-fn save_acceptance(edit state: State, serial: Str, episode: Int) -> Acceptance {
-  lines = state.draft(serial, episode).lines()
+fn save_acceptance(edit state: State, serial: Str, episode: Int, character: Text?) -> Acceptance {
+  lines = find_lines(state, serial, episode, character)
   accepted = accept_lines(edit state, serial, episode, lines)
   is_ready = readiness.is_ready(state, serial, episode)
   Acceptance { episode, accepted, status: if is_ready { :ready } else { :recording } }
+}
+
+// The character's lines, or everyone's if none is named.
+fn find_lines(state: State, serial: Str, episode: Int, character: Text?) -> List<Line> {
+  lines = state.draft(serial, episode).lines()
+  typed = character else return lines
+  name = state.cast_of(serial).name_for(typed)
+  own = lines.filter(line => line.speaker == name)
+  if own.is_empty() {
+    fail error.not_found("the character has no line in this episode")
+  }
+
+  own
 }
 
 fn accept_lines(edit state: State, serial: Str, episode: Int, lines: [Line]) -> List<AcceptedTake> {
