@@ -1,5 +1,6 @@
 // Scenes about accepting an episode's takes in one call, on the real server.
 import json
+import tasks
 import server/scenarios { kill, Reply, start, stored_rows }
 import ./clients { line, Person, sign_up, Studio }
 import ./main
@@ -180,6 +181,49 @@ test "accepting needs an editor, then an unreleased episode, and then a name wit
     _ = studio.release(1)
     for reply in [studio.accept(1), studio.accept_for(1, "Nobody"), studio.accept_for(1, "")] {
       expect reply.status() == 409 and reply.text_at("error") == "released"
+    }
+  })
+}
+
+test "of two calls that race, just one lists each take" {
+  with_booth(booth => {
+    studio = booth.studio
+    booth.report_each_line()
+    replies = simulate(only: [], () => tasks.map_index(2, i => {
+      if i == 0 { studio.accept(1) } else { studio.accept_for(1, "Bibi") }
+    }))
+
+    if replies[1].text_at("status") == "ready" {
+      expect_accepted(replies[0], "z/1 m/1 a/1", "ready")
+      expect_accepted(replies[1], "", "ready")
+    } else {
+      expect_accepted(replies[1], "z/1 a/1", "recording")
+      expect_accepted(replies[0], "m/1", "ready")
+    }
+  })
+}
+
+test "a rejection that races the call is never undone" {
+  with_booth(booth => {
+    studio = booth.studio
+    booth.report_each_line()
+    statuses = simulate(only: [], () => tasks.map_index(2, i => {
+      if i == 0 { studio.accept(1).status() } else { studio.judge(1, "m/1", "rejected").status() }
+    }))
+
+    expect statuses == [200, 200] and verdicts(studio, 1, "m") == "rejected"
+    expect studio.heard(1) == "recording: z1 - a1"
+  })
+}
+
+test "whatever fails, all of the takes are accepted or none, and all if that was acknowledged" {
+  with_booth(booth => {
+    studio = booth.studio
+    booth.report_each_line()
+    reply = simulate(() => studio.accept(1))
+    if studio.heard(1) != "ready: z1 m1 a1" {
+      expect reply.end is not :status(200)
+      for id in ["z", "m", "a"] { expect verdicts(studio, 1, id) == "pending" }
     }
   })
 }

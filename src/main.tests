@@ -685,7 +685,7 @@ test "no sequence of requests breaks a rule or panics" (seed: request_search.See
 
 test "the server agrees with a plain model" (seed: u64) {
   set_time_limit(120s)
-  with_server(() => rehearsal.rehearse(seed, step_count: 100))
+  with_server(() => rehearsal.rehearse(seed, step_count: 115))
 }
 
 test "a script that's retried under its idempotency key still reports its recast" {

@@ -38,6 +38,9 @@ pub data JobLine is Json { scene: Int, line: Wording, progress: Text }
 pub data Track is Json { scene: Int, line: Wording, actor: Text?, reference: Text? }
 pub data Episode is Json { episode: Int, status: Text }
 
+pub data AcceptedTake is Json { line: Text, number: Int }
+pub data Acceptance is Json { episode: Int, accepted: List<AcceptedTake>, status: Text }
+
 pub data Model {
   actors: List<Text>,                        // everyone who has an account, in order of name
   languages: Map<Text, List<Text>> = Map(),  // of those who are hired
@@ -46,7 +49,8 @@ pub data Model {
   lines: List<Spoken> = [],
   takes: List<Attempt> = [],
   released: Map<Int, List<Track>> = Map(),
-  recast: List<Recast> = [],  // by the latest script
+  recast: List<Recast> = [],          // by the latest script
+  accepted: List<AcceptedTake> = [],  // by the latest call of `accept`
 }
 
 pub fn Model.new(actors: List<Text>) -> Model { Model { actors } }
@@ -265,6 +269,28 @@ pub fn Model.judge(edit self, line: Spoken, number: Int, verdict: Text) -> Int {
 
   @takes[chosen].verdict = verdict
   200
+}
+
+pub fn Model.accept(edit self, episode: Int, character: Text?) -> Int {
+  if @released.has(episode) { return 409 }
+  lines = @lines_in(episode).filter(line => character is none or character == line.speaker)
+  if lines.is_empty() { return 404 }
+
+  @accepted = []
+  for line in lines.filter(one => @progress(one) == "in_review") {
+    for at, verdict in reverse @verdicts(line) {
+      if verdict == "pending" and @judge(line, at + 1, "accepted") == 200 {
+        @accepted.push(AcceptedTake { line: line.id, number: at + 1 })
+        break
+      }
+    }
+  }
+
+  200
+}
+
+pub fn Model.verdicts(self, line: Spoken) -> List<Text> {
+  @takes.filter(one => is_same_line(one.of, line)).map(one => one.verdict)
 }
 
 fn Model.position_of(self, line: Spoken, verdict: Text) -> Int? {

@@ -3,7 +3,7 @@ import json
 import random
 import server/scenarios { kill, start }
 import ./clients { Person, sign_up, Studio }
-import ./model { Assigned, Episode, Job, JobLine, Model, Recast, Spoken, Track }
+import ./model { Acceptance, Assigned, Episode, Job, JobLine, Model, Recast, Spoken, Track }
 
 // With so few of each, parts often clash and a line often gets its old wording back.
 const characters: List<Text> = ["askari", "bibi", "juma", "zawadi"]
@@ -36,7 +36,7 @@ fn Rehearsal.step(edit self) {
   character = characters[@rng.below(characters.size)]
   actor = copy @actors[@rng.below(@actors.size)]
   lines = @model.lines_in(episode)
-  match @rng.below(40) {
+  match @rng.below(46) {
     0..=4 => @submit(episode, @new_lines(episode))
     5..=7 => if not lines.is_empty() { @submit(episode, lines) }
     8..=9 => if not lines.is_empty() { @submit(episode, @reworded(lines)) }
@@ -60,6 +60,9 @@ fn Rehearsal.step(edit self) {
     31..=33 => @assign(character, actor)
     34..=37 => expect @studio.lock(character).status() == @model.lock(character)
     38 => expect @studio.unlock(character).status() == @model.unlock(character)
+    39..=41 => for line in lines { @leave_in_review(line) }
+    42..=43 => @accept(episode, none)
+    44 => @accept(episode, character)
     else => {
       kill()
       start([])
@@ -147,10 +150,44 @@ fn Rehearsal.judge(edit self, line: Spoken, number: Int, verdict: Text) {
   expect reply.status() == @model.judge(line, number, verdict)
 }
 
+fn Rehearsal.actor_for(self, line: Spoken) -> Person? {
+  @actors.first_where(one => @model.voices.get(line.speaker) == one.id)
+}
+
 fn Rehearsal.record(edit self, line: Spoken) {
-  actor = copy @actors.first_where(one => @model.voices.get(line.speaker) == one.id) else return
+  actor = @actor_for(line) else return
   @report(line, actor)
   @judge(line, max(@model.take_count(line), 1), "accepted")
+}
+
+// Reports a take or two, and sometimes rejects the last.
+fn Rehearsal.leave_in_review(edit self, line: Spoken) {
+  actor = @actor_for(line) else return
+  for _ in 0..=@rng.below(2) { @report(line, actor) }
+  if @rng.below(4) == 0 { @judge(line, max(@model.take_count(line), 1), "rejected") }
+}
+
+fn Rehearsal.accept(edit self, episode: Int, character: Text?) {
+  reply = match character {
+    some(name) => @studio.accept_for(episode, name)
+    none => @studio.accept(episode)
+  }
+
+  expect reply.status() == @model.accept(episode, character)
+  if reply.status() == 200 {
+    expect json.decode<Acceptance>(reply.body)
+      == Acceptance { episode, accepted: @model.accepted, status: @model.status(episode) }
+  }
+
+  @compare_verdicts()
+}
+
+fn Rehearsal.compare_verdicts(self) {
+  for line in @model.lines.filter(one => not @model.released.has(one.episode)) {
+    reply = @studio.editor.get("{@studio.episode(line.episode)}/takes/{line.id}")
+    expect List.filled_by(reply.int_at("takes.size"), i => reply.text_at("takes.{i}.verdict"))
+      == @model.verdicts(line)
+  }
 }
 
 fn Rehearsal.compare_cast(self) {
