@@ -94,6 +94,8 @@
   title 200, a speaker 60 and a reference 500.
 - Once a line has 50 takes, its actor may only add one if they have no pending or accepted take of
   its wording.
+- Accepting an episode gets 413 if the lines that it would change hold over 256 MiB of takes, which
+  is about twice what 1,000 lines of 50 takes can.
 - A serial has at most 200 actors, 100 unreleased episodes, and 100,000 appearances of a character
   in a scene, which is about ten years at 25 a day.
 - Hired actors have no rate limit, since an editor can dismiss one.

@@ -18,7 +18,11 @@ pub fn add_routes(edit router: http.Router<Text>) {
   router.write("POST /serials/:serial/episodes/:episode/takes", report)
   router.read("GET /serials/:serial/episodes/:episode/takes/:line", list)
   router.write("PUT /serials/:serial/episodes/:episode/takes/:line/:number", judge)
-  router.write("POST /serials/:serial/episodes/:episode/accept", accept)
+
+  // With 50 takes of every line, the largest episode takes about half a second.
+  router.with(http.Options { cpu: 5s }, group => {
+    group.write("POST /serials/:serial/episodes/:episode/accept", accept)
+  })
 }
 
 pub data TakeView is Json {

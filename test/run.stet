@@ -3,6 +3,7 @@
 import exec
 import json { Json }
 import settings
+import tasks
 import web
 
 const password = "a long password"
@@ -10,6 +11,7 @@ const actor_count = 200
 const episode_count = 100
 const line_count = 1_000
 const character_count = 100
+const takes_per_line = 50
 
 data Line is Json { id: Text, speaker: Text, language: Text, text: Text }
 data Scene is Json { lines: List<Line> }
@@ -110,6 +112,22 @@ fn main() {
 
   released = send(editor, "GET", "/serials/{serial}/episodes/1/playlist")
   expect_size(released, "tracks", line_count)
+
+  timed("50,000 takes", () => {
+    _ = tasks.map_index(line_count, max_tasks: 16, number => {
+      for attempt in 0..takes_per_line {
+        reference = attempt.zero_pad(2).repeat(250)
+        report = json.object().put("line", line(number)).put("reference", reference).finish()
+        _ = send(actors[0], "POST", "/serials/{serial}/episodes/2/takes", report)
+      }
+    })
+  })
+
+  timed("accepting their episode", () => {
+    reply = send(editor, "POST", "/serials/{serial}/episodes/2/accept")
+    expect_size(reply, "accepted", line_count)
+    if reply.at("status").text() != "ready" { panic("the episode isn't ready") }
+  })
 
   crowds = script(lines_per_scene: character_count)
   lead = character(character_count - 1)
