@@ -7,12 +7,12 @@ import server/verbs { Verbs }
 import ./access
 import ./cast { Cast, Voices }
 import ./names { ActorId, Language, LineId, Reference, Speaker }
-import ./publishing { Status }
+import ./publishing { has_status, Status }
 import ./readiness
 import ./rerecording { is_recorded }
 import ./script { EpisodeNumber, Line }
 import ./state { database, State }
-import ./takes { is_judged, is_reported, Takes, Verdict }
+import ./takes { is_judged, is_reported, keeps_takes_and_rejections, Takes, Verdict }
 
 pub fn add_routes(edit router: http.Router<Text>) {
   router.write("POST /serials/:serial/episodes/:episode/takes", report)
@@ -276,6 +276,23 @@ fn accept(
 }
 
 fn save_acceptance(edit state: State, serial: Str, episode: Int, character: Text?) -> Acceptance {
+  spec named = lines_named(old state, serial, episode, character)
+  claim succeeds
+    == ((old state).releases.row((serial, episode)) is none
+      and (old state).drafts.row((serial, episode)) is not none
+      and (character is none or named.size > 0))
+  claim if fails { identical(state, old state) }
+  claim changes_only_verdicts_of(old state, state, serial, episode, named)
+  claim if succeeds {
+    result.episode == episode and has_status(state, serial, episode, result.status)
+  }
+
+  // `SentScript.to_script` refuses a script that repeats an id.
+  claim if succeeds and named.all_distinct(line => line.id) {
+    (every line in named { is_settled(old state, state, serial, episode, line) })
+      and result.accepted == due_takes(old state, serial, episode, named)
+  }
+
   lines = find_lines(state, serial, episode, character)
   accepted = accept_lines(edit state, serial, episode, lines)
   is_ready = readiness.is_ready(state, serial, episode)
@@ -296,9 +313,31 @@ fn find_lines(state: State, serial: Str, episode: Int, character: Text?) -> List
 }
 
 fn accept_lines(edit state: State, serial: Str, episode: Int, lines: [Line]) -> List<AcceptedTake> {
+  spec was = old state
+  spec has_distinct_ids = lines.all_distinct(line => line.id)
+  claim changes_only_verdicts_of(was, state, serial, episode, lines)
+  claim if has_distinct_ids {
+    (every line in lines { is_settled(was, state, serial, episode, line) })
+      and result == due_takes(was, serial, episode, lines)
+  }
+
   cast = state.cast_of(serial)
   var accepted = List<AcceptedTake>()
-  for line in lines {
+  for at, line in lines {
+    invariant changes_only_verdicts_of(was, state, serial, episode, lines[..at])
+    invariant if has_distinct_ids {
+      every done in lines[..at] { is_settled(was, state, serial, episode, done) }
+    }
+
+    invariant if has_distinct_ids { accepted == due_takes(was, serial, episode, lines[..at]) }
+
+    prove if has_distinct_ids {
+      identical(
+        state.takes.row((serial, episode, line.id)),
+        was.takes.row((serial, episode, line.id)),
+      )
+    }
+
     saved = state.takes_of(serial, episode, line.id)
     position = saved.to_accept(line, cast.voices) else continue
     var takes = copy saved.value
@@ -308,4 +347,50 @@ fn accept_lines(edit state: State, serial: Str, episode: Int, lines: [Line]) -> 
   }
 
   accepted
+}
+
+spec fn lines_named(state: State, serial: Text, episode: Int, character: Text?) -> [Line] {
+  script = state.drafts.row((serial, episode)) else return []
+  lines = script.scenes.flat_map(scene => scene.lines)
+  typed = character else return lines
+  name = state.cast_of(serial).name_for(typed)
+  lines.filter(line => line.speaker == name)
+}
+
+spec fn changes_only_verdicts_of(
+  was: State,
+  now: State,
+  serial: Text,
+  episode: Int,
+  lines: [Line],
+) -> Bool {
+  identical(now, State { ..was, takes: now.takes }) and every key: (Text, Int, Text) {
+    identical(now.takes.row(key), was.takes.row(key))
+      or ((any line in lines { key == (serial, episode, line.id) })
+        and was.takes.row(key) is some(earlier)
+        and now.takes.row(key) is some(later)
+        and keeps_takes_and_rejections(earlier, later))
+  }
+}
+
+spec fn due_take(state: State, serial: Text, episode: Int, line: Line) -> AcceptedTake? {
+  takes = try state.takes.row((serial, episode, line.id))
+  position = try takes.to_accept(line, state.cast_of(serial).voices)
+  AcceptedTake { line: line.id, number: position + 1 }
+}
+
+spec fn due_takes(state: State, serial: Text, episode: Int, lines: [Line]) -> [AcceptedTake] {
+  lines.filter_map(line => due_take(state, serial, episode, line))
+}
+
+// The line's due take has been accepted, or it had none and its takes are as they were.
+spec fn is_settled(was: State, now: State, serial: Text, episode: Int, line: Line) -> Bool {
+  key = (serial, episode, line.id)
+  if due_take(was, serial, episode, line) is some(due) {
+    was.takes.row(key) is some(earlier)
+      and now.takes.row(key) is some(later)
+      and is_judged(earlier, later, due.number - 1, :accepted)
+  } else {
+    identical(now.takes.row(key), was.takes.row(key))
+  }
 }

@@ -124,8 +124,34 @@ pub fn Takes.progress(self, line: Line, voices: Voices) -> Progress {
 // The position of the take to accept when an editor doesn't name one. There's none unless the line
 // is in review, so a spare never replaces a take that an editor chose.
 pub fn Takes.to_accept(self, line: Line, voices: Voices) -> Size? {
+  claim if result is some(position) {
+    @is_due(position, line, voices)
+  } else {
+    every position in 0..@list.size { not @is_due(position, line, voices) }
+  }
+
   if @has_current(:accepted, line, voices) { return none }
   @list.find_last_where(one => one.verdict is :pending and one.is_current(line, voices))
+}
+
+// Of the takes that count, none is accepted, and this is the newest that's pending.
+spec fn Takes.is_due(self, position: Int, line: Line, voices: Voices) -> Bool {
+  0 <= position < @list.size and every at, one in @list {
+    counts = one.line == line and voices.get(line.speaker) == one.actor
+    if at == position {
+      counts and one.verdict is :pending
+    } else {
+      not counts or one.verdict is :rejected or (one.verdict is :pending and at < position)
+    }
+  }
+}
+
+// Only verdicts differ, and just the same takes are rejected.
+pub spec fn keeps_takes_and_rejections(was: Takes, now: Takes) -> Bool {
+  now.list.size == was.list.size and every at, one in was.list {
+    Take { ..now.list[at], verdict: one.verdict } == one
+      and (now.list[at].verdict is :rejected) == (one.verdict is :rejected)
+  }
 }
 
 fn Takes.has_current(self, verdict: Verdict, line: Line, voices: Voices) -> Bool {
