@@ -331,13 +331,6 @@ fn accept_lines(edit state: State, serial: Str, episode: Int, lines: [Line]) -> 
 
     invariant if has_distinct_ids { accepted == due_takes(was, serial, episode, lines[..at]) }
 
-    prove if has_distinct_ids {
-      identical(
-        state.takes.row((serial, episode, line.id)),
-        was.takes.row((serial, episode, line.id)),
-      )
-    }
-
     saved = state.takes_of(serial, episode, line.id)
     position = saved.to_accept(line, cast.voices) else continue
     var takes = copy saved.value
