@@ -107,6 +107,17 @@ test "an actor only adds takes of their own parts" {
   ) == rule
 }
 
+test "an actor can't accept even their own take" {
+  var recorded = in_production()
+  add_take(edit recorded, "a juma Hodi", "0", :pending)
+  expect broken_rule(
+    recorded,
+    "0",
+    actor_role,
+    state => add_take(edit state, "a juma Hodi", "0", :accepted),
+  ) == "an actor only adds takes of their own parts"
+}
+
 test "even an editor only adds a pending take of their own line, as it's now worded" {
   rule = "a new take is pending, current and the caller's"
   for (short, actor, verdict, broken) in [
