@@ -85,6 +85,7 @@ The rest are under `/serials/:serial`. Editors and the serial's actors may call 
 | `POST /episodes/:n/takes` | its actor | Reports a take, from the `line` as it was read and a `reference` |
 | `GET /episodes/:n/takes/:line` | | Lists a line's takes |
 | `PUT /episodes/:n/takes/:line/:number` | editor | Sets the `verdict` to `accepted`, `rejected` or `pending` |
+| `POST /episodes/:n/accept` | editor | Accepts the newest pending take that counts, for each line that's `in_review`. `?character=NAME` narrows it. Returns those `accepted`, as `{line, number}`, and the episode's `status` |
 | `GET /episodes/:n/playlist` | | Shows the tracks in order. One that's still missing has a null `reference` |
 | `POST /episodes/:n/release` | editor | Releases a ready episode, and returns its playlist |
 
@@ -131,6 +132,14 @@ Of today's routes:
   reference that it's given, or finds the same take and changes nothing.
 - A verdict succeeds just when the take exists in an unreleased script, and is current if it's to be
   accepted. Accepting sends the line's other accepted take back to pending. Nothing else changes.
+- Accepting an episode's takes succeeds just when it has an unreleased script, with a line for any
+  character that's named, and a refusal changes nothing. It changes nothing but verdicts, and only
+  on that episode's and that character's lines. Just the same takes are rejected afterwards. Its
+  `status` is the whole episode's.
+- On each of those lines it accepts the newest pending take of the current wording and voice, as a
+  verdict would, unless one such take is accepted already. Any other line's takes stay as they were.
+  `accepted` lists just the takes that it accepted, in the script's order. This is proved for a
+  script whose lines have different ids, and no other is read from a request.
 - A draft's playlist has every line once, in the script's order, with its speaker's actor. A line
   has a recording just when it has exactly one accepted take of its current wording by that actor,
   and then it has that take's. A released episode's playlist is the one that was saved. Editors
@@ -179,6 +188,7 @@ dismissing do. So is the rest of replacing a password, most of which the account
 its holder needs the old one, which new ones are refused, that the old password and tokens stop
 working, and that no serial is changed or shown.
 
-The tests compare the server with a plain model, including its jobs, playlists, recasts, locks and
-assignments, and compare an actor's replies with and without another serial. They also cover racing
-requests, crashes and disk faults, and the largest serial through the built server.
+The tests compare the server with a plain model, including its jobs, playlists, recasts, locks,
+assignments and accepted takes, and compare an actor's replies with and without another serial. They
+also cover racing requests, crashes and disk faults, that an episode's takes are accepted whole or
+not at all despite those, and the largest serial through the built server.
