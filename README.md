@@ -96,6 +96,9 @@ once.
 
 ## What's proved
 
+A take *counts* if it's of its line's current wording, by the actor who now plays the speaker. A
+*draft* is an episode that isn't released yet.
+
 Of the saved data, for every route, including any that's added later:
 
 - No actor has two characters who share a scene, in an unreleased episode or a released one. A
@@ -103,10 +106,10 @@ Of the saved data, for every route, including any that's added later:
 - No request edits or removes a released episode, or gives it a new script.
 - A new release has the title, lines and scenes of the draft that it replaces. Each line has that
   episode's own accepted take of its wording, by whoever plays its speaker at that moment.
-- A new script leaves every part with its actor, unless it has the part meet another that the actor
-  keeps, and that one is locked or has at least as many lines to rerecord. Those are the unreleased
-  lines for which the actor has an accepted or pending take of the wording, with the new script in
-  place.
+- A new script takes a part from its actor only if it puts the part in a scene with another that
+  they keep, and that one is locked or has at least as many lines to rerecord. A part's lines to
+  rerecord are its unreleased lines, as worded with the new script in place, of which that actor
+  has an accepted or pending take.
 - No request takes a locked part from its actor, unless it dismisses them. An open part is never
   locked. Submitting, withdrawing or releasing a script changes no lock.
 - A new take is pending, and is the caller's reading of their own line as it's now worded. After
@@ -120,46 +123,51 @@ Of today's routes:
 
 - Claiming a part gives it to the caller, and never takes it from another actor. Only its actor or
   an editor opens a part. Neither changes a lock, or any other part's voice.
-- Locking succeeds just when the part is listed and has an actor, and unlocking when it's listed or
-  has one. Each sets that part's lock, and changes no other lock and no voice.
-- An assignment succeeds just when the part is listed, the actor is hired, and either it's theirs
-  already, or it's unlocked and they play nobody that it meets. It gives them the part, and changes
-  no other voice, no lock and no take. Its reply has the true former actor and number of lines lost.
+- Locking succeeds just when the part is found in a script and has an actor. For unlocking, either
+  is enough. Each sets that part's lock, and changes no other lock and no voice.
+- An assignment succeeds just when the part is found in a script, the actor is hired, and either
+  it's theirs already, or it's unlocked and isn't found to meet a part of theirs. It gives them the
+  part, and changes no other voice, no lock and no take. Its reply has the true former actor and
+  number of lines lost.
 - `no_longer_ready` lists just the episodes that were ready before the script or the assignment and
   aren't after it, in rising order.
 - Reporting a take succeeds just when the line is unreleased, is the actor's, has that wording and
   has room, which a line that still needs recording always has. It saves the wording, actor and
   reference that it's given, or finds the same take and changes nothing.
-- A verdict succeeds just when the take exists in an unreleased script, and is current if it's to be
+- A verdict succeeds on any take of a draft's line, except that only a take that counts can be
   accepted. Accepting sends the line's other accepted take back to pending. Nothing else changes.
-- Accepting an episode's takes succeeds just when it has an unreleased script, with a line for any
-  character that's named, and a refusal changes nothing. It changes nothing but verdicts, and only
-  on that episode's and that character's lines. Just the same takes are rejected afterwards. Its
-  `status` is the whole episode's.
-- On each of those lines it accepts the newest pending take of the current wording and voice, as a
-  verdict would, unless one such take is accepted already. Any other line's takes stay as they were.
-  `accepted` lists just the takes that it accepted, in the script's order. This is proved for a
-  script whose lines have different ids, and no other is read from a request.
+- Accepting an episode's takes succeeds just when it's a draft, and any character that's named has a
+  line in it. It changes nothing but verdicts, and only on that episode's and that character's
+  lines. It rejects no take, and a rejected take stays rejected. Its `status` is the whole
+  episode's. A refusal changes nothing.
+- On each of those lines it accepts the newest pending take that counts, as a verdict would. It
+  leaves a line alone if there's none, or if a take that counts is accepted already. `accepted`
+  lists just the takes that it accepted, in the script's order. This relies on no two lines having
+  the same id, which is proved of every script that's submitted.
 - A draft's playlist has every line once, in the script's order, with its speaker's actor. A line
-  has a recording just when it has exactly one accepted take of its current wording by that actor,
-  and then it has that take's. A released episode's playlist is the one that was saved. Editors
-  and the serial's actors are never refused the playlist of an episode that exists.
-- A draft is shown as ready, and its release succeeds, just when every line has such a take. In a
+  has a recording just when it has exactly one accepted take that counts, and the recording is that
+  take's. A released episode's playlist is the one that was saved. Editors and the serial's actors
+  are never refused the playlist of an episode that exists.
+- A draft is shown as ready, and its release succeeds, just when every line has a recording. In a
   release each character has one voice, and no two in a scene share one. Releasing leaves other
   episodes' scripts and takes alone.
 - A script's `recast` lists just the parts that left their actors, with the true former actor, new
   actor and number of lines lost.
-- Under `/serials/:serial`, the twelve routes that actors may call give someone who isn't hired the
-  same 404, whatever the serial holds and whether or not it exists. What they give anyone else
-  doesn't depend on any other serial. `GET /serials` lists no serial that an actor isn't hired for.
+- Under `/serials/:serial`, the twelve routes that actors may call give the same 404 to anyone who's
+  neither hired nor an editor, whatever the serial holds and whether or not it exists. What they
+  give anyone else doesn't depend on any other serial. `GET /serials` lists no serial that an actor
+  isn't hired for.
 - `PUT /accounts/:name/password` sets no password unless its caller is an admin.
 
 Where the proofs stop:
 
 - They trust the store's library, and say nothing of a request that panics.
-- Those of today's routes are about the functions that the handlers call. Signing in, passing on
-  the caller and the request, and writing the JSON are only tested. So is what the store does next
-  with a change that "succeeds", which it may still refuse, as when the disk is full.
+- Those of today's routes are about the functions that the handlers call. Signing in, keeping others
+  out of the editors' routes, passing on the caller and what they sent (such as a take's line), and
+  writing the JSON are only tested. So is what the store does next with a change that "succeeds",
+  which it may still refuse, as when the disk is full.
+- Finding a part in the scripts is only tested. So is that a claim or an assignment gets
+  `shares_scene` only if the parts really meet. That it's refused when they do meet is proved.
 - The first rule is proved to hold in an empty store and after each change. It would not cover data
   that another program wrote.
 - They take two names to be two characters. A name that's misspelled in a script is a second part,
@@ -180,13 +188,18 @@ which of two parts is kept when neither is locked, and the forgetting of withdra
 A preview runs the same function as a submission, under the same checks, and the store then discards
 the change. That it saves nothing, and gets the same reply or refusal, is only tested.
 
-These are only tested: the jobs, the breaking of ties, the choice of a stand-in, the matching of
-names, the pages of `GET /serials`, the script that's shown for a released episode, that the list of
-episodes leaves none out, that a valid script is accepted and read as it was sent, that a fair claim
-is granted, which code a refusal has, which pair `locked_parts_meet` names, and what hiring and
-dismissing do. So is the rest of replacing a password, most of which the accounts library does: that
-its holder needs the old one, which new ones are refused, that the old password and tokens stop
-working, and that no serial is changed or shown.
+These are only tested too:
+
+- What's shown: the jobs, the lists of characters and takes, whom a character meets, the pages of
+  `GET /serials`, a released episode's script, and that the list of episodes leaves none out.
+- Casting: the matching of names, the breaking of ties, the choice of a stand-in, that a fair claim
+  is granted, and what hiring and dismissing do.
+- Scripts: that a valid one is accepted and read as it was sent, and that submitting or withdrawing
+  one leaves the other drafts in place.
+- Refusals: which code each has, and which pair `locked_parts_meet` names.
+- Replacing a password, most of which the accounts library does: that its holder needs the old one,
+  which new ones are refused, that the old password and tokens stop working, and that no serial is
+  changed or shown.
 
 The tests compare the server with a plain model, including its jobs, playlists, recasts, locks,
 assignments and accepted takes, and compare an actor's replies with and without another serial. They
