@@ -1,0 +1,203 @@
+// Scenes that open data in which a name was saved as commit 7006d95 spelled it.
+import json
+import unicode
+import server/http { Request, Response, Staff }
+import server/members
+import server/saved_state
+import server/scenarios { kill, Reply, start }
+import server/verbs { Verbs }
+import ./accounts
+import ./casting
+import ./clients { Person, script_of, Studio }
+import ./main
+import ./publishing
+import ./recasting { Recast }
+import ./recording
+import ./script { Script }
+import ./serials
+import ./state { admin_role, database, editor_role }
+
+with scenarios
+
+// `character_named` as it was at 7006d95. Saved names are spelled this way, so never update it.
+fn old_spelling(typed: Str) -> Text {
+  var plain = ""
+  for char in typed.chars {
+    if unicode.is_default_ignorable(char) { continue }
+    plain.push_char(if char is '’' | '‘' | 'ʼ' { '\'' } else { char })
+  }
+
+  unicode.name_key(unicode.words(plain).join(" "))
+}
+
+fn old_submit(
+  editor: Staff<Text>,
+  request: Request,
+  serial: Str,
+  episode: Int,
+  sent: Script,
+) -> Response {
+  var script = copy sent
+  for edit scene in script.scenes {
+    for edit line in scene.lines { line.speaker = old_spelling(line.speaker) }
+  }
+
+  database.write(request, editor, (state, _) => {
+    _ = recasting.save_script(edit state, serial, episode, script) catch _ {
+      panic("nothing is locked")
+    }
+
+    http.empty(201)
+  })
+}
+
+fn add_old_routes(edit router: http.Router<Text>) {
+  router.write("PUT /serials/:serial/episodes/:episode", old_submit)
+  accounts.add_routes(edit router)
+  serials.add_routes(edit router)
+  casting.add_routes(edit router)
+  recording.add_routes(edit router)
+  publishing.add_routes(edit router)
+}
+
+// The stand-in for the old build has today's other routes, which find a name as it's stored.
+fn old_build() {
+  with saved_state.Store = database.open() {
+    members.add_admin_from_env("ADMIN_NAME", "ADMIN_PASSWORD", database, role: admin_role)
+    http.serve(
+      "127.0.0.1",
+      scenarios.port,
+      http.Config { staff_role: editor_role },
+      request => members.identify_caller(request, database.members()),
+      http.coded_errors,
+      add_old_routes,
+      store: database.upkeep(),
+    )
+  }
+}
+
+fn either_build() -> u8 {
+  if Env.get("BUILD") != "old" { return main.main() }
+  old_build() catch _ { return 1 }
+  0
+}
+
+data Troupe { studio: Studio, amina: Person, baraka: Person }
+
+fn with_old_build(scene: fn(Troupe)) {
+  settings: List<Text> = ["ADMIN_NAME=admin", "ADMIN_PASSWORD=admin password", "BUILD=old"]
+  scenarios.run(either_build, settings: settings, () => {
+    studio = Studio()
+    (amina, baraka) = (studio.hire("amina", `["sw"]`), studio.hire("baraka", `["sw"]`))
+    scene(Troupe { studio, amina, baraka })
+  })
+}
+
+fn upgrade() { start(["BUILD=new"]) }
+
+// Amina's part meets Baraka's Juma in episode 1, which is released. Episodes 2 and 3 are ready.
+fn Troupe.save_episodes(self, typed: Str) {
+  name = old_spelling(typed)
+  _ = @studio.submit(1, "n {typed} Hodi, j Juma Karibu")
+  for episode in 2..=3 { _ = @studio.submit(episode, "n {typed} Hodi") }
+  _ = @studio.claim_part(@amina, name)
+  _ = @studio.claim_part(@baraka, "juma")
+  for episode in 1..=3 { @studio.record(@amina, episode, "n {name} Hodi") }
+  @studio.record(@baraka, 1, "j juma Karibu")
+  expect @studio.release(1).status() == 201
+}
+
+fn expect_no_setback(reply: Reply) {
+  expect reply.status() == 200
+  expect reply.json_at("recast") == "[]" and reply.json_at("no_longer_ready") == "[]"
+}
+
+test "a character with an old spelling keeps his actor, lock and takes" {
+  typed = each("Ng´ang´a", "Ng`ang`a")
+  with_old_build(troupe => {
+    Troupe { studio, amina, baraka } = troupe
+    troupe.save_episodes(typed)
+    playlist = studio.playlist(1).body
+    upgrade()
+    for name in ["Ng´ang´a", "NG'ANG'A", "ng`ang`a"] { expect studio.actor_of(name) == amina.id }
+
+    expect studio.lock("Ng´ang´a").status() == 204
+    expect studio.submit(4, "n Ng´ang´a Kesho").status() == 201
+    expect studio.editor.get("{studio.path}/characters").int_at("characters.size") == 2
+    part = studio.editor.get(studio.part("Ng´ang´a"))
+    expect part.text_at("actor") == amina.id and part.json_at("locked") == "true"
+    expect studio.claim_part(baraka, "Ng´ang´a").text_at("error") == "already_cast"
+    expect studio.report(amina, 4, "n Ng´ang´a Kesho", "kesho.wav").status() == 201
+
+    script = studio.editor.get(studio.episode(2)).body
+    expect_no_setback(studio.editor.put(studio.episode(2), script))
+    expect_no_setback(studio.submit(2, "n Ng’ang’a Hodi"))
+
+    kill()
+    start([])
+    expect studio.release(2).status() == 201 and studio.heard(2) == "released: amina/Hodi"
+    expect studio.playlist(1).body == playlist
+    expect studio.editor.get(studio.episode(1)).body
+      == json.encode(script_of("n {old_spelling(typed)} Hodi, j juma Karibu"))
+  })
+}
+
+test "a character with an old spelling keeps his meetings, and his stake in a recast" {
+  with_old_build(troupe => {
+    Troupe { studio, amina, baraka } = troupe
+    troupe.save_episodes("Ng´ang´a")
+    upgrade()
+    expect studio.editor.delete("{studio.part("Ng'ang'a")}/actor").status() == 204
+    expect studio.claim_part(baraka, "Ng'ang'a").text_at("error") == "shares_scene"
+    expect studio.claim_part(amina, "Ng'ang'a").status() == 200
+
+    _ = studio.submit(4, "b Bibi Hodi")
+    _ = studio.claim_part(amina, "Bibi")
+    meeting = "n Ng'ang'a Hodi, b Bibi Karibu"
+    for reply in [studio.preview(5, meeting), studio.submit(5, meeting)] {
+      recasts = json.decode<List<Recast>>(reply.json_at("recast"))
+      expect recasts.map(one => (one.character, one.to else "", one.recorded_lines_lost))
+        == [("bibi", baraka.id, 0)]
+    }
+
+    for episode in 2..=3 { expect studio.heard(episode) == "ready: amina/Hodi" }
+  })
+}
+
+test "a character who's in no script and has no actor gets his old takes back when he returns" {
+  with_old_build(troupe => {
+    Troupe { studio, amina, .. } = troupe
+    _ = studio.submit(1, "n Ng´ang´a Hodi")
+    _ = studio.claim_part(amina, "ng´ang´a")
+    studio.record(amina, 1, "n ng´ang´a Hodi")
+    expect amina.client.delete("{studio.part("ng´ang´a")}/actor").status() == 204
+    _ = studio.submit(1, "j Juma Karibu")
+    upgrade()
+
+    for episode in [2, 1] { _ = studio.submit(episode, "n Ng'ang'a Hodi") }
+    expect studio.claim_part(amina, "Ng'ang'a").status() == 200
+    expect studio.heard(1) == "ready: amina/Hodi"
+  })
+}
+
+test "two parts that were saved with one name stay apart" {
+  with_old_build(troupe => {
+    Troupe { studio, amina, baraka } = troupe
+    _ = studio.submit(1, "a Ng´ang´a Hodi, b Ng'ang'a Karibu")
+    _ = studio.claim_part(amina, "ng´ang´a")
+    _ = studio.claim_part(baraka, "ng'ang'a")
+    studio.record(amina, 1, "a ng´ang´a Hodi")
+    studio.record(baraka, 1, "b ng'ang'a Karibu")
+    upgrade()
+
+    expect studio.actor_of("ng´ang´a") == amina.id
+    for name in ["ng'ang'a", "Ng´ang´a", "ng`ang`a"] { expect studio.actor_of(name) == baraka.id }
+    expect studio.release(1).status() == 201
+    expect studio.heard(1) == "released: amina/Hodi baraka/Karibu"
+
+    // In a script, even the stored spelling means the part with plain apostrophes.
+    _ = studio.submit(2, "a ng´ang´a Hodi")
+    expect studio.playlist(2).text_at("tracks.0.actor") == baraka.id
+    expect studio.editor.get("{studio.path}/characters").int_at("characters.size") == 2
+  })
+}
