@@ -1,5 +1,6 @@
 // Scenes that open data in which a name was saved as commit 7006d95 spelled it.
 import json
+import random
 import unicode
 import server/http { Request, Response, Staff }
 import server/members
@@ -7,9 +8,11 @@ import server/saved_state
 import server/scenarios { kill, Reply, start }
 import server/verbs { Verbs }
 import ./accounts
+import ./cast { Cast }
 import ./casting
 import ./clients { Person, script_of, Studio }
 import ./main
+import ./names { character_named }
 import ./publishing
 import ./recasting { Recast }
 import ./recording
@@ -199,5 +202,76 @@ test "two parts that were saved with one name stay apart" {
     _ = studio.submit(2, "a ng´ang´a Hodi")
     expect studio.playlist(2).text_at("tracks.0.actor") == baraka.id
     expect studio.editor.get("{studio.path}/characters").int_at("characters.size") == 2
+  })
+}
+
+// This fails if `character_named` changes in any way that leaves a saved name behind.
+test "a saved name is found however it's now spelled, whichever letter or sign it holds" {
+  set_time_limit(120s)
+  for code in 0..0x2_0000 {
+    typed = "A{Char.of(u32(code)) else continue}b"
+    (stored, name) = (old_spelling(typed), character_named(typed))
+    if stored == name { continue }
+    var cast = Cast()
+    cast.set_scenes(1, [[stored]])
+    expect cast.name_for(typed) == stored and cast.name_for(name) == stored
+  }
+}
+
+const old_styles: List<Text> = ["Ng´ang´a", "NG`ANG`A", "Ngʻang’a", "ng′ang′a"]
+
+fn any_style(edit rng: random.Rng) -> Text {
+  styles = old_styles + old_styles.map(typed => old_spelling(typed)) + ["Ng'ang'a", "NG’ANG’A"]
+  styles[rng.below(styles.size)]
+}
+
+// Makes one call, and returns its reply with the name in today's spelling. A seed picks the call.
+fn Troupe.step(self, seed: u64, stored: Str) -> Text {
+  var rng = random.new(seed)
+  (name, episode) = (any_style(edit rng), 1 + rng.below(2))
+  actor = if rng.below(4) == 0 { @baraka } else { @amina }
+  parting = if rng.below(2) == 0 { "," } else { "|" }
+  script = "n {name} Hodi {parting} b Bibi Karibu | m {any_style(edit rng)} Haya"
+  reply = match rng.below(22) {
+    0..=1 => @studio.submit(episode, "n {name} Hodi")
+    2..=4 => @studio.submit(episode, "b Bibi Karibu")
+    5 => @studio.submit(episode, script)
+    6 => @studio.preview(episode, script)
+    7 => @studio.editor.delete(@studio.episode(episode))
+    8..=9 => @studio.claim_part(actor, name)
+    10 => @studio.claim_part(actor, "Bibi")
+    11..=12 => @studio.editor.delete("{@studio.part(name)}/actor")
+    13 => @studio.assign(name, actor)
+    14 => @studio.lock(name)
+    15 => @studio.unlock(name)
+    16..=17 => @studio.report(actor, episode, "n {name} Hodi", "{rng.below(2)}.wav")
+    18 => @studio.accept_for(episode, name)
+    19 => @studio.editor.get(@studio.part(name))
+    20 => @studio.editor.get("{@studio.episode(episode)}/jobs/{name.percent_encode()}")
+    else => return "{@studio.release(episode).status()}"  // Its body has the time.
+  }
+
+  jobs = @studio.editor.get("{@studio.path}/jobs").body
+  "{reply.status()} {reply.body} {jobs}".replace(stored, "ng'ang'a")
+}
+
+test "a serial with an old spelling answers every call as one with today's does" (seed: u64) {
+  set_time_limit(120s)
+  with_old_build(troupe => {
+    var rng = random.new(seed)
+    stored = old_spelling(old_styles[rng.below(old_styles.size)])
+    twin = Troupe { ..troupe, studio: Studio() }
+    for actor in [twin.amina, twin.baraka] { twin.studio.take_on(actor) }
+    for (studio, name) in [(troupe.studio, stored[..]), (twin.studio, "ng'ang'a")] {
+      _ = studio.submit(1, "n {name} Hodi")
+      _ = studio.claim_part(troupe.amina, name)
+      studio.record(troupe.amina, 1, "n {name} Hodi")
+    }
+
+    upgrade()
+    for _ in 0..40 {
+      call = u64(rng.below(1 << 32))
+      expect troupe.step(call, stored) == twin.step(call, stored)
+    }
   })
 }
