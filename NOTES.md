@@ -1,6 +1,10 @@
 # Notes
 
 ## Open questions
+- **Should a script be able to name both of two parts that differ only in their apostrophes?** The
+  ticket says not to merge them, and to match those names as before. So in a script both still mean
+  the plain one, even in a body that's sent back unchanged, which falls short of rule 15. README.md
+  gives that limit.
 - **Which take should accepting an episode choose, when a line has several?** The ticket says "the
   episode's pending takes", but a line has only one accepted take (rule 4). So the newest pending
   one is accepted, unless the line already has an accepted take that counts. That one stays, even
@@ -31,6 +35,7 @@
 13. A preview changes nothing, and says just what submitting that script would do.
 14. Accepting an episode's takes never accepts one that's rejected. It changes nothing but verdicts,
     and only in the episode, and any character, that it names. It's saved whole or not at all.
+15. An upgrade never costs a character their actor, lock, meetings or takes.
 
 ## Other rules
 - Anyone may sign up, and sees nothing until an editor hires their account by name. Accounts can't
@@ -47,6 +52,8 @@
 - Speakers' names are stored in lower case. Spacing, invisible marks and the style of an apostrophe
   don't make a different character. A name has to fit in a path, so it can't have a slash, or a `.`
   or `..` that's set off by a backslash or a semicolon.
+- A new name is stored with plain apostrophes. One that an earlier build saved with another style,
+  as in `ng´ang´a`, keeps that spelling in replies and in new scripts, however it's typed.
 - A line keeps its takes as long as it keeps its id, even if it moves. Its wording is its speaker,
   its language and its exact text.
 - A title, a line's text or a reference is stored exactly as it's sent, or gets 400 if it's blank.

@@ -49,6 +49,17 @@ first is lost, start another by restarting on the same data with a name that no 
 
 That doesn't shut out whoever holds the first admin's password.
 
+### Names in older data
+
+Early builds took `Ng´ang´a` and `Ng'ang'a` for two names. If a serial was saved with just one of
+them, he stays one character, in any case or style of apostrophe.
+
+If it already has two such parts, even if one is written out but still has an actor, they aren't
+merged, and can have two voices. A path, a query or a take then finds the oddly spelled one only by
+its exact name in `GET /characters`. Any other spelling means the one with plain apostrophes. So
+does every spelling in a script, so resubmitting an episode moves the odd one's lines to the plain
+one, and they need new takes.
+
 ## Routes
 
 | Route | Who | What it does |

@@ -1,7 +1,9 @@
 // Who plays whom in one serial, and which characters meet.
 import server/store
 import ./clashes { Clash, find_clashes, is_fair, is_lost, Stakes }
-import ./names { ActorId, Character, character_named }
+import ./names {
+  ActorId, Character, character_named, may_have_old_spelling, Spellings, spellings_of,
+}
 
 // The characters who speak in one scene.
 pub type Ensemble = List<Character>
@@ -90,13 +92,15 @@ pub fn Cast.plays(self, actor: Str, character: Str) -> Bool {
 }
 
 // Everyone who speaks in the serial, in order of name.
-pub fn Cast.characters(self) -> List<Character> {
+pub fn Cast.characters(self) -> List<Character> { @speakers().keys().sorted() }
+
+fn Cast.speakers(self) -> Set<Character> {
   var found = Set<Character>()
   for _, episode in @scenes {
     for scene in episode { found.extend(scene) }
   }
 
-  found.keys().sorted()
+  found
 }
 
 // The other characters who share a scene with this one, in order of name.
@@ -116,10 +120,19 @@ pub fn Cast.has_character(self, character: Character) -> Bool {
 }
 
 // The character that a request means. A name that's sent back just as it's stored always finds its
-// character, even if `character_named` spelled names another way when it was saved.
+// character, even if an earlier build saved another whose name differs only in its apostrophes.
 pub fn Cast.name_for(self, typed: Str) -> Character {
   name = character_named(typed)
-  if name != typed and @has_character(typed) { typed } else { name }
+  if name != typed and @has_character(typed) { return typed }
+  if not may_have_old_spelling(name) or @voices.has(name) { return name }
+  @spellings().get(name) else name
+}
+
+// These include the parts that are written out but still have an actor.
+pub fn Cast.spellings(self) -> Spellings {
+  var parts = @speakers()
+  parts.extend(@voices.keys())
+  spellings_of(parts)
 }
 
 // Whether the actor plays someone else in one of this character's scenes.

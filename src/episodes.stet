@@ -54,13 +54,14 @@ fn preview(
   })
 }
 
-fn save(edit state: State, serial: Str, episode: Int, script: Script) -> Submitted {
+fn save(edit state: State, serial: Str, episode: Int, sent: Script) -> Submitted {
   claim if succeeds {
     readiness.lists_set_back(result.no_longer_ready, old state, state, serial)
   }
 
   _ = error.found(state.serials.get(serial))
   state.check_unreleased(serial, episode)
+  script = sent.respelled(state.spellings_for(serial, sent))
   before = copy state
   recast = recasting.save_script(edit state, serial, episode, script) catch pair {
     fail locked_parts_meet(pair)

@@ -20,23 +20,46 @@ pub type Speaker = Text
   where is_speaker(it),
     "must be 1 to 60 bytes, with a letter or a digit, and no slash or stray dots"
 
-// A character's name, as `character_named` spells it.
+// A character's name as it's stored. `character_named` spells a new one, but one that an earlier
+// build saved may have another style of apostrophe. It keeps that, since its releases can't change.
 pub type Character = Text
 
 // Gives a name one spelling, since a character who was spelled two ways could get two voices. It
 // ignores case, spacing, invisible marks and the style of an apostrophe, as in Ng'ang'a.
 pub fn character_named(typed: Str) -> Character {
-  var visible = "", name = ""
+  var visible = ""
   for char in typed.chars {
     if not unicode.is_default_ignorable(char) { visible.push_char(char) }
   }
 
   // Apostrophes come last, since a change of case can make one.
-  for char in unicode.name_key(unicode.words(visible).join(" ")).chars {
-    name.push_char(if is_apostrophe(char) { '\'' } else { char })
+  with_plain_apostrophes(unicode.name_key(unicode.words(visible).join(" ")))
+}
+
+fn with_plain_apostrophes(name: Str) -> Text {
+  var plain = ""
+  for char in name.chars {
+    plain.push_char(if is_apostrophe(char) { '\'' } else { char })
   }
 
-  name
+  plain
+}
+
+// Whether a name from `character_named` could be stored another way.
+pub fn may_have_old_spelling(name: Character) -> Bool { name.has('\'') }
+
+// How each name from `character_named` is stored.
+pub type Spellings = Map<Character, Character>
+
+// A name that's stored in two ways is two characters, so it's left as `character_named` spells it.
+pub fn spellings_of(stored: Set<Character>) -> Spellings {
+  var spellings: Spellings = Map()
+  for spelling in stored {
+    name = with_plain_apostrophes(spelling)
+    spellings[name] = if spellings.has(name) { name } else { spelling }
+  }
+
+  spellings
 }
 
 table is_apostrophe(char: Char) -> Bool {

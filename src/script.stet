@@ -1,7 +1,9 @@
 // An episode's script, and how one is read from what an editor sends.
 import json { Json }
 import ./cast { Ensemble }
-import ./names { Character, character_named, Language, LineId, shows_nothing, Speaker, Title }
+import ./names {
+  Character, character_named, Language, LineId, shows_nothing, Speaker, Spellings, Title,
+}
 
 pub const max_lines = 1_000
 pub const max_characters = 100
@@ -35,6 +37,23 @@ pub fn Script.line(self, id: Str) -> Line? {
 pub fn Script.has_no_blank_text(self) -> Bool {
   not shows_nothing(@title)
     and @scenes.all(scene => scene.lines.all(line => not shows_nothing(line.text)))
+}
+
+pub fn Script.respelled(self, spellings: Spellings) -> Script {
+  claim if @has_no_blank_text() { result.has_no_blank_text() }
+  claim result.scenes.flat_map(scene => scene.lines).map(line => line.id)
+    == @scenes.flat_map(scene => scene.lines).map(line => line.id)
+
+  Script { title: @title, scenes: @scenes.map(scene => scene.respelled(spellings)) }
+}
+
+fn Scene.respelled(self, spellings: Spellings) -> Scene {
+  Scene {
+    lines: @lines.map(line => Line {
+      ..line,
+      speaker: spellings.get(line.speaker) else line.speaker,
+    }),
+  }
 }
 
 // Who speaks in each scene.
