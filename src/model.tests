@@ -4,8 +4,7 @@ import json { Json }
 
 pub data Spoken { episode: Int, scene: Int, id: Text, speaker: Text, text: Text, language: Text }
 
-// A take's reference is its position in `Model.takes`.
-data Attempt { of: Spoken, actor: Text, verdict: Text }
+data Attempt { of: Spoken, actor: Text, reference: Text, verdict: Text }
 
 // These are parts of the server's replies.
 pub data Recast is Json {
@@ -244,11 +243,16 @@ pub fn Model.give_up(edit self, character: Text, actor: Text) -> Int {
   if @voices.get(character) == actor { @open_part(character) } else { 403 }
 }
 
-pub fn Model.report(edit self, line: Spoken, actor: Text) -> Int {
+pub fn Model.report(edit self, line: Spoken, actor: Text, reference: Text) -> Int {
   if not @languages.has(actor) { return 404 }
   if @released.has(line.episode) { return 409 }
   if @voices.get(line.speaker) != actor { return 403 }
-  @takes.push(Attempt { of: line, actor, verdict: "pending" })
+  is_repeat =
+    @takes.any(one => @fits(one, line) and one.reference == reference and one.verdict != "rejected")
+  if not is_repeat {
+    @takes.push(Attempt { of: line, actor, reference, verdict: "pending" })
+  }
+
   201
 }
 
@@ -307,7 +311,7 @@ pub fn Model.tracks(self, episode: Int) -> List<Track> {
     scene: line.scene,
     line: line.wording(),
     actor: @voices.get(line.speaker),
-    reference: @position_of(line, "accepted").map(position => "{position}"),
+    reference: @position_of(line, "accepted").map(position => @takes[position].reference),
   })
 }
 
@@ -326,9 +330,24 @@ pub fn Model.no_longer_ready(self, before: Model) -> List<Int> {
   were_ready.filter(episode => @status(episode) == "recording")
 }
 
+// The ids of differently worded lines that have one reference, each pair in both orders.
+pub fn Model.sharing_pairs(self, episode: Int) -> List<(Text, Text)> {
+  var pairs = List<(Text, Text)>()
+  for one in @tracks(episode) {
+    for other in @tracks(episode).filter(track => track.reference == one.reference) {
+      if Wording { ..one.line, id: "" } != Wording { ..other.line, id: "" } {
+        pairs.push((one.line.id, other.line.id))
+      }
+    }
+  }
+
+  pairs
+}
+
 pub fn Model.release(edit self, episode: Int) -> Int {
   if @lines_in(episode).is_empty() { return 404 }
   if @status(episode) != "ready" { return 409 }
+  if not @sharing_pairs(episode).is_empty() { return 409 }
   @released[episode] = @tracks(episode)
   201
 }

@@ -53,7 +53,7 @@ fn Rehearsal.step(edit self) {
     25 => if @rng.choice(lines) is some(line) {
       @judge(line, 1 + @rng.below(2), ["accepted", "rejected", "pending"][@rng.below(3)])
     }
-    26..=27 => expect @studio.release(episode).status() == @model.release(episode)
+    26..=27 => @release(episode)
     28 => expect @studio.editor.delete("{@studio.path}/actors/{actor.id}").status()
       == @model.dismiss(actor.id)
     29..=30 => @hire(actor)
@@ -141,8 +141,9 @@ fn Rehearsal.submit(edit self, episode: Int, take lines: List<Spoken>) {
 }
 
 fn Rehearsal.report(edit self, line: Spoken, actor: Person) {
-  reply = @studio.report(actor, line.episode, short(line), "{@model.takes.size}")
-  expect reply.status() == @model.report(line, actor.id)
+  reference = if @rng.below(2) == 0 { "shared" } else { "{@model.takes.size}" }
+  reply = @studio.report(actor, line.episode, short(line), reference)
+  expect reply.status() == @model.report(line, actor.id, reference)
 }
 
 fn Rehearsal.judge(edit self, line: Spoken, number: Int, verdict: Text) {
@@ -180,6 +181,15 @@ fn Rehearsal.accept(edit self, episode: Int, character: Text?) {
   }
 
   @compare_verdicts()
+}
+
+fn Rehearsal.release(edit self, episode: Int) {
+  reply = @studio.release(episode)
+  expect reply.status() == @model.release(episode)
+  if reply.status() == 409 and @model.status(episode) == "ready" {
+    expect reply.text_at("error") == "shared_reference"
+    expect @model.sharing_pairs(episode).any(((one, other)) => reply.contains("{one} and {other}"))
+  }
 }
 
 fn Rehearsal.compare_verdicts(self) {

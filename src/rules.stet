@@ -6,7 +6,7 @@ import ./names { Character, shows_nothing }
 import ./playlist { Track }
 import ./release { Release }
 import ./rerecording { gives_way }
-import ./script { Script }
+import ./script { Line, Script }
 import ./state { editor_role, State }
 import ./takes { Take, Takes }
 
@@ -187,6 +187,22 @@ fn plays_accepted_take(track: Track, takes: Takes) -> Bool {
       and track.actor == one.actor
       and track.reference == one.reference
   })
+}
+
+// A release that's older than this rule may break it. It's only proved, since checking it would
+// mean comparing every pair of lines.
+pub spec fn releases_no_shared_reference(before: State, after: State) -> Bool {
+  every key: (Text, Int) {
+    if before.releases.row(key) is none and after.releases.row(key) is some(release) {
+      every one in release.tracks {
+        every other in release.tracks {
+          if one.reference == other.reference {
+            Line { ..one.line, id: other.line.id } == other.line
+          }
+        }
+      }
+    }
+  }
 }
 
 // A change to an episode's script leaves every part as it is, unless the new script has it meet

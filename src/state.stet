@@ -98,6 +98,7 @@ pub State is saved_state.Stored {
     proved require kept_locks
 
     if not tx.skips_proof {
+      proved require rules.releases_no_shared_reference(before, after)
       proved require rules.recasts_only_cheaper_parts(before, after)
       proved require if before.casts_know_drafts() { after.casts_know_drafts() }
       proved require if before.casts_know_drafts() and before.casts_know_releases() {
