@@ -36,6 +36,8 @@
 14. Accepting an episode's takes never accepts one that's rejected. It changes nothing but verdicts,
     and only in the episode, and any character, that it names. It's saved whole or not at all.
 15. An upgrade never costs a character their actor, lock, meetings or takes.
+16. No new release plays one reference for two different wordings. A refused release changes
+    nothing.
 
 ## Other rules
 - Anyone may sign up, and sees nothing until an editor hires their account by name. Accounts can't
@@ -97,6 +99,9 @@
 - Of two editors' versions of a script, the later replaces the earlier.
 - Episodes are numbered 1 to 10,000, and may be released in any order. A release keeps only the
   accepted takes.
+- An episode in which two wordings have exactly the same reference can be `ready`, but releasing it
+  gets 409 `shared_reference`, which names one such pair of lines. Every other refusal of the caller
+  or the episode comes first. Lines of one wording may share a reference, and so may two episodes.
 - A script has at most 1 MiB, 1,000 lines and 100 characters. A line has at most 2,000 bytes, a
   title 200, a speaker 60 and a reference 500.
 - Once a line has 50 takes, its actor may only add one if they have no pending or accepted take of

@@ -98,12 +98,12 @@ The rest are under `/serials/:serial`. Editors and the serial's actors may call 
 | `PUT /episodes/:n/takes/:line/:number` | editor | Sets the `verdict` to `accepted`, `rejected` or `pending` |
 | `POST /episodes/:n/accept` | editor | Accepts the newest pending take that counts, for each line that's `in_review`. `?character=NAME` narrows it. Returns those `accepted`, as `{line, number}`, and the episode's `status` |
 | `GET /episodes/:n/playlist` | | Shows the tracks in order. One that's still missing has a null `reference` |
-| `POST /episodes/:n/release` | editor | Releases a ready episode, and returns its playlist |
+| `POST /episodes/:n/release` | editor | Releases a ready episode, unless two wordings in it have one reference, and returns its playlist |
 
 A refusal is `{"error": CODE, "message": …}`. The codes of a 409 include `already_cast`,
 `shares_scene`, `locked`, `not_cast`, `locked_parts_meet`, `wording_changed`, `take_outdated`,
-`not_ready` and `released`. A write that's retried with the same `idempotency-key` header is done
-once.
+`not_ready`, `shared_reference` and `released`. A write that's retried with the same
+`idempotency-key` header is done once.
 
 ## What's proved
 
@@ -117,6 +117,8 @@ Of the saved data, for every route, including any that's added later:
 - No request edits or removes a released episode, or gives it a new script.
 - A new release has the title, lines and scenes of the draft that it replaces. Each line has that
   episode's own accepted take of its wording, by whoever plays its speaker at that moment.
+- In a new release, two lines with exactly the same reference have the same speaker, language and
+  text. The service can't tell if two references lead to one recording.
 - A new script takes a part from its actor only if it puts the part in a scene with another that
   they keep, and that one is locked or has at least as many lines to rerecord. A part's lines to
   rerecord are its unreleased lines, as worded with the new script in place, of which that actor
@@ -159,9 +161,10 @@ Of today's routes:
   has a recording just when it has exactly one accepted take that counts, and the recording is that
   take's. A released episode's playlist is the one that was saved. Editors and the serial's actors
   are never refused the playlist of an episode that exists.
-- A draft is shown as ready, and its release succeeds, just when every line has a recording. In a
-  release each character has one voice, and no two in a scene share one. Releasing leaves other
-  episodes' scripts and takes alone.
+- A draft is shown as ready just when every line has a recording. Its release succeeds just when
+  it's ready and no two wordings in its playlist have one reference. In a release each character has
+  one voice, and no two in a scene share one. Releasing leaves other episodes' scripts and takes
+  alone, and a refusal changes nothing.
 - A script's `recast` lists just the parts that left their actors, with the true former actor, new
   actor and number of lines lost.
 - Under `/serials/:serial`, the twelve routes that actors may call give the same 404 to anyone who's

@@ -7,13 +7,14 @@ import ./access
 import ./cast { LockedPartsMeet }
 import ./readiness
 import ./recasting { Recast }
+import ./refusals
 import ./script { EpisodeNumber, Script, ScriptError, SentScript }
 import ./state { database, State }
 
 pub fn add_routes(edit router: http.Router<Text>) {
   // A recast in the largest serial takes about half a second.
   router.with(http.Options { max_body: 1 << 20, cpu: 5s }, group => {
-    group.with_errors(name_locked_parts, scripts => {
+    group.with_errors(refusals.send_names, scripts => {
       scripts.write("PUT /serials/:serial/episodes/:episode", submit)
       scripts.write("POST /serials/:serial/episodes/:episode/preview", preview)
     })
@@ -71,21 +72,12 @@ fn save(edit state: State, serial: Str, episode: Int, sent: Script) -> Submitted
 }
 
 fn locked_parts_meet(pair: LockedPartsMeet) -> error.Error {
-  error.with_sentence(
+  refusals.naming(
     error.conflict("two locked parts of one actor meet", code: "locked_parts_meet"),
-    `{parts} are locked to one actor, and can't share a scene`,
-    [("parts", "{pair.one} and {pair.other}")],
+    `{pair} are locked to one actor, and can't share a scene`,
+    pair.one,
+    pair.other,
   )
-}
-
-data Refused is Json { error: Text, message: Text }
-
-// An error's own message is logged, so it can't quote a script. Its sentence isn't, but
-// `http.coded_errors` doesn't send that.
-fn name_locked_parts(_: Request, failure: error.Error) -> Response {
-  some((sentence, [("parts", parts)])) = failure.sentence() else fail failure
-  message = sentence.replace(`{parts}`, parts)
-  http.json(409, json.encode(Refused { error: failure.client_code(), message }))
 }
 
 fn refusal(problem: ScriptError) -> error.Error {

@@ -6,7 +6,8 @@ import server/verbs { Verbs }
 import ./access
 import ./cast { Voices }
 import ./playlist { EpisodeTakes, has_one_take, is_in, is_ready, is_usable, Track, tracks_of }
-import ./release { Release }
+import ./refusals
+import ./release { Obstacle, Release, shares_no_reference }
 import ./rules
 import ./script { EpisodeNumber, Line, Script }
 import ./state { by_line, database, DraftRow, State }
@@ -14,7 +15,9 @@ import ./state { by_line, database, DraftRow, State }
 pub fn add_routes(edit router: http.Router<Text>) {
   router.read("GET /serials/:serial/episodes", list)
   router.read("GET /serials/:serial/episodes/:episode/playlist", show_playlist)
-  router.write("POST /serials/:serial/episodes/:episode/release", publish)
+  router.with_errors(refusals.send_names, group => {
+    group.write("POST /serials/:serial/episodes/:episode/release", publish)
+  })
 }
 
 pub type Status = recording | ready | released
@@ -188,6 +191,7 @@ fn save_release(edit state: State, serial: Str, episode: Int, now: Moment) -> Fr
   claim succeeds
     == ((old state).releases.row((serial, episode)) is none
       and (old state).drafts.row((serial, episode)) is some(draft)
+      and shares_no_reference(draft_tracks(old state, serial, episode, draft))
       and every line in draft.scenes.flat_map(scene => scene.lines) {
         is_recorded(old state, serial, episode, line)
       })
@@ -196,6 +200,8 @@ fn save_release(edit state: State, serial: Str, episode: Int, now: Moment) -> Fr
     state.releases.row((serial, episode)) == result
       and rules.is_release_of(result, old state, serial, episode)
   }
+
+  claim if fails { identical(state, old state) }
 
   // No other episode loses its script or a take.
   claim state.drafts.differs_only_at((old state).drafts, (serial, episode))
@@ -206,11 +212,25 @@ fn save_release(edit state: State, serial: Str, episode: Int, now: Moment) -> Fr
 
   script = state.draft(serial, episode)
   takes = state.episode_takes(serial, episode)
-  release = Frozen.of(Release(script, state.cast_of(serial).voices, takes, now)) catch _ {
-    fail error.conflict("a line has no accepted take of its wording and voice", code: "not_ready")
+  release = Frozen.of(Release(script, state.cast_of(serial).voices, takes, now)) catch obstacle {
+    fail refusal(obstacle)
   }
 
+  prove rules.is_release_of(release, state, serial, episode)  // This shortens the search.
   state.remove_draft(serial, episode)
   state.releases.insert((serial, episode), release)
   release
+}
+
+fn refusal(obstacle: Obstacle) -> error.Error {
+  match obstacle {
+    :not_ready =>
+      error.conflict("a line has no accepted take of its wording and voice", code: "not_ready")
+    :shared_reference(one, other) => refusals.naming(
+      error.conflict("two wordings have one reference", code: "shared_reference"),
+      `lines {pair} are worded differently, but have the same reference`,
+      one,
+      other,
+    )
+  }
 }

@@ -2,7 +2,7 @@
 import server/store
 import ./cast { is_apart, Voices }
 import ./playlist { EpisodeTakes, has_one_take, is_filled, is_in, is_ready, Track, tracks_of }
-import ./script { Scene, Script }
+import ./script { Line, Scene, Script }
 
 // Only `Release.new` makes one, and nothing edits one.
 pub type Release {
@@ -13,14 +13,17 @@ pub type Release {
 
 pub Release is store.Row, Equal
 
-pub data NotReady {}
+// `one` and `other` are the ids of lines.
+pub type Obstacle = not_ready | shared_reference(one: Text, other: Text)
 
 pub fn Release.new(script: Script, voices: Voices, takes: EpisodeTakes, now: Moment) -> Release {
   require is_apart(voices, script.ensembles())
 
-  claim succeeds == every line in script.scenes.flat_map(scene => scene.lines) {
+  spec is_recorded = every line in script.scenes.flat_map(scene => scene.lines) {
     has_one_take(line, voices, takes)
   }
+
+  claim succeeds == (is_recorded and shares_no_reference(tracks_of(script, voices, takes)))
 
   claim if succeeds {
     result.tracks.map(track => track.line) == script.scenes.flat_map(scene => scene.lines)
@@ -48,8 +51,39 @@ pub fn Release.new(script: Script, voices: Voices, takes: EpisodeTakes, now: Mom
   }
 
   tracks = tracks_of(script, voices, takes)
-  if not is_ready(tracks) { fail NotReady {} }
+  if not is_ready(tracks) { fail Obstacle.not_ready }
+  check_references(tracks)
   Release { title: script.title, at: now, tracks }
+}
+
+// Lines with one recording differ only in their ids. This doesn't call `is_worded_as`, or a slip
+// there would change the rule along with the code.
+pub spec fn shares_no_reference(tracks: [Track]) -> Bool {
+  every one in tracks {
+    every other in tracks {
+      if one.reference == other.reference { Line { ..one.line, id: other.line.id } == other.line }
+    }
+  }
+}
+
+fn check_references(tracks: [Track]) {
+  claim succeeds == shares_no_reference(tracks)
+
+  var first_lines = Map<Text?, Line>()
+  for done, track in tracks {
+    invariant every earlier in tracks[..done] {
+      first_lines.get(earlier.reference) is some(line) and line.is_worded_as(earlier.line)
+    }
+
+    invariant every reference, line in first_lines {
+      any earlier in tracks { earlier.reference == reference and earlier.line == line }
+    }
+
+    first = first_lines.get_or_insert(track.reference, track.line)
+    if not first.is_worded_as(track.line) {
+      fail Obstacle.shared_reference(first.id, track.line.id)
+    }
+  }
 }
 
 pub fn Release.script(self) -> Script {

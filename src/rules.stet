@@ -4,9 +4,9 @@ import server/saved_state { Tx }
 import ./cast { Cast, Voices }
 import ./names { Character, shows_nothing }
 import ./playlist { Track }
-import ./release { Release }
+import ./release { Release, shares_no_reference }
 import ./rerecording { gives_way }
-import ./script { Line, Script }
+import ./script { Script }
 import ./state { editor_role, State }
 import ./takes { Take, Takes }
 
@@ -194,13 +194,7 @@ fn plays_accepted_take(track: Track, takes: Takes) -> Bool {
 pub spec fn releases_no_shared_reference(before: State, after: State) -> Bool {
   every key: (Text, Int) {
     if before.releases.row(key) is none and after.releases.row(key) is some(release) {
-      every one in release.tracks {
-        every other in release.tracks {
-          if one.reference == other.reference {
-            Line { ..one.line, id: other.line.id } == other.line
-          }
-        }
-      }
+      shares_no_reference(release.tracks)
     }
   }
 }

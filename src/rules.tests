@@ -296,7 +296,9 @@ fn ready() -> State {
   state.edit_cast("s", cast => cast.assign("zawadi", "1"))
   for number in 1..=2 {
     add_draft(edit state, number, two_scenes)
-    record(edit state, number, two_scenes, "{number}.wav")
+    record(edit state, number, "a juma Hodi", "{number}.wav")
+    record(edit state, number, "b zawadi Karibu", "{number}b.wav")
+    record(edit state, number, "c juma Asante", "{number}c.wav")
   }
 
   state

@@ -16,6 +16,10 @@ pub data Line is Json { id: Text, speaker: Character, language: Language, text: 
 pub data Scene is Json { lines: List<Line> }
 pub data Script is Json { title: Text, scenes: List<Scene> }
 
+pub fn Line.is_worded_as(self, other: Line) -> Bool {
+  @speaker == other.speaker and @language == other.language and @text == other.text
+}
+
 pub fn Script.lines(self) -> List<Line> { @scenes.flat_map(scene => scene.lines) }
 
 pub fn Script.line(self, id: Str) -> Line? {

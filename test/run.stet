@@ -99,7 +99,8 @@ fn main() {
 
   timed("1,000 takes, each accepted", () => {
     for number in 0..line_count {
-      report = json.object().put("line", line(number)).put("reference", "r".repeat(500)).finish()
+      reference = number.zero_pad(500)
+      report = json.object().put("line", line(number)).put("reference", reference).finish()
       _ = send(actors[0], "POST", "/serials/{serial}/episodes/1/takes", report)
       verdict = `{"verdict":"accepted"}`
       _ = send(editor, "PUT", "/serials/{serial}/episodes/1/takes/{number}/1", verdict)
