@@ -281,3 +281,28 @@ test "a new password changes no row of any serial" {
     expect serial_rows() == before
   })
 }
+
+fn log_out_everywhere(client: TestClient) -> Reply { client.post("/logout/all", "") }
+
+fn use_up_guesses(thief: TestClient) {
+  for _ in 0..10 { _ = change_password(thief, "a guess", another) }
+  expect change_password(thief, "a guess", another).status() == 429
+}
+
+test "a stolen token that has used up the account's guesses can still be shut out" {
+  with_server(() => {
+    (thief, admin, amina) =
+      (log_in("admin").client, log_in("admin").client, sign_up("amina").client)
+    use_up_guesses(thief)
+    expect log_out_everywhere(admin).status() == 204
+    expect token_status(thief) == 401 and token_status(admin) == 401
+    power_loss()
+    start([])
+    expect [thief, admin, amina].map(token_status) == [401, 401, 200]
+
+    renewed = log_in("admin").client
+    expect log_out_everywhere(amina).status() == 204
+    expect token_status(amina) == 401 and token_status(renewed) == 200
+    expect log_out_everywhere(anonymous()).status() == 401
+  })
+}
