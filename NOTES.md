@@ -38,6 +38,8 @@
 15. An upgrade never costs a character their actor, lock, meetings or takes.
 16. No new release plays one reference for two different wordings. A refused release changes
     nothing.
+17. After logging out everywhere, none of that account's earlier tokens gets in, even after a
+    restart. No password, serial or other account changes.
 
 ## Other rules
 - Anyone may sign up, and sees nothing until an editor hires their account by name. Accounts can't
@@ -45,7 +47,8 @@
 - An account keeps its id and role when its password changes. A new password has to be one that
   `POST /join` would take for that name. A refusal changes no password and ends no session.
 - Wrong guesses at an old password are slowed after five, as at login. After ten, the account gets
-  one try every 30 seconds, and any other gets 429.
+  one try every 30 seconds, and any other gets 429. Logging out everywhere isn't held up by that
+  limit, and doesn't reset it.
 - A character has one actor across all of a serial's unreleased episodes, so a recast reaches them
   all. A character who is written out and comes back still has their actor, and any lock.
   Meanwhile the part isn't listed, and can't be opened, locked or assigned. It can be unlocked for

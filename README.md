@@ -36,6 +36,13 @@ call "$editor" POST "$serial/episodes/1/release"
 call "$amina" GET "$serial/episodes/1/playlist"
 ```
 
+### If a token is stolen
+
+Call `POST /logout/all` with any of the account's tokens, or log in for a new one first. It needs no
+password, and ends them all, including the caller's. Then log in and change the password. A thief's
+wrong guesses at `POST /password` never hold up logging out, but the change may get 429 for up to 30
+seconds after their last one.
+
 ### If a password leaks
 
 Its holder replaces it with `POST /password`. If an actor or editor has forgotten theirs, or a thief
@@ -66,6 +73,7 @@ one, and they need new takes.
 |-|-|-|
 | `POST /join`, `POST /login` | anyone | Takes `{name, password}`, and returns an `id` and a bearer `token` |
 | `POST /logout` | signed in | Ends the session |
+| `POST /logout/all` | signed in | Ends all of the account's sessions, including this one |
 | `POST /password` | signed in | Takes `{old_password, new_password}`, ends the account's sessions, and replies as a login does |
 | `PUT /accounts/:name/password` | admin | Sets an actor's or editor's password, from `{password}`, and ends their sessions |
 | `PUT`, `DELETE /editors/:name` | admin | Appoints or removes an editor |
@@ -103,7 +111,7 @@ The rest are under `/serials/:serial`. Editors and the serial's actors may call 
 A refusal is `{"error": CODE, "message": …}`. The codes of a 409 include `already_cast`,
 `shares_scene`, `locked`, `not_cast`, `locked_parts_meet`, `wording_changed`, `take_outdated`,
 `not_ready`, `shared_reference` and `released`. A write that's retried with the same
-`idempotency-key` header is done once.
+`idempotency-key` header is done once, apart from `POST /logout/all`, which is done each time.
 
 ## What's proved
 
@@ -206,14 +214,16 @@ These are only tested too:
 
 - What's shown: the jobs, the lists of characters and takes, whom a character meets, the pages of
   `GET /serials`, a released episode's script, and that the list of episodes leaves none out.
-- Casting: the matching of names, the breaking of ties, the choice of a stand-in, that a fair claim
-  is granted, and what hiring and dismissing do.
+- Casting: the matching of names, including those in older data, the breaking of ties, the choice of
+  a stand-in, that a fair claim is granted, and what hiring and dismissing do.
 - Scripts: that a valid one is accepted and read as it was sent, and that submitting or withdrawing
   one leaves the other drafts in place.
 - Refusals: which code each has, and which pair `locked_parts_meet` names.
 - Replacing a password, most of which the accounts library does: that its holder needs the old one,
   which new ones are refused, that the old password and tokens stop working, and that no serial is
   changed or shown.
+- Logging out everywhere: that it ends just that account's tokens, for good, and changes no password
+  or serial.
 
 The tests compare the server with a plain model, including its jobs, playlists, recasts, locks,
 assignments and accepted takes, and compare an actor's replies with and without another serial. They

@@ -6,11 +6,13 @@ import unicode
 import server/account
 import server/http { Anyone, NoLimit, Request, Response, SignedIn, Staff }
 import server/members
+import server/rules
 import server/verbs { Verbs }
 import ./state { actor_role, admin_role, database, editor_role }
 
 pub fn add_routes(edit router: http.Router<Text>) {
   router.write("POST /logout", log_out)
+  router.write("POST /logout/all", log_out_everywhere)
   router.write("PUT /editors/:name", appoint_editor)
   router.write("DELETE /editors/:name", remove_editor)
 
@@ -34,6 +36,15 @@ fn log_in(_: Anyone<NoLimit>, request: Request) -> Response {
 
 fn log_out(caller: SignedIn<Text>, request: Request) -> Response {
   members.log_out(request, caller, database)
+}
+
+fn log_out_everywhere(caller: SignedIn<Text>, request: Request) -> Response {
+  // Under a key that's been used, the first reply would be sent again, and no session would end.
+  database.write(request, rules.caller(caller).ignore_idempotency_key(), (_, tx) => {
+    tx.allow_when_full()
+    members.end_sessions(edit tx, caller.id, members.as_self(), database)
+    http.empty(204)
+  })
 }
 
 // A new password is read as text, since an `account.Password` can't be compared with a name.
