@@ -44,6 +44,21 @@ test "only the admin appoints and removes editors" {
   })
 }
 
+test "an account that's named by an email address is hired and appointed like any other" {
+  with_server(() => {
+    (studio, juma) = (Studio(), sign_up("juma@example.com"))
+    (admin, hire) = (studio.editor, `{"name":"JUMA@example.com","languages":["sw"]}`)
+    expect admin.post("{studio.path}/actors", hire).text_at("id") == juma.id
+    expect juma.client.get("/serials").int_at("serials.size") == 1
+    expect admin.post("{studio.path}/actors", hire.replace("JUMA", "nobody")).status() == 404
+
+    expect admin.put("/editors/juma%40example.com", "").status() == 204
+    expect juma.client.post("/serials", `{"title":"Siri"}`).status() == 201
+    expect admin.delete("/editors/juma%40example.com").status() == 204
+    expect juma.client.post("/serials", `{"title":"Siri"}`).status() == 403
+  })
+}
+
 test "an actor sees a serial only while they're hired for it" {
   with_server(() => {
     (studio, other) = (Studio("Mji wa Siri"), Studio("Pwani"))
