@@ -36,6 +36,9 @@ call "$editor" POST "$serial/episodes/1/release"
 call "$amina" GET "$serial/episodes/1/playlist"
 ```
 
+An account's name may be an email address, but nothing checks whose address it is. Anyone can sign
+up with one that's free, so ask the person before you hire or appoint it.
+
 ### If a token is stolen
 
 Call `POST /logout/all` with any of the account's tokens, or log in for a new one first. It needs no

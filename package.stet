@@ -9,3 +9,5 @@ limits src/main.stet
   only src/accounts may use members.new_password, members.set_password
   // The proofs in State.rules leave out any change that calls this.
   nobody may use saved_state.Tx.skip_proof
+  // It misses a name that looks like an email address, since nothing here confirms one.
+  nobody may use members.Members.by_name

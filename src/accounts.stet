@@ -74,7 +74,6 @@ fn reset_password(
     fail error.forbidden("only an admin sets someone's password")
   }
 
-  // `by_name` would miss a name that looks like an email address.
   member = error.found(database.members().any_by_name(name))
   if member.role >= admin_role { fail error.forbidden("an admin changes their own password") }
 
@@ -111,7 +110,7 @@ fn set_role(caller: Staff<Text>, request: Request, name: Str, role: Int) -> Resp
   if caller.role < admin_role { fail error.forbidden("only the admin chooses editors") }
 
   database.write(request, caller, (_, tx) => {
-    id = error.found(tx.members.by_name(name)).id
+    id = error.found(tx.members.any_by_name(name)).id
     members.set_role(edit tx, id, role, members.as_staff(caller), database)
     http.empty(204)
   })

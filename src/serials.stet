@@ -63,7 +63,7 @@ fn view(id: Str, actor: Actor) -> ActorView {
 fn hire(editor: Staff<Text>, request: Request, serial: Str, new: Hire) -> Response {
   database.write(request, editor, (state, tx) => {
     _ = error.found(state.serials.get(serial))
-    member = tx.members.by_name(new.name) else fail error.not_found("nobody has that name")
+    member = tx.members.any_by_name(new.name) else fail error.not_found("nobody has that name")
     actor = Actor { name: member.name, languages: Language.all.filter(x => new.languages.has(x)) }
     state.actors.put((serial, member.id), actor)
     http.json_of(200, view(member.id, actor))
