@@ -1,7 +1,7 @@
 // Scenes about accepting an episode's takes in one call, on the real server.
 import json
 import tasks
-import server/scenarios { kill, Reply, start, stored_rows }
+import server/scenarios { anonymous, kill, Reply, start, stored_rows, TestClient }
 import ./clients { line, Person, sign_up, Studio }
 import ./main
 import ./recording { TakeList }
@@ -182,6 +182,35 @@ test "accepting needs an editor, then an unreleased episode, and then a name wit
     for reply in [studio.accept(1), studio.accept_for(1, "Nobody"), studio.accept_for(1, "")] {
       expect reply.status() == 409 and reply.text_at("error") == "released"
     }
+  })
+}
+
+fn post_accept(client: TestClient, studio: Studio, query: Str, body: Str) -> Reply {
+  client.post("{studio.episode(1)}/accept{query}", body)
+}
+
+test "a slip in naming the character accepts nobody's takes" {
+  with_booth(booth => {
+    Booth { studio, amina, .. } = booth
+    booth.report_each_line()
+    for (query, body) in [
+      ("?Character=Bibi", ""),
+      ("?charcter=Bibi", ""),
+      ("?Bibi", ""),
+      ("?character=Bibi&x=1", ""),
+      ("", `{"character": "Bibi"}`),
+    ] {
+      callers = [studio.editor, amina.client, anonymous()]
+      expect callers.map(one => post_accept(one, studio, query, body).status()) == [400, 403, 401]
+    }
+
+    for id in ["z", "m", "a"] { expect verdicts(studio, 1, id) == "pending" }
+    expect_accepted(
+      post_accept(studio.editor, studio, "?character=Bibi", `{}`),
+      "z/1 a/1",
+      "recording",
+    )
+    expect_accepted(studio.accept(1), "m/1", "ready")
   })
 }
 
