@@ -1,7 +1,7 @@
 // Scenes about accepting an episode's takes in one call, on the real server.
 import json
 import tasks
-import server/scenarios { anonymous, kill, Reply, start, stored_rows, TestClient }
+import server/scenarios { anonymous, BodyType, kill, Reply, start, stored_rows, TestClient }
 import ./clients { line, Person, sign_up, Studio }
 import ./main
 import ./recording { TakeList }
@@ -211,6 +211,41 @@ test "a slip in naming the character accepts nobody's takes" {
       "recording",
     )
     expect_accepted(studio.accept(1), "m/1", "ready")
+  })
+}
+
+// Every text that's made of this many pieces.
+fn joinings(pieces: [Str], count: Int) -> List<Text> {
+  if count == 0 { return [""] }
+  Set.of(joinings(pieces, count - 1).flat_map(first => pieces.map(last => "{first}{last}"))).keys()
+}
+
+test "any query name but `character` is refused, wherever it comes" (name: Text, value: Text) {
+  with_booth(booth => {
+    studio = booth.studio
+    booth.report_each_line()
+    rows = stored_rows()
+    for other in [name, "character{name}", "{name}character"].filter(one => one != "character") {
+      pair = "{other.percent_encode()}={value.percent_encode()}"
+      for query in ["?{pair}", "?{pair}&character=Bibi", "?character=Bibi&{pair}"] {
+        expect post_accept(studio.editor, studio, query, "").status() == 400
+      }
+    }
+
+    expect stored_rows() == rows
+  })
+}
+
+test "a body is taken just if it's empty or an empty object, whatever its type" {
+  set_time_limit(120s)
+  with_booth(booth => {
+    studio = booth.studio
+    for body in joinings(["", " ", "\{", "}", "[]", "null", `"a":1`, "character=Bibi"], 3) {
+      status = if body == "" or body.replace(" ", "") == `{}` { 200 } else { 400 }
+      for body_type in [BodyType.json, BodyType.form] {
+        expect studio.editor.post("{studio.episode(1)}/accept", body, body_type).status() == status
+      }
+    }
   })
 }
 
