@@ -34,7 +34,8 @@
 12. A locked part keeps its actor until an editor unlocks it or dismisses that actor.
 13. A preview changes nothing, and says just what submitting that script would do.
 14. Accepting an episode's takes never accepts one that's rejected. It changes nothing but verdicts,
-    and only in the episode, and any character, that it names. It's saved whole or not at all.
+    and only in the episode, and any character, that it names. It's saved whole or not at all, and a
+    refusal changes nothing.
 15. An upgrade never costs a character their actor, lock, meetings or takes.
 16. No new release plays one reference for two different wordings. A refused release changes
     nothing.
@@ -74,6 +75,8 @@
   that counts. Its spares stay pending, as do takes of an old wording or by a former actor.
 - There, any `?character=` that has no line in the episode gets 404, even one that no script could
   have, which gets 400 in a path.
+- Any other query name there gets 400, as does any body but an empty one or an empty JSON object,
+  whatever its content type. That comes after a 401 or a 403, and before the episode is looked up.
 - Reporting the same take again returns the first, unless that was rejected.
 - A part's rerecording is its unreleased lines that have an accepted or pending take, leaving out
   those that the new script rewords. Released lines don't count, and only break a tie: the actor

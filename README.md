@@ -107,7 +107,7 @@ The rest are under `/serials/:serial`. Editors and the serial's actors may call 
 | `POST /episodes/:n/takes` | its actor | Reports a take, from the `line` as it was read and a `reference` |
 | `GET /episodes/:n/takes/:line` | | Lists a line's takes |
 | `PUT /episodes/:n/takes/:line/:number` | editor | Sets the `verdict` to `accepted`, `rejected` or `pending` |
-| `POST /episodes/:n/accept` | editor | Accepts the newest pending take that counts, for each line that's `in_review`. `?character=NAME` narrows it. Returns those `accepted`, as `{line, number}`, and the episode's `status` |
+| `POST /episodes/:n/accept` | editor | Accepts the newest pending take that counts, for each line that's `in_review`. `?character=NAME` narrows it. Any other query name gets 400, as does a body that's neither empty nor `{}`. Returns those `accepted`, as `{line, number}`, and the episode's `status` |
 | `GET /episodes/:n/playlist` | | Shows the tracks in order. One that's still missing has a null `reference` |
 | `POST /episodes/:n/release` | editor | Releases a ready episode, unless two wordings in it have one reference, and returns its playlist |
 
@@ -221,7 +221,8 @@ These are only tested too:
   a stand-in, that a fair claim is granted, and what hiring and dismissing do.
 - Scripts: that a valid one is accepted and read as it was sent, and that submitting or withdrawing
   one leaves the other drafts in place.
-- Refusals: which code each has, and which pair `locked_parts_meet` names.
+- Refusals: which code each has, which pair `locked_parts_meet` or `shared_reference` names, and
+  that accepting refuses a stray query name or body.
 - Replacing a password, most of which the accounts library does: that its holder needs the old one,
   which new ones are refused, that the old password and tokens stop working, and that no serial is
   changed or shown.

@@ -2,6 +2,7 @@
 import error
 import json { Json }
 import unicode
+import url
 import server/http { Created, Reply, Request, Response, SignedIn, Staff }
 import server/verbs { Verbs }
 import ./access
@@ -260,6 +261,8 @@ fn save_verdict(
 data Whose { character: Text? }
 Whose is http.Query { null_is_none = false }
 
+data NoFields is Json {}
+
 data AcceptedTake is Json { line: Text, number: Int }
 data Acceptance is Json { episode: Int, accepted: List<AcceptedTake>, status: Status }
 
@@ -269,10 +272,23 @@ fn accept(
   serial: Str,
   episode: EpisodeNumber,
   whose: Whose,
+  body: http.Body,
+  empty_object: http.Later<NoFields>,
 ) -> Response {
+  // A character who's named in any other way would be ignored, and everyone's takes accepted.
+  if not body.bytes.is_empty() { _ = empty_object.read() }
+  if query_names(request).any(name => name != "character") {
+    fail error.bad_request("the query may only have `character`")
+  }
+
   database.write(request, editor, (state, _) => {
     http.json_of(200, save_acceptance(edit state, serial, episode, whose.character))
   })
+}
+
+fn query_names(request: Request) -> List<Text> {
+  (_, query) = request.target().cut('?')
+  url.parse_query(query else "").map(param => param.name)
 }
 
 fn save_acceptance(edit state: State, serial: Str, episode: Int, character: Text?) -> Acceptance {
