@@ -5,10 +5,6 @@
   ticket says not to merge them, and to match those names as before. So in a script both still mean
   the plain one, even in a body that's sent back unchanged, which falls short of rule 15. README.md
   gives that limit.
-- **Which take should accepting an episode choose, when a line has several?** The ticket says "the
-  episode's pending takes", but a line has only one accepted take (rule 4). So the newest pending
-  one is accepted, unless the line already has an accepted take that counts. That one stays, even
-  against a later retake, since an editor chose it. The retake can be accepted on its own.
 
 ## Rules that must always hold
 1. No actor plays two characters in the same scene. A meeting in a released episode keeps them apart
@@ -55,9 +51,10 @@
   Meanwhile the part isn't listed, and can't be opened, locked or assigned. It can be unlocked for
   as long as it has an actor.
 - Characters meet if both speak in one scene. A narrator is a character like any other.
-- Speakers' names are stored in lower case. Spacing, invisible marks and the style of an apostrophe
-  don't make a different character. A name has to fit in a path, so it can't have a slash, or a `.`
-  or `..` that's set off by a backslash or a semicolon.
+- Speakers' names are stored in lower case. Extra spaces, invisible marks and the style of an
+  apostrophe don't make a different character, but a missing space or accent does. A name has to fit
+  in a path, so it can't have a slash, or a `.` or `..` that's set off by a backslash or a
+  semicolon.
 - A new name is stored with plain apostrophes. One that an earlier build saved with another style,
   as in `ng´ang´a`, keeps that spelling in replies and in new scripts, however it's typed.
 - A line keeps its takes as long as it keeps its id, even if it moves. Its wording is its speaker,
@@ -72,7 +69,8 @@
   wording and actor return.
 - Accepting a take sends the line's earlier accepted take back to pending.
 - Accepting an episode's takes accepts one for each line that's `in_review`: its newest pending take
-  that counts. Its spares stay pending, as do takes of an old wording or by a former actor.
+  that counts. Its spares stay pending, as do takes of an old wording or by a former actor. An
+  accepted take that counts stays, even against a later retake, which can be accepted on its own.
 - There, any `?character=` that has no line in the episode gets 404, even one that no script could
   have, which gets 400 in a path.
 - Any other query name there gets 400, as does any body but an empty one or an empty JSON object,
@@ -98,8 +96,9 @@
   leaves its `idempotency-key` unused. It writes nothing, so it can't foresee a full disk.
 - The service picks a recast part's stand-in without asking them, or leaves it open if none suits.
 - A stand-in speaks every language of the part's unreleased lines, and plays nobody that it meets.
-  The one heard most in the part comes first, then the one with the fewest parts, then by name. An
-  actor's languages don't limit what they claim for themselves.
+  The one heard most in the part comes first, then the one with the fewest parts, then by name as
+  it's spelled, so capitals come first. An actor's languages don't limit what they claim for
+  themselves.
 - Withdrawing or correcting a script doesn't undo its recast. An editor can assign the part to its
   former actor.
 - Of two editors' versions of a script, the later replaces the earlier.
