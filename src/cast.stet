@@ -124,7 +124,7 @@ pub fn Cast.has_character(self, character: Character) -> Bool {
 pub fn Cast.name_for(self, typed: Str) -> Character {
   name = character_named(typed)
   if name != typed and @has_character(typed) { return typed }
-  if not may_have_old_spelling(name) or @voices.has(name) { return name }
+  if not may_have_old_spelling(name) or @voices.has(name) or @has_character(name) { return name }
   @spellings().get(name) else name
 }
 
