@@ -232,4 +232,5 @@ These are only tested too:
 The tests compare the server with a plain model, including its jobs, playlists, recasts, locks,
 assignments and accepted takes, and compare an actor's replies with and without another serial. They
 also cover racing requests, crashes and disk faults, that an episode's takes are accepted whole or
-not at all despite those, and the largest serial through the built server.
+not at all despite those, and the largest serial through the built server. Older names are tested on
+data from a stand-in for the old build, which spells them as that did.
