@@ -208,7 +208,8 @@ Where the proofs stop:
 Every change is checked before it's saved: only editors change scripts, locks, verdicts and
 releases, an actor changes only their own parts and takes, only hired actors have parts, and a
 serial stays within its limits. The proved rules on the saved data are checked then too, apart from
-which of two parts is kept when neither is locked, and the forgetting of withdrawn scenes.
+which of two parts is kept when neither is locked, the forgetting of withdrawn scenes, and shared
+references, which are checked as a release is made.
 
 A preview runs the same function as a submission, under the same checks, and the store then discards
 the change. That it saves nothing, and gets the same reply or refusal, is only tested.
