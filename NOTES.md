@@ -1,11 +1,5 @@
 # Notes
 
-## Open questions
-- **Should a script be able to name both of two parts that differ only in their apostrophes?** The
-  ticket says not to merge them, and to match those names as before. So in a script both still mean
-  the plain one, even in a body that's sent back unchanged, which falls short of rule 15. README.md
-  gives that limit.
-
 ## Rules that must always hold
 1. No actor plays two characters in the same scene. A meeting in a released episode keeps them apart
    for good.
@@ -32,7 +26,9 @@
 14. Accepting an episode's takes never accepts one that's rejected. It changes nothing but verdicts,
     and only in the episode, and any character, that it names. It's saved whole or not at all, and a
     refusal changes nothing.
-15. An upgrade never costs a character their actor, lock, meetings or takes.
+15. An upgrade never costs a character their actor, lock, meetings or takes. There is one
+    exception: where old data has two parts that differ only in their apostrophes, a script means
+    the plain one, so submitting an episode again moves the other's lines to it.
 16. No new release plays one reference for two different wordings. A refused release changes
     nothing.
 17. After logging out everywhere, none of that account's earlier tokens gets in, even after a
