@@ -2,37 +2,29 @@
 import json
 import tasks
 import server/scenarios { anonymous, BodyType, kill, Reply, start, stored_rows, TestClient }
-import ./clients { line, Person, sign_up, Studio }
-import ./main
+import ./clients { expect_conflict, line, sign_up, Studio }
+import ./fixtures { Troupe, with_a_part_each }
 import ./recording { TakeList }
 
 with scenarios
 
 const first_episode = "z Bibi Hodi, m Juma Karibu, a Bibi Asante"
 
-data Booth { studio: Studio, amina: Person, kamau: Person }
-
-// Amina plays Bibi, Kamau plays Juma, and nothing is recorded.
-fn with_booth(scene: fn(Booth)) {
-  scenarios.run(main.main, settings: ["ADMIN_NAME=admin", "ADMIN_PASSWORD=admin password"], () => {
-    studio = Studio()
-    (amina, kamau) = (studio.hire("amina"), studio.hire("kamau"))
-    _ = studio.submit(1, first_episode)
-    _ = studio.submit(2, "z Bibi Hodi, y Mzee Haya")
-    _ = studio.claim_part(amina, "Bibi")
-    _ = studio.claim_part(kamau, "Juma")
-    scene(Booth { studio, amina, kamau })
+// Bibi is in episode 2 as well, along with Mzee, whose part is open.
+fn with_two_episodes(scene: fn(Troupe)) {
+  with_a_part_each(first_episode, troupe => {
+    _ = troupe.studio.submit(2, "z Bibi Hodi, y Mzee Haya")
+    scene(troupe)
   })
 }
 
-// Reports a take in episode 1, by the speaker's first actor.
-fn Booth.report(self, short: Str, reference: Str) {
-  actor = if line(short).speaker == "Bibi" { @amina } else { @kamau }
-  expect @studio.report(actor, 1, short, reference).status() == 201
+// Reports a take in episode 1.
+fn Troupe.report(self, short: Str, reference: Str) {
+  expect @studio.report(@reader_of(short), 1, short, reference).status() == 201
 }
 
 // The references are z1, m1 and a1.
-fn Booth.report_each_line(self) {
+fn Troupe.report_each_line(self) {
   for short in first_episode.split(',') { @report(short, "{line(short).id}1") }
 }
 
@@ -49,9 +41,9 @@ fn expect_accepted(reply: Reply, takes: Str, status: Str) {
 }
 
 test "one call accepts an episode's takes in the script's order, and no other episode's" {
-  with_booth(booth => {
-    Booth { studio, amina, .. } = booth
-    booth.report_each_line()
+  with_two_episodes(troupe => {
+    Troupe { studio, amina, .. } = troupe
+    troupe.report_each_line()
     _ = studio.report(amina, 2, "z Bibi Hodi", "next")
     other = Studio("Pwani")
     other.take_on(amina)
@@ -70,23 +62,23 @@ test "one call accepts an episode's takes in the script's order, and no other ep
 }
 
 test "a call that names a character accepts only that character's takes" {
-  with_booth(booth => {
-    Booth { studio, kamau, .. } = booth
-    booth.report_each_line()
+  with_two_episodes(troupe => {
+    Troupe { studio, baraka, .. } = troupe
+    troupe.report_each_line()
     expect_accepted(studio.accept_for(1, "BIBI"), "z/1 a/1", "recording")
-    expect kamau.client.get("{studio.path}/jobs?mine=true").int_at("jobs.0.in_review") == 1
+    expect baraka.client.get("{studio.path}/jobs?mine=true").int_at("jobs.0.in_review") == 1
     expect_accepted(studio.accept_for(1, "juma"), "m/1", "ready")
     expect_accepted(studio.accept_for(1, " Ju\u{200d}ma "), "", "ready")
   })
 }
 
 test "a rejected take stays rejected, and its retake is accepted" {
-  with_booth(booth => {
-    studio = booth.studio
-    booth.report_each_line()
+  with_two_episodes(troupe => {
+    studio = troupe.studio
+    troupe.report_each_line()
     _ = studio.judge(1, "m/1", "rejected")
     expect_accepted(studio.accept(1), "z/1 a/1", "recording")
-    booth.report("m Juma Karibu", "m2")
+    troupe.report("m Juma Karibu", "m2")
     expect_accepted(studio.accept(1), "m/2", "ready")
     expect verdicts(studio, 1, "m") == "rejected accepted"
     expect studio.heard(1) == "ready: z1 m2 a1"
@@ -94,20 +86,19 @@ test "a rejected take stays rejected, and its retake is accepted" {
 }
 
 test "a line that's still to be recorded doesn't stop the others from being accepted" {
-  with_booth(booth => {
-    studio = booth.studio
+  with_two_episodes(troupe => {
+    studio = troupe.studio
     expect_accepted(studio.accept(1), "", "recording")
-    booth.report("a Bibi Asante", "a1")
+    troupe.report("a Bibi Asante", "a1")
     expect_accepted(studio.accept(1), "a/1", "recording")
-    reply = studio.release(1)
-    expect reply.status() == 409 and reply.text_at("error") == "not_ready"
+    expect_conflict(studio.release(1), "not_ready")
   })
 }
 
 test "a take can be judged on its own, before or after its episode's are accepted" {
-  with_booth(booth => {
-    studio = booth.studio
-    booth.report_each_line()
+  with_two_episodes(troupe => {
+    studio = troupe.studio
+    troupe.report_each_line()
     _ = studio.judge(1, "z/1", "accepted")
     expect_accepted(studio.accept(1), "m/1 a/1", "ready")
     expect studio.judge(1, "a/1", "rejected").status() == 200
@@ -116,10 +107,10 @@ test "a take can be judged on its own, before or after its episode's are accepte
 }
 
 test "of a line's pending takes the newest is accepted, unless an editor has chosen one" {
-  with_booth(booth => {
-    studio = booth.studio
+  with_two_episodes(troupe => {
+    studio = troupe.studio
     for short in first_episode.split(',') {
-      for number in 1..=3 { booth.report(short, "{line(short).id}{number}") }
+      for number in 1..=3 { troupe.report(short, "{line(short).id}{number}") }
     }
 
     _ = studio.judge(1, "m/3", "rejected")
@@ -127,28 +118,28 @@ test "of a line's pending takes the newest is accepted, unless an editor has cho
     expect_accepted(studio.accept(1), "z/3 m/2", "ready")
     expect verdicts(studio, 1, "z") == "pending pending accepted"
 
-    booth.report("z Bibi Hodi", "z4")
+    troupe.report("z Bibi Hodi", "z4")
     expect_accepted(studio.accept(1), "", "ready")
     expect studio.heard(1) == "ready: z3 m2 a2"
   })
 }
 
 test "a take of an old wording or voice isn't accepted, and doesn't hold up one that counts" {
-  with_booth(booth => {
-    studio = booth.studio
-    booth.report_each_line()
+  with_two_episodes(troupe => {
+    studio = troupe.studio
+    troupe.report_each_line()
     _ = studio.judge(1, "a/1", "accepted")
     _ = studio.submit(1, "z Bibi Jambo, m Juma Karibu, a Bibi Kwaheri")
     _ = studio.assign("Juma", studio.hire("otieno"))
     expect_accepted(studio.accept(1), "", "recording")
 
-    booth.report("a Bibi Kwaheri", "a2")
+    troupe.report("a Bibi Kwaheri", "a2")
     expect_accepted(studio.accept(1), "a/2", "recording")
     expect verdicts(studio, 1, "a") == "pending accepted"
 
-    // The first wording of z returns, and m is cut though Kamau has the part again.
-    booth.report("z Bibi Jambo", "z2")
-    _ = studio.assign("Juma", booth.kamau)
+    // The first wording of z returns, and m is cut though Baraka has the part again.
+    troupe.report("z Bibi Jambo", "z2")
+    _ = studio.assign("Juma", troupe.baraka)
     _ = studio.submit(1, "z Bibi Hodi, a Bibi Kwaheri")
     expect_accepted(studio.accept(1), "z/1", "ready")
     _ = studio.submit(1, first_episode)
@@ -157,9 +148,9 @@ test "a take of an old wording or voice isn't accepted, and doesn't hold up one 
 }
 
 test "accepting needs an editor, then an unreleased episode, and then a name with a line in it" {
-  with_booth(booth => {
-    Booth { studio, amina, .. } = booth
-    booth.report_each_line()
+  with_two_episodes(troupe => {
+    Troupe { studio, amina, .. } = troupe
+    troupe.report_each_line()
     stranger = sign_up("stranger")
     rows = stored_rows()
     for caller in [amina, stranger] {
@@ -180,7 +171,7 @@ test "accepting needs an editor, then an unreleased episode, and then a name wit
     _ = studio.accept(1)
     _ = studio.release(1)
     for reply in [studio.accept(1), studio.accept_for(1, "Nobody"), studio.accept_for(1, "")] {
-      expect reply.status() == 409 and reply.text_at("error") == "released"
+      expect_conflict(reply, "released")
     }
   })
 }
@@ -190,9 +181,9 @@ fn post_accept(client: TestClient, studio: Studio, query: Str, body: Str) -> Rep
 }
 
 test "a slip in naming the character accepts nobody's takes" {
-  with_booth(booth => {
-    Booth { studio, amina, .. } = booth
-    booth.report_each_line()
+  with_two_episodes(troupe => {
+    Troupe { studio, amina, .. } = troupe
+    troupe.report_each_line()
     for (query, body) in [
       ("?Character=Bibi", ""),
       ("?charcter=Bibi", ""),
@@ -221,9 +212,9 @@ fn joinings(pieces: [Str], count: Int) -> List<Text> {
 }
 
 test "any query name but `character` is refused, wherever it comes" (name: Text, value: Text) {
-  with_booth(booth => {
-    studio = booth.studio
-    booth.report_each_line()
+  with_two_episodes(troupe => {
+    studio = troupe.studio
+    troupe.report_each_line()
     rows = stored_rows()
     for other in [name, "character{name}", "{name}character"].filter(one => one != "character") {
       pair = "{other.percent_encode()}={value.percent_encode()}"
@@ -238,8 +229,8 @@ test "any query name but `character` is refused, wherever it comes" (name: Text,
 
 test "a body is taken just if it's empty or an empty object, whatever its type" {
   set_time_limit(120s)
-  with_booth(booth => {
-    studio = booth.studio
+  with_two_episodes(troupe => {
+    studio = troupe.studio
     for body in joinings(["", " ", "\{", "}", "[]", "null", `"a":1`, "character=Bibi"], 3) {
       status = if body == "" or body.replace(" ", "") == `{}` { 200 } else { 400 }
       for body_type in [BodyType.json, BodyType.form] {
@@ -250,9 +241,9 @@ test "a body is taken just if it's empty or an empty object, whatever its type" 
 }
 
 test "of two calls that race, just one lists each take" {
-  with_booth(booth => {
-    studio = booth.studio
-    booth.report_each_line()
+  with_two_episodes(troupe => {
+    studio = troupe.studio
+    troupe.report_each_line()
     replies = simulate(only: [], () => tasks.map_index(2, i => {
       if i == 0 { studio.accept(1) } else { studio.accept_for(1, "Bibi") }
     }))
@@ -268,9 +259,9 @@ test "of two calls that race, just one lists each take" {
 }
 
 test "a rejection that races the call is never undone" {
-  with_booth(booth => {
-    studio = booth.studio
-    booth.report_each_line()
+  with_two_episodes(troupe => {
+    studio = troupe.studio
+    troupe.report_each_line()
     statuses = simulate(only: [], () => tasks.map_index(2, i => {
       if i == 0 { studio.accept(1).status() } else { studio.judge(1, "m/1", "rejected").status() }
     }))
@@ -281,9 +272,9 @@ test "a rejection that races the call is never undone" {
 }
 
 test "whatever fails, all of the takes are accepted or none, and all if that was acknowledged" {
-  with_booth(booth => {
-    studio = booth.studio
-    booth.report_each_line()
+  with_two_episodes(troupe => {
+    studio = troupe.studio
+    troupe.report_each_line()
     reply = simulate(() => studio.accept(1))
     if studio.heard(1) != "ready: z1 m1 a1" {
       expect reply.end is not :status(200)

@@ -2,45 +2,16 @@
 import json
 import tasks
 import server/scenarios { kill, Reply, power_loss, start, stored_rows }
-import ./clients { Person, script_of, sign_up, Studio }
-import ./main
+import ./clients {
+  expect_conflict, expect_script_reply, log_in, Person, script_of, sign_up, Studio,
+}
+import ./fixtures { meeting, parted, Troupe, with_doubled_parts }
 
 with scenarios
 
-const first_episode = "a Bibi Hodi | b Juma Karibu, c Juma Asante"
-const meeting = "a Bibi Habari, b Juma Nzuri"
-
-data Company { studio: Studio, amina: Person, kamau: Person, otieno: Person }
-
-// Amina plays Bibi and Juma, who haven't met, and episode 1 is ready.
-fn with_company(scene: fn(Company)) {
-  scenarios.run(main.main, settings: ["ADMIN_NAME=admin", "ADMIN_PASSWORD=admin password"], () => {
-    studio = Studio()
-    (amina, kamau, otieno) = (studio.hire("amina"), studio.hire("kamau"), studio.hire("otieno"))
-    _ = studio.submit(1, first_episode)
-    for part in ["Bibi", "Juma"] { _ = studio.claim_part(amina, part) }
-    for short in ["a Bibi Hodi", "b Juma Karibu", "c Juma Asante"] {
-      studio.record(amina, 1, short)
-    }
-
-    scene(Company { studio, amina, kamau, otieno })
-  })
-}
-
-// The JSON of a list of one recast, from Amina to Kamau.
-fn Company.recast(self, character: Str, meets: Str, lines_lost: Int) -> Text {
-  "[\{\"character\":\"{character}\",\"meets\":\"{meets}\",\"from\":\"{@amina.id}\","
-    + "\"to\":\"{@kamau.id}\",\"recorded_lines_lost\":{lines_lost}}]"
-}
-
-fn expect_script_reply(reply: Reply, status: Int, episode: Int, recast: Str, set_back: Str) {
-  expect reply.status() == status
-  expect reply.body == "\{\"episode\":{episode},\"recast\":{recast},\"no_longer_ready\":{set_back}}"
-}
-
 test "a script's reply lists the episodes that were ready and no longer are, in rising order" {
-  with_company(company => {
-    Company { studio, amina, .. } = company
+  with_doubled_parts(troupe => {
+    Troupe { studio, amina, .. } = troupe
     for (episode, short) in [(10, "a Bibi Kesho"), (9, "a Juma Leo"), (8, "a Juma Jana")] {
       _ = studio.submit(episode, short)
       studio.record(amina, episode, short)
@@ -56,7 +27,7 @@ test "a script's reply lists the episodes that were ready and no longer are, in 
       studio.submit(2, meeting),
       201,
       2,
-      company.recast("bibi", "juma", 3),
+      troupe.recast("bibi", "juma", 3),
       "[1,10]",
     )
     expect_script_reply(studio.submit(9, "a Juma Leo"), 200, 9, "[]", "[]")
@@ -66,31 +37,21 @@ test "a script's reply lists the episodes that were ready and no longer are, in 
   })
 }
 
-fn expect_conflict(reply: Reply, code: Str) {
-  expect reply.status() == 409 and reply.text_at("error") == code
-}
-
-fn Company.expect_untouched(self) {
-  expect @studio.editor.get(@studio.episode(2)).status() == 404
-  expect @studio.heard(1) == "ready: amina/Hodi amina/Karibu amina/Asante"
-  for part in ["bibi", "juma"] { expect @studio.actor_of(part) == @amina.id }
-}
-
 test "a preview says what a script would do, and saves nothing" {
-  with_company(company => {
-    studio = company.studio
+  with_doubled_parts(troupe => {
+    studio = troupe.studio
     rows = stored_rows()
     preview = studio.preview(2, meeting)
-    expect_script_reply(preview, 200, 2, company.recast("bibi", "juma", 1), "[1]")
-    company.expect_untouched()
-    expect_script_reply(studio.preview(1, first_episode), 200, 1, "[]", "[]")
-    reworded = first_episode.replace("Hodi", "Jambo")
+    expect_script_reply(preview, 200, 2, troupe.recast("bibi", "juma", 1), "[1]")
+    troupe.expect_untouched()
+    expect_script_reply(studio.preview(1, parted), 200, 1, "[]", "[]")
+    reworded = parted.replace("Hodi", "Jambo")
     expect_script_reply(studio.preview(1, reworded), 200, 1, "[]", "[1]")
 
     expect stored_rows() == rows
     power_loss()
     start([])
-    company.expect_untouched()
+    troupe.expect_untouched()
 
     submitted = studio.submit(2, meeting)
     expect submitted.status() == 201 and submitted.body == preview.body
@@ -98,8 +59,8 @@ test "a preview says what a script would do, and saves nothing" {
 }
 
 test "a preview leaves its idempotency key for the script itself" {
-  with_company(company => {
-    studio = company.studio
+  with_doubled_parts(troupe => {
+    studio = troupe.studio
     keyed = Studio { ..studio, editor: studio.editor.with_header("idempotency-key", "k") }
     expect keyed.preview(2, meeting).int_at("recast.size") == 1
     _ = studio.editor.delete("{studio.part("bibi")}/actor")
@@ -117,8 +78,8 @@ fn refusal_of(studio: Studio, episode: Int, body: Str) -> Reply {
 }
 
 test "a preview gets the refusal that submitting the script would" {
-  with_company(company => {
-    (studio, good) = (company.studio, json.encode(script_of(meeting)))
+  with_doubled_parts(troupe => {
+    (studio, good) = (troupe.studio, json.encode(script_of(meeting)))
     repeated = refusal_of(studio, 2, json.encode(script_of("a Bibi Hodi | a Juma Hodi")))
     expect repeated.status() == 400 and repeated.text_at("error") == "repeated_line_id"
     expect refusal_of(studio, 2, good.replace("Habari", " ")).status() == 400
@@ -145,17 +106,18 @@ fn expect_assigned(reply: Reply, from: Text?, to: Person, lines_lost: Int, set_b
 }
 
 test "an editor hands a part back with its takes, or to someone new" {
-  with_company(company => {
-    Company { studio, amina, kamau, otieno } = company
+  with_doubled_parts(troupe => {
+    Troupe { studio, amina, baraka } = troupe
+    otieno = log_in("otieno")
     _ = studio.submit(2, meeting)
     expect_conflict(studio.assign("Bibi", amina), "shares_scene")
-    expect studio.actor_of("bibi") == kamau.id
+    expect studio.actor_of("bibi") == baraka.id
 
     _ = studio.editor.delete(studio.episode(2))
-    expect_assigned(studio.assign("Bibi", amina), kamau.id, amina, 0, "[]")
-    company.expect_untouched()
+    expect_assigned(studio.assign("Bibi", amina), baraka.id, amina, 0, "[]")
+    troupe.expect_untouched()
     expect_assigned(studio.assign("Juma", amina), amina.id, amina, 0, "[]")
-    company.expect_untouched()
+    troupe.expect_untouched()
 
     reply = studio.assign("Juma", otieno)
     expect reply.text_at("character") == "juma"
@@ -167,32 +129,32 @@ test "an editor hands a part back with its takes, or to someone new" {
 }
 
 test "an open part may be assigned to an actor who lacks its language" {
-  with_company(company => {
-    studio = company.studio
+  with_doubled_parts(troupe => {
+    studio = troupe.studio
     alice = studio.hire("alice", `["en"]`)
     _ = studio.editor.delete("{studio.part("bibi")}/actor")
     expect_assigned(studio.assign("Bibi", alice), none, alice, 0, "[]")
-    expect studio.actor_of("bibi") == alice.id and studio.actor_of("juma") == company.amina.id
+    expect studio.actor_of("bibi") == alice.id and studio.actor_of("juma") == troupe.amina.id
   })
 }
 
 test "an assignment needs a serial, a character who's in it and one of its actors" {
-  with_company(company => {
-    Company { studio, amina, kamau, .. } = company
+  with_doubled_parts(troupe => {
+    Troupe { studio, amina, baraka } = troupe
     _ = studio.submit(2, "a Mzee Haya")
     _ = studio.claim_part(amina, "mzee")
     _ = studio.editor.delete(studio.episode(2))
     for reply in [
-      Studio { ..studio, path: "/serials/none" }.assign("Bibi", kamau),
-      studio.assign("Nobody", kamau),
-      studio.assign("Mzee", kamau),
+      Studio { ..studio, path: "/serials/none" }.assign("Bibi", baraka),
+      studio.assign("Nobody", baraka),
+      studio.assign("Mzee", baraka),
       studio.assign("Bibi", sign_up("stranger")),
-      studio.assign("Bibi", Studio("Pwani").hire("baraka")),
+      studio.assign("Bibi", Studio("Pwani").hire("kamau")),
     ] {
       expect reply.status() == 404
     }
 
-    company.expect_untouched()
+    troupe.expect_untouched()
   })
 }
 
@@ -201,37 +163,37 @@ fn is_locked(studio: Studio, character: Str) -> Bool {
 }
 
 test "a lock outlasts a restart, and has the other part recast" {
-  with_company(company => {
-    Company { studio, amina, kamau, .. } = company
+  with_doubled_parts(troupe => {
+    Troupe { studio, amina, baraka } = troupe
     for _ in 0..2 { expect studio.lock("Bibi").status() == 204 }
     kill()
     start([])
 
-    expect_script_reply(studio.submit(2, meeting), 201, 2, company.recast("juma", "bibi", 2), "[1]")
-    expect kamau.client.get("{studio.path}/characters").json_at("characters")
+    expect_script_reply(studio.submit(2, meeting), 201, 2, troupe.recast("juma", "bibi", 2), "[1]")
+    expect baraka.client.get("{studio.path}/characters").json_at("characters")
       == "[\{\"character\":\"bibi\",\"actor\":\"{amina.id}\",\"locked\":true},"
-        + "\{\"character\":\"juma\",\"actor\":\"{kamau.id}\",\"locked\":false}]"
+        + "\{\"character\":\"juma\",\"actor\":\"{baraka.id}\",\"locked\":false}]"
   })
 }
 
 test "a script can't bring two locked parts of one actor together" {
-  with_company(company => {
-    studio = company.studio
+  with_doubled_parts(troupe => {
+    studio = troupe.studio
     for part in ["Bibi", "Juma"] { _ = studio.lock(part) }
     reply = refusal_of(studio, 2, json.encode(script_of(meeting)))
     expect_conflict(reply, "locked_parts_meet")
     expect reply.text_at("message")
       == "juma and bibi are locked to one actor, and can't share a scene"
-    company.expect_untouched()
+    troupe.expect_untouched()
 
     for _ in 0..2 { expect studio.unlock("Juma").status() == 204 }
-    expect_script_reply(studio.submit(2, meeting), 201, 2, company.recast("juma", "bibi", 2), "[1]")
+    expect_script_reply(studio.submit(2, meeting), 201, 2, troupe.recast("juma", "bibi", 2), "[1]")
   })
 }
 
 test "locked parts that meet are refused after any other fault, but before the serial's limits" {
-  with_company(company => {
-    studio = company.studio
+  with_doubled_parts(troupe => {
+    studio = troupe.studio
     for part in ["Bibi", "Juma"] { _ = studio.lock(part) }
     expect studio.submit(2, "a Bibi Hodi, a Juma Hodi").text_at("error") == "repeated_line_id"
     _ = studio.release(1)
@@ -242,18 +204,18 @@ test "locked parts that meet are refused after any other fault, but before the s
 }
 
 test "only a dismissal takes a locked part from its actor" {
-  with_company(company => {
-    Company { studio, amina, kamau, .. } = company
+  with_doubled_parts(troupe => {
+    Troupe { studio, amina, baraka } = troupe
     _ = studio.lock("Bibi")
     voice = "{studio.part("Bibi")}/actor"
     for client in [amina.client, studio.editor] { expect_conflict(client.delete(voice), "locked") }
-    expect_conflict(studio.assign("Bibi", kamau), "locked")
-    expect kamau.client.delete(voice).status() == 403
-    expect_conflict(studio.claim_part(kamau, "Bibi"), "already_cast")
+    expect_conflict(studio.assign("Bibi", baraka), "locked")
+    expect baraka.client.delete(voice).status() == 403
+    expect_conflict(studio.claim_part(baraka, "Bibi"), "already_cast")
     expect_assigned(studio.assign("Bibi", amina), amina.id, amina, 0, "[]")
     expect studio.claim_part(amina, "Bibi").body
       == "\{\"character\":\"bibi\",\"actor\":\"{amina.id}\"}"
-    company.expect_untouched()
+    troupe.expect_untouched()
     expect is_locked(studio, "bibi")
 
     expect studio.editor.delete("{studio.path}/actors/{amina.id}").status() == 204
@@ -263,14 +225,14 @@ test "only a dismissal takes a locked part from its actor" {
 
     expect_conflict(studio.lock("Bibi"), "not_cast")
     expect studio.unlock("Bibi").status() == 204
-    expect_assigned(studio.assign("Bibi", kamau), none, kamau, 0, "[]")
+    expect_assigned(studio.assign("Bibi", baraka), none, baraka, 0, "[]")
     expect not is_locked(studio, "bibi")
   })
 }
 
 test "an assignment is refused for its actor, then for a lock, and then for a shared scene" {
-  with_company(company => {
-    Company { studio, amina, .. } = company
+  with_doubled_parts(troupe => {
+    Troupe { studio, amina, .. } = troupe
     _ = studio.submit(2, meeting)
     _ = studio.lock("Bibi")
     expect studio.assign("Bibi", sign_up("stranger")).status() == 404
@@ -281,8 +243,9 @@ test "an assignment is refused for its actor, then for a lock, and then for a sh
 }
 
 test "a locked lead keeps her voice against a waiter with one pending take" {
-  with_company(company => {
-    Company { studio, amina, otieno, .. } = company
+  with_doubled_parts(troupe => {
+    Troupe { studio, amina, .. } = troupe
+    otieno = log_in("otieno")
     released = studio.release(1).body
     _ = studio.lock("Bibi")
     _ = studio.submit(2, "a Mhudumu Karibu")
@@ -290,21 +253,21 @@ test "a locked lead keeps her voice against a waiter with one pending take" {
     _ = studio.report(amina, 2, "a Mhudumu Karibu", "1.wav")
 
     reply = studio.submit(3, "a Bibi Chai, b Mhudumu Sawa")
-    expect_script_reply(reply, 201, 3, company.recast("mhudumu", "bibi", 1), "[]")
+    expect_script_reply(reply, 201, 3, troupe.recast("mhudumu", "bibi", 1), "[]")
     expect_assigned(studio.assign("Juma", otieno), amina.id, otieno, 0, "[]")
     expect studio.playlist(1).body == released
   })
 }
 
 test "a part that's written out keeps its lock, and can be unlocked" {
-  with_company(company => {
-    Company { studio, amina, .. } = company
+  with_doubled_parts(troupe => {
+    Troupe { studio, amina, .. } = troupe
     alone = "a Mzee Haya"
     _ = studio.submit(2, alone)
     _ = studio.claim_part(amina, "Mzee")
     _ = studio.lock("Mzee")
     reply = studio.submit(3, "a Mzee Nani, b Juma Mimi | c Juma Hodi, d Bibi Karibu")
-    expect_script_reply(reply, 201, 3, company.recast("juma", "mzee", 2), "[1]")
+    expect_script_reply(reply, 201, 3, troupe.recast("juma", "mzee", 2), "[1]")
 
     for episode in [2, 3] { _ = studio.editor.delete(studio.episode(episode)) }
     expect not studio.editor.get("{studio.path}/characters").contains("mzee")
@@ -320,8 +283,8 @@ test "a part that's written out keeps its lock, and can be unlocked" {
 }
 
 test "only an editor locks, unlocks, assigns or previews, and only what exists" {
-  with_company(company => {
-    Company { studio, amina, kamau, .. } = company
+  with_doubled_parts(troupe => {
+    Troupe { studio, amina, baraka } = troupe
     stranger = sign_up("stranger")
     for (client, path, character, status) in [
       (amina.client, studio.path, "Bibi", 403),
@@ -334,7 +297,7 @@ test "only an editor locks, unlocks, assigns or previews, and only what exists" 
       for reply in [
         other.lock(character),
         other.unlock(character),
-        other.assign(character, kamau),
+        other.assign(character, baraka),
         other.preview(2, meeting),
       ] {
         expect reply.status() == status
@@ -342,14 +305,14 @@ test "only an editor locks, unlocks, assigns or previews, and only what exists" 
     }
 
     expect studio.lock("Nobody").status() == 404 and studio.unlock("Nobody").status() == 404
-    company.expect_untouched()
+    troupe.expect_untouched()
     expect not is_locked(studio, "bibi")
   })
 }
 
 test "when a lock races its actor's giving the part up, exactly one succeeds" {
-  with_company(company => {
-    Company { studio, amina, .. } = company
+  with_doubled_parts(troupe => {
+    Troupe { studio, amina, .. } = troupe
     statuses = simulate(only: [], () => tasks.map_index(2, i => match i {
       0 => studio.lock("Bibi").status()
       else => amina.client.delete("{studio.part("Bibi")}/actor").status()
@@ -362,8 +325,9 @@ test "when a lock races its actor's giving the part up, exactly one succeeds" {
 }
 
 test "a lock that races a script and an assignment holds whoever had the part at that moment" {
-  with_company(company => {
-    Company { studio, amina, kamau, otieno } = company
+  with_doubled_parts(troupe => {
+    Troupe { studio, amina, baraka } = troupe
+    otieno = log_in("otieno")
     replies = simulate(only: [], () => tasks.map_index(4, i => match i {
       0 => studio.lock("Bibi")
       1 => studio.preview(3, meeting)
@@ -379,14 +343,15 @@ test "a lock that races a script and an assignment holds whoever had the part at
     } else {
       expect_conflict(replies[3], "locked")
       is_spared = replies[2].text_at("recast.0.character") == "juma"
-      expect voices == if is_spared { (amina.id, kamau.id) } else { (kamau.id, amina.id) }
+      expect voices == if is_spared { (amina.id, baraka.id) } else { (baraka.id, amina.id) }
     }
   })
 }
 
 test "whatever fails, a lock or an assignment that was acknowledged is kept, and a preview isn't" {
-  with_company(company => {
-    Company { studio, amina, otieno, .. } = company
+  with_doubled_parts(troupe => {
+    Troupe { studio, amina, .. } = troupe
+    otieno = log_in("otieno")
     replies = simulate(() => tasks.map_index(3, i => match i {
       0 => studio.lock("Bibi")
       1 => studio.preview(2, meeting)

@@ -1,4 +1,4 @@
-// The people who call the server in scenes.
+// The people who call the server in scenes, and what several files expect of its replies.
 import json
 import server/scenarios { Reply, TestClient, anonymous, as_user }
 import ./playlist { Track }
@@ -104,9 +104,10 @@ pub fn Studio.accept_for(self, episode: Int, character: Str) -> Reply {
   @editor.post("{@episode(episode)}/accept?character={character.percent_encode()}", "")
 }
 
-// Reports a take and accepts it. Its reference is the actor's name and the line's text.
-pub fn Studio.record(self, actor: Person, episode: Int, short: Str) {
-  number = @report(actor, episode, short, "{actor.client.name}/{line(short).text}").int_at("number")
+// Reports a take and accepts it. By default its reference is the actor's name and the line's text.
+pub fn Studio.record(self, actor: Person, episode: Int, short: Str, reference: Text? = none) {
+  usual = "{actor.client.name}/{line(short).text}"
+  number = @report(actor, episode, short, reference else usual).int_at("number")
   expect @judge(episode, "{line(short).id}/{number}", "accepted").status() == 200
 }
 
@@ -123,11 +124,16 @@ pub fn Studio.release(self, episode: Int) -> Reply {
   @editor.post("{@episode(episode)}/release", "")
 }
 
-// Amina plays Bibi, who has the one line of episode 1.
-pub fn one_line_studio() -> (Studio, Person) {
-  studio = Studio()
-  amina = studio.hire("amina")
-  _ = studio.submit(1, "l1 Bibi Hodi")
-  _ = studio.claim_part(amina, "bibi")
-  (studio, amina)
+pub fn expect_conflict(reply: Reply, code: Str) {
+  expect reply.status() == 409 and reply.text_at("error") == code
+}
+
+pub fn expect_bad_field(reply: Reply, field: Str) {
+  expect reply.status() == 400
+  expect reply.text_at("error") == "bad_request" and reply.text_at("field") == field
+}
+
+pub fn expect_script_reply(reply: Reply, status: Int, episode: Int, recast: Str, set_back: Str) {
+  expect reply.status() == status
+  expect reply.body == "\{\"episode\":{episode},\"recast\":{recast},\"no_longer_ready\":{set_back}}"
 }

@@ -6,18 +6,15 @@ import server/request_search
 import server/scenarios { anonymous, power_loss, Reply, start, TestClient }
 import server/two_worlds
 import ./clients {
-  change_password, line, log_in, one_line_studio, Person, reset_password, script_of, sign_up,
-  Studio,
+  change_password, expect_bad_field, expect_conflict, line, log_in, Person, reset_password,
+  script_of, sign_up, Studio,
 }
+import ./fixtures { one_line_studio, with_server }
 import ./playlist { Track }
 import ./recasting { Recast }
 import ./rehearsal
 
 with scenarios
-
-fn with_server(scene: fn()) {
-  scenarios.run(main, settings: ["ADMIN_NAME=admin", "ADMIN_PASSWORD=admin password"], scene)
-}
 
 test "only an editor starts a serial" {
   with_server(() => {
@@ -151,11 +148,6 @@ test "a bad script is refused" {
   })
 }
 
-fn expect_bad_field(reply: Reply, field: Str) {
-  expect reply.status() == 400
-  expect reply.text_at("error") == "bad_request" and reply.text_at("field") == field
-}
-
 test "a reference that shows nothing is refused" {
   with_server(() => {
     (studio, amina) = one_line_studio()
@@ -199,8 +191,8 @@ test "actors claim parts that never meet, and give them up" {
 
     expect studio.claim_part(amina, "Juma").text_at("actor") == amina.id
     expect studio.claim_part(amina, "bibi").status() == 200
-    expect studio.claim_part(amina, "zawadi").text_at("error") == "shares_scene"
-    expect studio.claim_part(otieno, "bibi").text_at("error") == "already_cast"
+    expect_conflict(studio.claim_part(amina, "zawadi"), "shares_scene")
+    expect_conflict(studio.claim_part(otieno, "bibi"), "already_cast")
     expect studio.claim_part(otieno, "nobody").status() == 404
     expect studio.claim_part(log_in("admin"), "zawadi").text_at("error") == "not_hired"
     expect studio.claim_part(sign_up("stranger"), "zawadi").status() == 404
@@ -315,7 +307,7 @@ test "a former actor's takes don't keep the next one from recording a line" {
       expect studio.report(amina, 1, "a Juma Hodi", "{i}.wav").status() == 201
     }
 
-    expect studio.report(amina, 1, "a Juma Hodi", "50.wav").text_at("error") == "too_many_takes"
+    expect_conflict(studio.report(amina, 1, "a Juma Hodi", "50.wav"), "too_many_takes")
 
     _ = studio.editor.delete("{studio.path}/actors/{amina.id}")
     _ = studio.claim_part(otieno, "juma")
@@ -334,13 +326,13 @@ test "a take of an old wording or an old voice can't be reported or accepted" {
     _ = studio.report(amina, 1, "a Juma Hodi", "1.wav")
 
     _ = studio.submit(1, "a Juma Jambo")
-    expect studio.report(amina, 1, "a Juma Hodi", "2.wav").text_at("error") == "wording_changed"
-    expect studio.judge(1, "a/1", "accepted").text_at("error") == "take_outdated"
+    expect_conflict(studio.report(amina, 1, "a Juma Hodi", "2.wav"), "wording_changed")
+    expect_conflict(studio.judge(1, "a/1", "accepted"), "take_outdated")
     expect amina.client.get("{studio.episode(1)}/takes/a").json_at("takes.0.is_current") == "false"
 
     _ = studio.report(amina, 1, "a Juma Jambo", "2.wav")
     _ = amina.client.delete("{studio.part("juma")}/actor")
-    expect studio.judge(1, "a/2", "accepted").text_at("error") == "take_outdated"
+    expect_conflict(studio.judge(1, "a/2", "accepted"), "take_outdated")
   })
 }
 
@@ -401,7 +393,7 @@ test "only a ready episode is released, and nothing changes it afterward" {
     _ = studio.claim_part(amina, "juma")
     _ = studio.claim_part(otieno, "zawadi")
     for short in ["a Juma Hodi", "c Juma Asante"] { studio.record(amina, 1, short) }
-    expect studio.release(1).text_at("error") == "not_ready"
+    expect_conflict(studio.release(1), "not_ready")
     studio.record(otieno, 1, "b Zawadi Karibu")
     script = studio.editor.get(studio.episode(1)).body
     expect amina.client.post("{studio.episode(1)}/release", "").status() == 403
@@ -415,12 +407,12 @@ test "only a ready episode is released, and nothing changes it afterward" {
       studio.report(amina, 1, "a Juma Hodi", "again"),
       studio.judge(1, "a/1", "rejected"),
     ] {
-      expect reply.status() == 409 and reply.text_at("error") == "released"
+      expect_conflict(reply, "released")
     }
 
     // Juma and Zawadi have met, so one actor can't take over both.
     _ = studio.editor.delete("{studio.path}/actors/{amina.id}")
-    expect studio.claim_part(otieno, "juma").text_at("error") == "shares_scene"
+    expect_conflict(studio.claim_part(otieno, "juma"), "shares_scene")
     expect studio.claim_part(studio.hire("kamau"), "juma").status() == 200
 
     power_loss()

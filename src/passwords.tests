@@ -5,18 +5,12 @@ import server/scenarios {
   StoredRow, anonymous, as_user, checkpoint, power_loss, Reply, start, TestClient, stored_rows,
   wait,
 }
-import ./clients {
-  change_password, log_in, one_line_studio, Person, reset_password, sign_up, Studio,
-}
-import ./main
+import ./clients { change_password, log_in, Person, reset_password, sign_up, Studio }
+import ./fixtures { one_line_studio, with_server }
 
 with scenarios
 
 const another = "another long one"
-
-fn with_server(scene: fn()) {
-  scenarios.run(main.main, settings: ["ADMIN_NAME=admin", "ADMIN_PASSWORD=admin password"], scene)
-}
 
 fn try_login(name: Str, password: Str) -> Reply {
   anonymous().post("/login", json.object().put("name", name).put("password", password).finish())

@@ -10,7 +10,8 @@ import server/verbs { Verbs }
 import ./accounts
 import ./cast { Cast }
 import ./casting
-import ./clients { Person, script_of, Studio }
+import ./clients { expect_conflict, script_of, Studio }
+import ./fixtures { admin_settings, Troupe }
 import ./main
 import ./names { character_named }
 import ./publishing
@@ -85,15 +86,8 @@ fn either_build() -> u8 {
   0
 }
 
-data Troupe { studio: Studio, amina: Person, baraka: Person }
-
 fn with_old_build(scene: fn(Troupe)) {
-  settings: List<Text> = ["ADMIN_NAME=admin", "ADMIN_PASSWORD=admin password", "BUILD=old"]
-  scenarios.run(either_build, settings: settings, () => {
-    studio = Studio()
-    (amina, baraka) = (studio.hire("amina", `["sw"]`), studio.hire("baraka", `["sw"]`))
-    scene(Troupe { studio, amina, baraka })
-  })
+  scenarios.run(either_build, settings: admin_settings + ["BUILD=old"], () => scene(Troupe()))
 }
 
 fn upgrade() { start(["BUILD=new"]) }
@@ -129,7 +123,7 @@ test "a character with an old spelling keeps his actor, lock and takes" {
     expect studio.editor.get("{studio.path}/characters").int_at("characters.size") == 2
     part = studio.editor.get(studio.part("Ng´ang´a"))
     expect part.text_at("actor") == amina.id and part.json_at("locked") == "true"
-    expect studio.claim_part(baraka, "Ng´ang´a").text_at("error") == "already_cast"
+    expect_conflict(studio.claim_part(baraka, "Ng´ang´a"), "already_cast")
     expect studio.report(amina, 4, "n Ng´ang´a Kesho", "kesho.wav").status() == 201
 
     script = studio.editor.get(studio.episode(2)).body
@@ -151,7 +145,7 @@ test "a character with an old spelling keeps his meetings, and his stake in a re
     troupe.save_episodes("Ng´ang´a")
     upgrade()
     expect studio.editor.delete("{studio.part("Ng'ang'a")}/actor").status() == 204
-    expect studio.claim_part(baraka, "Ng'ang'a").text_at("error") == "shares_scene"
+    expect_conflict(studio.claim_part(baraka, "Ng'ang'a"), "shares_scene")
     expect studio.claim_part(amina, "Ng'ang'a").status() == 200
 
     _ = studio.submit(4, "b Bibi Hodi")
