@@ -15,6 +15,18 @@ pub fn sign_up(name: Str) -> Person { sign_in_by("/join", name) }
 
 pub fn log_in(name: Str) -> Person { sign_in_by("/login", name) }
 
+pub fn appoint(name: Str) -> Person {
+  editor = sign_up(name)
+  expect log_in("admin").client.put("/editors/{name}", "").status() == 204
+  editor
+}
+
+pub fn try_login(name: Str, password: Str) -> Reply {
+  anonymous().post("/login", json.object().put("name", name).put("password", password).finish())
+}
+
+pub fn token_status(client: TestClient) -> Int { client.get("/serials").status() }
+
 pub fn change_password(client: TestClient, from: Str, to: Str) -> Reply {
   client.post("/password", json.object().put("old_password", from).put("new_password", to).finish())
 }

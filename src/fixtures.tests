@@ -1,6 +1,6 @@
 // Starts the real server for a scene, on a simulated network, disk and clock, and sets up the
 // serials that scenes in several files begin with.
-import server/scenarios
+import server/scenarios { stored_rows, StoredRow }
 import ./clients { line, Person, Studio }
 import ./main
 
@@ -73,4 +73,10 @@ pub fn one_line_studio() -> (Studio, Person) {
   _ = studio.submit(1, "l1 Bibi Hodi")
   _ = studio.claim_part(amina, "bibi")
   (studio, amina)
+}
+
+// Every serial's stored rows. The library's own tables, which hold the accounts, begin with
+// "kit_".
+pub fn serial_rows() -> List<StoredRow> {
+  stored_rows().filter(row => not row.table.starts_with("kit_"))
 }

@@ -1,28 +1,15 @@
-// Scenes about replacing a password and logging out everywhere, on the real server.
+// Scenes about replacing a password.
 import json
 import tasks
-import server/scenarios {
-  StoredRow, anonymous, as_user, checkpoint, power_loss, Reply, start, TestClient, stored_rows,
-  wait,
+import server/scenarios { anonymous, as_user, checkpoint, power_loss, Reply, start, wait }
+import ./clients {
+  appoint, change_password, log_in, reset_password, sign_up, token_status, try_login,
 }
-import ./clients { change_password, log_in, Person, reset_password, sign_up, Studio }
-import ./fixtures { one_line_studio, with_server }
+import ./fixtures { one_line_studio, serial_rows, with_server }
 
 with scenarios
 
 const another = "another long one"
-
-fn try_login(name: Str, password: Str) -> Reply {
-  anonymous().post("/login", json.object().put("name", name).put("password", password).finish())
-}
-
-fn token_status(client: TestClient) -> Int { client.get("/serials").status() }
-
-fn appoint(name: Str) -> Person {
-  editor = sign_up(name)
-  expect log_in("admin").client.put("/editors/{name}", "").status() == 204
-  editor
-}
 
 test "a change of password ends the account's sessions, and keeps its work" {
   with_server(() => {
@@ -255,11 +242,6 @@ test "whatever fails, a password and its sessions go together, and an acknowledg
   })
 }
 
-// The library's own tables, which hold the accounts, begin with "kit_".
-fn serial_rows() -> List<StoredRow> {
-  stored_rows().filter(row => not row.table.starts_with("kit_"))
-}
-
 test "a new password changes no row of any serial" {
   with_server(() => {
     (studio, amina) = one_line_studio()
@@ -273,128 +255,5 @@ test "a new password changes no row of any serial" {
     expect serial_rows() == before
     expect reset_password(studio.editor, "amina", "yet another one").status() == 204
     expect serial_rows() == before
-  })
-}
-
-fn log_out_everywhere(client: TestClient) -> Reply { client.post("/logout/all", "") }
-
-fn use_up_guesses(thief: TestClient) {
-  for _ in 0..10 { _ = change_password(thief, "a guess", another) }
-  expect change_password(thief, "a guess", another).status() == 429
-}
-
-test "a stolen token that has used up the account's guesses can still be shut out" {
-  with_server(() => {
-    (thief, admin, amina) =
-      (log_in("admin").client, log_in("admin").client, sign_up("amina").client)
-    use_up_guesses(thief)
-    expect log_out_everywhere(admin).status() == 204
-    expect token_status(thief) == 401 and token_status(admin) == 401
-    power_loss()
-    start([])
-    expect [thief, admin, amina].map(token_status) == [401, 401, 200]
-
-    renewed = log_in("admin").client
-    expect log_out_everywhere(amina).status() == 204
-    expect token_status(amina) == 401 and token_status(renewed) == 200
-    expect log_out_everywhere(anonymous()).status() == 401
-  })
-}
-
-test "a thief who keeps guessing doesn't delay logging out, and then the password can be changed" {
-  with_server(() => {
-    (thief, admin) = (log_in("admin").client, log_in("admin").client)
-    _ = tasks.map_index(21, i => {
-      if i < 20 {
-        for _ in 0..5 {
-          _ = change_password(thief, "a guess", another)
-          wait(1s)
-        }
-      } else {
-        wait(2s)
-        began = checkpoint().at
-        expect log_out_everywhere(admin).status() == 204 and checkpoint().at - began < 500
-      }
-    })
-
-    wait(30s)
-    expect change_password(thief, "a guess", another).status() == 401
-    expect change_password(log_in("admin").client, "admin password", another).status() == 200
-  })
-}
-
-const account_names: List<Text> = ["admin", "baraka", "amina"]
-
-type AccountNumber = Int where 0 <= it < 3
-type SessionStep = log_in(AccountNumber) | log_out(session: u8, reuses_key: Bool) | restart
-type SessionSteps = List<SessionStep> where it.size <= 12
-
-test "a token gets in until its own account logs out everywhere" (steps: SessionSteps) {
-  set_time_limit(120s)
-  with_server(() => {
-    (studio, amina) = one_line_studio()
-    var sessions = [studio.editor, appoint("baraka").client, amina.client].map(one => (one, true))
-    rows = serial_rows()
-    for step in steps {
-      match step {
-        :log_in(number) => sessions.push((log_in(account_names[number]).client, true))
-        :log_out(session, reuses_key) => {
-          (client, is_live) = copy sessions[Int(session) % sessions.size]
-          caller = if reuses_key { client.with_header("idempotency-key", "k") } else { client }
-          expect log_out_everywhere(caller).status() == if is_live { 204 } else { 401 }
-          for edit other in sessions {
-            if is_live and other.0.name == client.name { other.1 = false }
-          }
-        }
-        :restart => {
-          power_loss()
-          start([])
-        }
-      }
-
-      for (client, is_live) in sessions {
-        expect token_status(client) == if is_live { 200 } else { 401 }
-      }
-    }
-
-    for name in account_names { expect try_login(name, "{name} password").status() == 200 }
-    expect serial_rows() == rows
-  })
-}
-
-test "logging out everywhere works even under an idempotency key that's been used" {
-  with_server(() => {
-    thief = log_in("admin").client.with_header("idempotency-key", "k")
-    expect thief.post("/serials", `{"title":"Siri"}`).status() == 201
-    for _ in 0..2 {
-      admin = log_in("admin").client.with_header("idempotency-key", "k")
-      expect log_out_everywhere(admin).status() == 204
-      expect token_status(admin) == 401 and token_status(thief) == 401
-    }
-  })
-}
-
-test "of logging out everywhere and a thief's change of password, just one succeeds" {
-  with_server(() => {
-    (amina, thief) = (sign_up("amina").client, log_in("amina").client)
-    statuses = simulate(only: [], () => tasks.map_index(2, i => {
-      if i == 0 {
-        log_out_everywhere(amina).status()
-      } else {
-        change_password(thief, "amina password", another).status()
-      }
-    }))
-
-    expect statuses == [204, 401] or statuses == [401, 200]
-    expect (try_login("amina", "amina password").status() == 200) == (statuses[0] == 204)
-  })
-}
-
-test "whatever fails, an account's tokens all end or none does, and all if that was acknowledged" {
-  with_server(() => {
-    sessions = [sign_up("amina").client, log_in("amina").client]
-    reply = simulate(() => log_out_everywhere(sessions[0]))
-    statuses = sessions.map(token_status)
-    expect statuses == [401, 401] or (statuses == [200, 200] and reply.end is not :status(204))
   })
 }
