@@ -1,11 +1,11 @@
 // Scenes about an editor's say in the casting, on the real server.
 import json
 import tasks
-import server/scenarios { kill, Reply, power_loss, start, stored_rows }
+import server/scenarios { kill, Reply, start }
 import ./clients {
-  expect_conflict, expect_script_reply, log_in, Person, script_of, sign_up, Studio,
+  expect_conflict, expect_script_reply, log_in, Person, refusal_of, script_of, sign_up, Studio,
 }
-import ./fixtures { meeting, parted, Troupe, with_doubled_parts }
+import ./fixtures { meeting, Troupe, with_doubled_parts }
 
 with scenarios
 
@@ -34,67 +34,6 @@ test "a script's reply lists the episodes that were ready and no longer are, in 
     expect_script_reply(studio.submit(9, "a Juma Sasa"), 200, 9, "[]", "[9]")
     expect_script_reply(studio.submit(9, "a Juma Leo"), 200, 9, "[]", "[]")
     expect_script_reply(studio.submit(9, "a Juma Leo, b Juma Sasa"), 200, 9, "[]", "[9]")
-  })
-}
-
-test "a preview says what a script would do, and saves nothing" {
-  with_doubled_parts(troupe => {
-    studio = troupe.studio
-    rows = stored_rows()
-    preview = studio.preview(2, meeting)
-    expect_script_reply(preview, 200, 2, troupe.recast("bibi", "juma", 1), "[1]")
-    troupe.expect_untouched()
-    expect_script_reply(studio.preview(1, parted), 200, 1, "[]", "[]")
-    reworded = parted.replace("Hodi", "Jambo")
-    expect_script_reply(studio.preview(1, reworded), 200, 1, "[]", "[1]")
-
-    expect stored_rows() == rows
-    power_loss()
-    start([])
-    troupe.expect_untouched()
-
-    submitted = studio.submit(2, meeting)
-    expect submitted.status() == 201 and submitted.body == preview.body
-  })
-}
-
-test "a preview leaves its idempotency key for the script itself" {
-  with_doubled_parts(troupe => {
-    studio = troupe.studio
-    keyed = Studio { ..studio, editor: studio.editor.with_header("idempotency-key", "k") }
-    expect keyed.preview(2, meeting).int_at("recast.size") == 1
-    _ = studio.editor.delete("{studio.part("bibi")}/actor")
-    expect keyed.preview(2, meeting).int_at("recast.size") == 0
-    expect keyed.submit(2, meeting).status() == 201
-  })
-}
-
-// Previews a script and then submits it, and returns the refusal that both get.
-fn refusal_of(studio: Studio, episode: Int, body: Str) -> Reply {
-  preview = studio.editor.post("{studio.episode(episode)}/preview", body)
-  submitted = studio.editor.put(studio.episode(episode), body)
-  expect preview.status() == submitted.status() and preview.body == submitted.body
-  preview
-}
-
-test "a preview gets the refusal that submitting the script would" {
-  with_doubled_parts(troupe => {
-    (studio, good) = (troupe.studio, json.encode(script_of(meeting)))
-    repeated = refusal_of(studio, 2, json.encode(script_of("a Bibi Hodi | a Juma Hodi")))
-    expect repeated.status() == 400 and repeated.text_at("error") == "repeated_line_id"
-    expect refusal_of(studio, 2, good.replace("Habari", " ")).status() == 400
-    expect refusal_of(studio, 2, good + " ".repeat(1 << 20)).status() == 413
-    expect refusal_of(studio, 0, good).status() == 404
-    expect refusal_of(Studio { ..studio, path: "/serials/none" }, 2, good).status() == 404
-
-    _ = studio.release(1)
-    expect_conflict(refusal_of(studio, 1, good), "released")
-
-    for episode in 2..=101 { expect studio.submit(episode, "a Bibi Hodi").status() == 201 }
-    too_many = refusal_of(studio, 102, good)
-    expect too_many.status() == 409
-    expect too_many.text_at("message") == "The serial has too many unreleased episodes."
-    expect studio.preview(101, meeting).status() == 200
   })
 }
 

@@ -80,6 +80,14 @@ pub fn Studio.preview(self, number: Int, short: Str) -> Reply {
   @editor.post("{@episode(number)}/preview", json.encode(script_of(short)))
 }
 
+// Previews a script and then submits it, and returns the refusal that both get.
+pub fn refusal_of(studio: Studio, episode: Int, body: Str) -> Reply {
+  preview = studio.editor.post("{studio.episode(episode)}/preview", body)
+  submitted = studio.editor.put(studio.episode(episode), body)
+  expect preview.status() == submitted.status() and preview.body == submitted.body
+  preview
+}
+
 pub fn Studio.part(self, character: Str) -> Text {
   "{@path}/characters/{character.percent_encode()}"
 }

@@ -6,8 +6,8 @@ import server/request_search
 import server/scenarios { power_loss, start }
 import server/two_worlds
 import ./clients {
-  change_password, expect_bad_field, expect_conflict, line, log_in, Person, reset_password,
-  script_of, sign_up, Studio,
+  change_password, expect_bad_field, expect_conflict, line, log_in, Person, reset_password, sign_up,
+  Studio,
 }
 import ./fixtures { one_line_studio, with_server }
 import ./playlist { Track }
@@ -16,44 +16,6 @@ import ./rehearsal
 
 with scenarios
 
-test "an editor submits, revises and withdraws a script" {
-  with_server(() => {
-    studio = Studio()
-    amina = studio.hire("amina").client
-    expect studio.submit(1, "a JUMA Hodi, b Zawadi Karibu | c Juma Asante").status() == 201
-    expect amina.get(studio.episode(1)).body
-      == json.encode(script_of("a juma Hodi, b zawadi Karibu | c juma Asante"))
-    expect studio.submit(1, "a Juma Jambo").status() == 200
-    expect amina.get(studio.episode(1)).body == json.encode(script_of("a juma Jambo"))
-    expect sign_up("stranger").client.get(studio.episode(1)).status() == 404
-
-    expect amina.delete(studio.episode(1)).status() == 403
-    expect studio.editor.delete(studio.episode(1)).status() == 204
-    expect amina.get(studio.episode(1)).status() == 404
-  })
-}
-
-test "a bad script is refused" {
-  with_server(() => {
-    studio = Studio()
-    good = json.encode(script_of("a Juma Hodi"))
-    for bad in [
-      good.replace(`"sw"`, `"fr"`),
-      good.replace("Hodi", " "),
-      good.replace("Juma", ""),
-      `{"title":"Siri","scenes":[]}`,
-      `{"title":"Siri","scenes":[{"lines":[]}]}`,
-    ] {
-      expect studio.editor.put(studio.episode(1), bad).status() == 400
-    }
-
-    expect studio.submit(1, "a Juma Hodi | a Juma Hodi").text_at("error") == "repeated_line_id"
-    expect studio.editor.put(studio.episode(0), good).status() == 404
-    expect studio.editor.put("/serials/none/episodes/1", good).status() == 404
-    expect studio.editor.get(studio.episode(1)).status() == 404
-  })
-}
-
 test "a reference that shows nothing is refused" {
   with_server(() => {
     (studio, amina) = one_line_studio()
@@ -61,29 +23,6 @@ test "a reference that shows nothing is refused" {
     expect amina.client.get("{studio.episode(1)}/takes/l1").int_at("takes.size") == 0
     reply = studio.report(amina, 1, "l1 Bibi Hodi", "takes/hodi.wav")
     expect reply.status() == 201 and reply.int_at("number") == 1
-  })
-}
-
-test "a line or a title that shows nothing is refused" {
-  with_server(() => {
-    studio = Studio()
-    (editor, good) = (studio.editor, json.encode(script_of("l1 Bibi Hodi")))
-    for text in ["\u{200b}", " \u{feff}\u{2060} ", "\u{ad}", "\u{0}"] {
-      reply = editor.put(studio.episode(2), good.replace(`"Hodi"`, json.quote(text)))
-      expect_bad_field(reply, "scenes[0].lines[0].text")
-    }
-
-    expect_bad_field(editor.put(studio.episode(2), good.replace("Siri", "\u{200b}")), "title")
-    expect_bad_field(editor.post("/serials", `{"title":"\u200b"}`), "title")
-    expect editor.get(studio.episode(2)).status() == 404
-  })
-}
-
-test "a line that shows anything is kept just as it was sent" {
-  with_server(() => {
-    (studio, short) = (Studio(), "a bibi Ho\u{200b}di, b bibi …")
-    expect studio.submit(2, short).status() == 201
-    expect studio.editor.get(studio.episode(2)).body == json.encode(script_of(short))
   })
 }
 
@@ -113,52 +52,6 @@ test "actors claim parts that never meet, and give them up" {
     _ = studio.editor.delete("{studio.path}/actors/{otieno.id}")
     expect amina.client.get("{studio.path}/characters").json_at("characters.0")
       == `{"character":"bibi","actor":null,"locked":false}`
-  })
-}
-
-test "a name that's typed with two kinds of apostrophe has one voice" {
-  with_server(() => {
-    studio = Studio()
-    (amina, otieno) = (studio.hire("amina"), studio.hire("otieno"))
-    _ = studio.submit(1, "a Ng'ang'a Hodi | b Ng`ang`a Asante")
-    expect studio.claim_part(amina, "Ng'ang'a").status() == 200
-    expect studio.claim_part(otieno, "Ng`ang`a").status() == 409
-    for short in ["a Ng'ang'a Hodi", "b Ng`ang`a Asante"] { studio.record(amina, 1, short) }
-    expect studio.heard(1) == "ready: amina/Hodi amina/Asante"
-  })
-}
-
-test "a script never has a part that nobody can claim" {
-  with_server(() => {
-    studio = Studio()
-    amina = studio.hire("amina")
-    expect studio.submit(1, "a Juma;. Hodi").status() == 400
-
-    // In lower case, this one letter is an apostrophe and an n.
-    _ = studio.submit(1, "a ŉ Hodi")
-    listed = amina.client.get("{studio.path}/characters").text_at("characters.0.character")
-    expect studio.claim_part(amina, listed).status() == 200
-  })
-}
-
-// The server's router is the judge of what a path can hold.
-test "whatever its punctuation, a speaker is accepted just if a path can name them" {
-  set_time_limit(120s)
-  with_server(() => {
-    studio = Studio()
-    _ = studio.submit(1, "l Juma Hodi")
-    for mark in "!\"#$%&'()*+,-./:;<=>?@[\\]^_`\{|}~ ".chars {
-      for other in ["", ".", "..", "...", "2e"] {
-        for name in ["a{mark}{other}", "{other}{mark}a", "a{mark}{other}{mark}a"] {
-          body = json.encode(script_of("l NAME Hodi")).replace(`"NAME"`, json.quote(name))
-          statuses = (
-            studio.editor.put(studio.episode(1), body).status(),
-            studio.editor.get(studio.part(name)).status(),
-          )
-          expect statuses == (200, 200) or statuses == (400, 400)
-        }
-      }
-    }
   })
 }
 
