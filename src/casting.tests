@@ -1,11 +1,11 @@
-// Scenes about an editor's say in the casting, on the real server.
+// Scenes about claiming, assigning and locking parts.
 import json
 import tasks
 import server/scenarios { kill, Reply, start }
 import ./clients {
   expect_conflict, expect_script_reply, log_in, Person, refusal_of, script_of, sign_up, Studio,
 }
-import ./fixtures { meeting, Troupe, with_doubled_parts }
+import ./fixtures { meeting, Troupe, with_doubled_parts, with_server }
 
 with scenarios
 
@@ -34,6 +34,50 @@ test "a script's reply lists the episodes that were ready and no longer are, in 
     expect_script_reply(studio.submit(9, "a Juma Sasa"), 200, 9, "[]", "[9]")
     expect_script_reply(studio.submit(9, "a Juma Leo"), 200, 9, "[]", "[]")
     expect_script_reply(studio.submit(9, "a Juma Leo, b Juma Sasa"), 200, 9, "[]", "[9]")
+  })
+}
+
+test "actors claim parts that never meet, and give them up" {
+  with_server(() => {
+    studio = Studio()
+    (amina, otieno) = (studio.hire("amina"), studio.hire("otieno"))
+    _ = studio.submit(1, "a Juma Hodi, b Zawadi Karibu | c Bibi Polepole")
+    expect amina.client.get(studio.part("JUMA")).body
+      == `{"character":"juma","actor":null,"meets":["zawadi"],"locked":false}`
+
+    expect studio.claim_part(amina, "Juma").text_at("actor") == amina.id
+    expect studio.claim_part(amina, "bibi").status() == 200
+    expect_conflict(studio.claim_part(amina, "zawadi"), "shares_scene")
+    expect_conflict(studio.claim_part(otieno, "bibi"), "already_cast")
+    expect studio.claim_part(otieno, "nobody").status() == 404
+    expect studio.claim_part(log_in("admin"), "zawadi").text_at("error") == "not_hired"
+    expect studio.claim_part(sign_up("stranger"), "zawadi").status() == 404
+
+    expect otieno.client.delete("{studio.part("bibi")}/actor").status() == 403
+    expect amina.client.delete("{studio.part("bibi")}/actor").status() == 204
+    expect studio.claim_part(otieno, "bibi").status() == 200
+    expect studio.editor.delete("{studio.part("juma")}/actor").status() == 204
+    expect studio.actor_of("juma") is none and studio.actor_of("bibi") == otieno.id
+
+    // A dismissed actor's parts are open again.
+    _ = studio.editor.delete("{studio.path}/actors/{otieno.id}")
+    expect amina.client.get("{studio.path}/characters").json_at("characters.0")
+      == `{"character":"bibi","actor":null,"locked":false}`
+  })
+}
+
+test "of claims that race, only those that fit together succeed" {
+  with_server(() => {
+    studio = Studio()
+    (amina, otieno) = (studio.hire("amina"), studio.hire("otieno"))
+    _ = studio.submit(1, "a Juma Hodi, b Zawadi Karibu")
+    claims = [(amina, "juma"), (amina, "zawadi"), (otieno, "juma"), (otieno, "zawadi")]
+    statuses = simulate(only: [], () => {
+      tasks.map(claims, ((actor, part)) => studio.claim_part(actor, part).status())
+    })
+
+    expect statuses.sorted() == [200, 200, 409, 409]
+    expect studio.actor_of("juma") != studio.actor_of("zawadi")
   })
 }
 

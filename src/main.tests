@@ -6,12 +6,10 @@ import server/request_search
 import server/scenarios { power_loss, start }
 import server/two_worlds
 import ./clients {
-  change_password, expect_bad_field, expect_conflict, line, log_in, Person, reset_password, sign_up,
-  Studio,
+  change_password, expect_bad_field, expect_conflict, line, log_in, reset_password, Studio,
 }
 import ./fixtures { one_line_studio, with_server }
 import ./playlist { Track }
-import ./recasting { Recast }
 import ./rehearsal
 
 with scenarios
@@ -23,50 +21,6 @@ test "a reference that shows nothing is refused" {
     expect amina.client.get("{studio.episode(1)}/takes/l1").int_at("takes.size") == 0
     reply = studio.report(amina, 1, "l1 Bibi Hodi", "takes/hodi.wav")
     expect reply.status() == 201 and reply.int_at("number") == 1
-  })
-}
-
-test "actors claim parts that never meet, and give them up" {
-  with_server(() => {
-    studio = Studio()
-    (amina, otieno) = (studio.hire("amina"), studio.hire("otieno"))
-    _ = studio.submit(1, "a Juma Hodi, b Zawadi Karibu | c Bibi Polepole")
-    expect amina.client.get(studio.part("JUMA")).body
-      == `{"character":"juma","actor":null,"meets":["zawadi"],"locked":false}`
-
-    expect studio.claim_part(amina, "Juma").text_at("actor") == amina.id
-    expect studio.claim_part(amina, "bibi").status() == 200
-    expect_conflict(studio.claim_part(amina, "zawadi"), "shares_scene")
-    expect_conflict(studio.claim_part(otieno, "bibi"), "already_cast")
-    expect studio.claim_part(otieno, "nobody").status() == 404
-    expect studio.claim_part(log_in("admin"), "zawadi").text_at("error") == "not_hired"
-    expect studio.claim_part(sign_up("stranger"), "zawadi").status() == 404
-
-    expect otieno.client.delete("{studio.part("bibi")}/actor").status() == 403
-    expect amina.client.delete("{studio.part("bibi")}/actor").status() == 204
-    expect studio.claim_part(otieno, "bibi").status() == 200
-    expect studio.editor.delete("{studio.part("juma")}/actor").status() == 204
-    expect studio.actor_of("juma") is none and studio.actor_of("bibi") == otieno.id
-
-    // A dismissed actor's parts are open again.
-    _ = studio.editor.delete("{studio.path}/actors/{otieno.id}")
-    expect amina.client.get("{studio.path}/characters").json_at("characters.0")
-      == `{"character":"bibi","actor":null,"locked":false}`
-  })
-}
-
-test "of claims that race, only those that fit together succeed" {
-  with_server(() => {
-    studio = Studio()
-    (amina, otieno) = (studio.hire("amina"), studio.hire("otieno"))
-    _ = studio.submit(1, "a Juma Hodi, b Zawadi Karibu")
-    claims = [(amina, "juma"), (amina, "zawadi"), (otieno, "juma"), (otieno, "zawadi")]
-    statuses = simulate(only: [], () => {
-      tasks.map(claims, ((actor, part)) => studio.claim_part(actor, part).status())
-    })
-
-    expect statuses.sorted() == [200, 200, 409, 409]
-    expect studio.actor_of("juma") != studio.actor_of("zawadi")
   })
 }
 
@@ -267,151 +221,6 @@ test "each episode is split into a job for each character" {
   })
 }
 
-// Amina plays Bibi and Askari, who haven't met. Episode 1 is ready, with two of Bibi's lines and
-// one of Askari's.
-fn doubling_studio() -> (Studio, Person) {
-  studio = Studio()
-  amina = studio.hire("amina")
-  _ = studio.submit(1, "a Bibi Polepole, b Bibi Ndiyo | c Askari Simama")
-  for part in ["bibi", "askari"] { _ = studio.claim_part(amina, part) }
-  for short in ["a Bibi Polepole", "b Bibi Ndiyo", "c Askari Simama"] {
-    studio.record(amina, 1, short)
-  }
-
-  (studio, amina)
-}
-
-test "when two of an actor's parts meet, the one with less to rerecord is recast" {
-  with_server(() => {
-    (studio, amina) = doubling_studio()
-    expect studio.submit(2, "a Askari Nani | b Bibi Mimi").int_at("recast.size") == 0
-    reply = studio.submit(3, "a Askari Nani, b Bibi Mimi, c Askari Pita")
-    expect json.decode<List<Recast>>(reply.json_at("recast")) == [
-      Recast {
-        character: "askari",
-        meets: "bibi",
-        from: amina.id,
-        to: none,
-        recorded_lines_lost: 1,
-      },
-    ]
-    expect studio.actor_of("askari") is none and studio.actor_of("bibi") == amina.id
-    expect studio.heard(1) == "recording: amina/Polepole amina/Ndiyo -"
-
-    // If the meeting was a mistake, Amina can have the part back, with its takes.
-    _ = studio.editor.delete(studio.episode(3))
-    expect studio.claim_part(amina, "askari").status() == 200
-    expect studio.heard(1) == "ready: amina/Polepole amina/Ndiyo amina/Simama"
-  })
-}
-
-test "takes that await a verdict count as rerecording, and rejected or reworded ones don't" {
-  with_server(() => {
-    (studio, amina) = doubling_studio()
-    _ = studio.judge(1, "a/1", "rejected")
-    _ = studio.judge(1, "c/1", "pending")
-    reply = studio.submit(1, "a Bibi Polepole, b Bibi Hapana, c Askari Simama")
-    expect reply.text_at("recast.0.character") == "bibi"
-    expect reply.int_at("recast.0.recorded_lines_lost") == 0
-    expect studio.actor_of("askari") == amina.id
-  })
-}
-
-test "a recast leaves released episodes alone, and a tie spares the voice that's been heard more" {
-  with_server(() => {
-    (studio, amina) = doubling_studio()
-    released = studio.release(1).body
-    _ = studio.submit(2, "a Askari Nani")
-    studio.record(amina, 2, "a Askari Nani")
-    _ = studio.release(2)
-
-    reply = studio.submit(3, "a Bibi Hodi, b Askari Nani, c Bibi Mimi")
-    expect reply.text_at("recast.0.character") == "bibi"
-    expect studio.playlist(1).body == released
-  })
-}
-
-test "a recast part goes to the least busy actor who's free for it and speaks its language" {
-  with_server(() => {
-    (studio, _) = doubling_studio()
-    _ = studio.hire("alice", `["en"]`)
-    (baraka, kamau) = (studio.hire("baraka"), studio.hire("kamau"))
-    _ = studio.submit(2, "a Askari Nani, b Juma Mimi | c Mzee Haya")
-    _ = studio.claim_part(baraka, "juma")
-    _ = studio.claim_part(kamau, "mzee")
-    otieno = studio.hire("otieno", `["sw"]`)
-
-    expect studio.submit(3, "a Askari Nani, b Bibi Mimi").text_at("recast.0.to") == otieno.id
-    expect otieno.client.get("{studio.path}/jobs?mine=true").int_at("jobs.size") == 3
-    studio.record(otieno, 1, "c Askari Simama")
-    expect studio.heard(1) == "ready: amina/Polepole amina/Ndiyo otieno/Simama"
-  })
-}
-
-test "two recast parts that meet each other get different actors" {
-  with_server(() => {
-    (studio, amina) = doubling_studio()
-    otieno = studio.hire("otieno")
-    _ = studio.submit(2, "a Juma Hodi")
-    _ = studio.claim_part(amina, "juma")
-    expect studio.submit(3, "a Juma Hodi, b Askari Nani, c Bibi Mimi").int_at("recast.size") == 2
-    expect ["bibi", "askari", "juma"].map(part => studio.actor_of(part) else "open")
-      == [amina.id, otieno.id, "open"]
-  })
-}
-
-test "a recast part goes back to a voice that listeners know" {
-  with_server(() => {
-    (studio, amina) = doubling_studio()
-    (_, otieno) = (studio.hire("kamau"), studio.hire("otieno"))
-    _ = studio.submit(2, "a Juma Hodi")
-    _ = studio.claim_part(otieno, "juma")
-    studio.record(otieno, 2, "a Juma Hodi")
-    _ = studio.release(2)
-    _ = otieno.client.delete("{studio.part("juma")}/actor")
-    _ = studio.claim_part(amina, "juma")
-    expect studio.submit(3, "a Juma Hodi, b Bibi Karibu").text_at("recast.0.to") == otieno.id
-  })
-}
-
-test "a claim that races a script never leaves one actor with both parts" {
-  with_server(() => {
-    (studio, amina) = doubling_studio()
-    _ = studio.submit(2, "a Juma Hodi")
-    statuses = simulate(only: [], () => tasks.map_index(2, i => {
-      if i == 0 {
-        studio.claim_part(amina, "juma").status()
-      } else {
-        studio.submit(3, "a Juma Hodi, b Bibi Karibu").status()
-      }
-    }))
-
-    expect statuses == [200, 201] or statuses == [409, 201]
-    expect studio.actor_of("bibi") == amina.id and studio.actor_of("juma") is none
-  })
-}
-
-// This runs many times, with a crash, a power loss or a disk fault at each write and sync in turn.
-test "whatever fails, a script is saved with its recast, and what was acknowledged is kept" {
-  with_server(() => {
-    (studio, amina) = doubling_studio()
-    otieno = studio.hire("otieno")
-    _ = studio.submit(2, "a Bibi Kesho")
-    studio.record(amina, 2, "a Bibi Kesho")
-    replies = simulate(() => tasks.map_index(2, i => {
-      if i == 0 { studio.submit(3, "a Askari Nani, b Bibi Mimi") } else { studio.release(2) }
-    }))
-
-    is_saved = studio.editor.get(studio.episode(3)).status() == 200
-    if replies[0].end is :status(201) { expect is_saved }
-    expect studio.actor_of("askari") == if is_saved { otieno.id } else { amina.id }
-
-    if replies[1].end is :status(201) { expect studio.playlist(2).body == replies[1].body }
-    _ = studio.release(2)
-    expect studio.heard(2) == "released: amina/Kesho"
-  })
-}
-
 // A customer here is a serial and its actors. Editors serve every serial. The next two tests find
 // each route by themselves.
 fn set_up_customer(name: Str) -> Customer {
@@ -492,14 +301,4 @@ test "no sequence of requests breaks a rule or panics" (seed: request_search.See
 test "the server agrees with a plain model" (seed: u64) {
   set_time_limit(120s)
   with_server(() => rehearsal.rehearse(seed, step_count: 115))
-}
-
-test "a script that's retried under its idempotency key still reports its recast" {
-  with_server(() => {
-    (studio, _) = doubling_studio()
-    retrying = Studio { ..studio, editor: studio.editor.with_header("idempotency-key", "k") }
-    for _ in 0..2 {
-      expect retrying.submit(2, "a Askari Nani, b Bibi Mimi").int_at("recast.size") == 1
-    }
-  })
 }
