@@ -1,4 +1,4 @@
-// Scenes about accepting an episode's takes in one call, on the real server.
+// Scenes about accepting an episode's takes in one call.
 import json
 import tasks
 import server/scenarios { anonymous, BodyType, kill, Reply, start, stored_rows, TestClient }

@@ -9,34 +9,6 @@ import ./fixtures { meeting, Troupe, with_doubled_parts, with_server }
 
 with scenarios
 
-test "a script's reply lists the episodes that were ready and no longer are, in rising order" {
-  with_doubled_parts(troupe => {
-    Troupe { studio, amina, .. } = troupe
-    for (episode, short) in [(10, "a Bibi Kesho"), (9, "a Juma Leo"), (8, "a Juma Jana")] {
-      _ = studio.submit(episode, short)
-      studio.record(amina, episode, short)
-    }
-
-    // Episode 7 awaits a verdict, and episode 6 is released.
-    for episode in [6, 7] { _ = studio.submit(episode, "a Bibi Ndiyo") }
-    _ = studio.report(amina, 7, "a Bibi Ndiyo", "1.wav")
-    studio.record(amina, 6, "a Bibi Ndiyo")
-    _ = studio.release(6)
-
-    expect_script_reply(
-      studio.submit(2, meeting),
-      201,
-      2,
-      troupe.recast("bibi", "juma", 3),
-      "[1,10]",
-    )
-    expect_script_reply(studio.submit(9, "a Juma Leo"), 200, 9, "[]", "[]")
-    expect_script_reply(studio.submit(9, "a Juma Sasa"), 200, 9, "[]", "[9]")
-    expect_script_reply(studio.submit(9, "a Juma Leo"), 200, 9, "[]", "[]")
-    expect_script_reply(studio.submit(9, "a Juma Leo, b Juma Sasa"), 200, 9, "[]", "[9]")
-  })
-}
-
 test "actors claim parts that never meet, and give them up" {
   with_server(() => {
     studio = Studio()

@@ -1,10 +1,67 @@
-// Scenes about releasing an episode whose lines share a reference, on the real server.
+// Scenes about releasing an episode.
 import tasks
-import server/scenarios { checkpoint, Reply, stored_rows }
-import ./clients { expect_conflict, line }
-import ./fixtures { Troupe, with_a_part_each }
+import server/scenarios { checkpoint, power_loss, Reply, start, stored_rows }
+import ./clients { expect_conflict, line, Studio }
+import ./fixtures { Troupe, with_a_part_each, with_server }
 
 with scenarios
+
+test "only a ready episode is released, and nothing changes it afterward" {
+  with_server(() => {
+    studio = Studio()
+    (amina, otieno) = (studio.hire("amina"), studio.hire("otieno"))
+    _ = studio.submit(2, "a Juma Kesho")
+    _ = studio.submit(1, "a Juma Hodi, b Zawadi Karibu | c Juma Asante")
+    _ = studio.claim_part(amina, "juma")
+    _ = studio.claim_part(otieno, "zawadi")
+    for short in ["a Juma Hodi", "c Juma Asante"] { studio.record(amina, 1, short) }
+    expect_conflict(studio.release(1), "not_ready")
+    studio.record(otieno, 1, "b Zawadi Karibu")
+    script = studio.editor.get(studio.episode(1)).body
+    expect amina.client.post("{studio.episode(1)}/release", "").status() == 403
+    released = studio.release(1)
+    expect studio.heard(1) == "released: amina/Hodi otieno/Karibu amina/Asante"
+
+    for reply in [
+      studio.release(1),
+      studio.submit(1, "a Juma Jambo"),
+      studio.editor.delete(studio.episode(1)),
+      studio.report(amina, 1, "a Juma Hodi", "again"),
+      studio.judge(1, "a/1", "rejected"),
+    ] {
+      expect_conflict(reply, "released")
+    }
+
+    // Juma and Zawadi have met, so one actor can't take over both.
+    _ = studio.editor.delete("{studio.path}/actors/{amina.id}")
+    expect_conflict(studio.claim_part(otieno, "juma"), "shares_scene")
+    expect studio.claim_part(studio.hire("kamau"), "juma").status() == 200
+
+    power_loss()
+    start([])
+    expect studio.playlist(1).body == released.body
+    expect studio.editor.get(studio.episode(1)).body == script
+    expect otieno.client.get("{studio.path}/episodes").json_at("episodes")
+      == `[{"episode":1,"title":"Siri","status":"released"},`
+        + `{"episode":2,"title":"Siri","status":"recording"}]`
+  })
+}
+
+test "when a release races an edit, exactly one succeeds" {
+  with_server(() => {
+    studio = Studio()
+    amina = studio.hire("amina")
+    _ = studio.submit(1, "a Juma Hodi")
+    _ = studio.claim_part(amina, "juma")
+    studio.record(amina, 1, "a Juma Hodi")
+    statuses = simulate(only: [], () => tasks.map_index(2, i => {
+      if i == 0 { studio.release(1).status() } else { studio.submit(1, "a Juma Jambo").status() }
+    }))
+
+    expect (statuses == [201, 409] and studio.heard(1) == "released: amina/Hodi")
+      or (statuses == [409, 200] and studio.heard(1) == "recording: -")
+  })
+}
 
 const small_script = "b1 Bibi Hodi, j1 Juma Karibu, b2 Bibi Hodi"
 
