@@ -205,6 +205,25 @@ test "a slip in naming the character accepts nobody's takes" {
   })
 }
 
+test "stray input is refused before the episode is looked up" {
+  with_a_part_each(first_episode, troupe => {
+    studio = troupe.studio
+    troupe.report_each_line()
+    _ = studio.accept(1)
+    expect studio.release(1).status() == 201
+    for (episode, status) in [(1, 409), (2, 404)] {
+      expect studio.accept(episode).status() == status
+      for (query, body) in [
+        ("?x=1", ""),
+        ("?character=Bibi&character=Juma", ""),
+        ("", `{"character": "Bibi"}`),
+      ] {
+        expect studio.editor.post("{studio.episode(episode)}/accept{query}", body).status() == 400
+      }
+    }
+  })
+}
+
 // Every text that's made of this many pieces.
 fn joinings(pieces: [Str], count: Int) -> List<Text> {
   if count == 0 { return [""] }

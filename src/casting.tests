@@ -5,7 +5,7 @@ import server/scenarios { kill, Reply, start }
 import ./clients {
   expect_conflict, expect_script_reply, log_in, Person, refusal_of, script_of, sign_up, Studio,
 }
-import ./fixtures { meeting, Troupe, with_doubled_parts, with_server }
+import ./fixtures { meeting, Troupe, with_doubled_parts, with_server, with_troupe }
 
 with scenarios
 
@@ -83,6 +83,21 @@ test "an editor hands a part back with its takes, or to someone new" {
   })
 }
 
+test "a claim and an assignment each say who plays someone that the character meets" {
+  with_troupe(troupe => {
+    Troupe { studio, amina, .. } = troupe
+    _ = studio.submit(1, meeting)
+    _ = studio.claim_part(amina, "Bibi")
+    for (reply, message) in [
+      (studio.claim_part(amina, "Juma"), "you play someone who meets this character"),
+      (studio.assign("Juma", amina), "that actor plays someone who meets this character"),
+    ] {
+      expect_conflict(reply, "shares_scene")
+      expect reply.text_at("message") == message
+    }
+  })
+}
+
 test "an open part may be assigned to an actor who lacks its language" {
   with_doubled_parts(troupe => {
     studio = troupe.studio
@@ -111,10 +126,6 @@ test "an assignment needs a serial, a character who's in it and one of its actor
 
     troupe.expect_untouched()
   })
-}
-
-fn is_locked(studio: Studio, character: Str) -> Bool {
-  json.decode<Bool>(studio.editor.get(studio.part(character)).json_at("locked"))
 }
 
 test "a lock outlasts a restart, and has the other part recast" {
@@ -171,17 +182,17 @@ test "only a dismissal takes a locked part from its actor" {
     expect studio.claim_part(amina, "Bibi").body
       == "\{\"character\":\"bibi\",\"actor\":\"{amina.id}\"}"
     troupe.expect_untouched()
-    expect is_locked(studio, "bibi")
+    expect studio.is_locked("bibi")
 
     expect studio.editor.delete("{studio.path}/actors/{amina.id}").status() == 204
     for part in ["bibi", "juma"] {
-      expect studio.actor_of(part) is none and not is_locked(studio, part)
+      expect studio.actor_of(part) is none and not studio.is_locked(part)
     }
 
     expect_conflict(studio.lock("Bibi"), "not_cast")
     expect studio.unlock("Bibi").status() == 204
     expect_assigned(studio.assign("Bibi", baraka), none, baraka, 0, "[]")
-    expect not is_locked(studio, "bibi")
+    expect not studio.is_locked("bibi")
   })
 }
 
@@ -214,6 +225,30 @@ test "a locked lead keeps her voice against a waiter with one pending take" {
   })
 }
 
+test "a part that's written out isn't found, and comes back with its actor and its takes" {
+  with_troupe(troupe => {
+    Troupe { studio, amina, baraka } = troupe
+    _ = studio.submit(1, "l1 Bibi Hodi")
+    _ = studio.claim_part(amina, "Bibi")
+    studio.record(amina, 1, "l1 Bibi Hodi")
+    expect_script_reply(studio.submit(1, "l1 Juma Karibu"), 200, 1, "[]", "[1]")
+    for reply in [
+      studio.editor.get(studio.part("Bibi")),
+      studio.editor.delete("{studio.part("Bibi")}/actor"),
+      amina.client.delete("{studio.part("Bibi")}/actor"),
+      studio.claim_part(baraka, "Bibi"),
+    ] {
+      expect reply.status() == 404
+    }
+
+    _ = studio.submit(1, "l1 Bibi Hodi")
+    expect studio.actor_of("Bibi") == amina.id
+    expect studio.editor.get("{studio.path}/episodes").text_at("episodes.0.status") == "ready"
+    expect studio.heard(1) == "ready: amina/Hodi"
+    expect studio.accept(1).body == `{"episode":1,"accepted":[],"status":"ready"}`
+  })
+}
+
 test "a part that's written out keeps its lock, and can be unlocked" {
   with_doubled_parts(troupe => {
     Troupe { studio, amina, .. } = troupe
@@ -227,13 +262,13 @@ test "a part that's written out keeps its lock, and can be unlocked" {
     for episode in [2, 3] { _ = studio.editor.delete(studio.episode(episode)) }
     expect not studio.editor.get("{studio.path}/characters").contains("mzee")
     _ = studio.submit(2, alone)
-    expect studio.actor_of("mzee") == amina.id and is_locked(studio, "mzee")
+    expect studio.actor_of("mzee") == amina.id and studio.is_locked("mzee")
 
     _ = studio.editor.delete(studio.episode(2))
     for _ in 0..2 { expect studio.unlock("Mzee").status() == 204 }
     expect studio.lock("Mzee").status() == 404
     _ = studio.submit(2, alone)
-    expect studio.actor_of("mzee") == amina.id and not is_locked(studio, "mzee")
+    expect studio.actor_of("mzee") == amina.id and not studio.is_locked("mzee")
   })
 }
 
@@ -261,7 +296,7 @@ test "only an editor locks, unlocks, assigns or previews, and only what exists" 
 
     expect studio.lock("Nobody").status() == 404 and studio.unlock("Nobody").status() == 404
     troupe.expect_untouched()
-    expect not is_locked(studio, "bibi")
+    expect not studio.is_locked("bibi")
   })
 }
 
@@ -273,7 +308,7 @@ test "when a lock races its actor's giving the part up, exactly one succeeds" {
       else => amina.client.delete("{studio.part("Bibi")}/actor").status()
     }))
 
-    part = (studio.actor_of("bibi") else "open", is_locked(studio, "bibi"))
+    part = (studio.actor_of("bibi") else "open", studio.is_locked("bibi"))
     expect (statuses == [204, 409] and part == (amina.id, true))
       or (statuses == [409, 204] and part == ("open", false))
   })
@@ -291,7 +326,7 @@ test "a lock that races a script and an assignment holds whoever had the part at
     }))
 
     expect replies[..3].map(reply => reply.status()) == [204, 200, 201]
-    expect is_locked(studio, "bibi") and studio.editor.get(studio.episode(3)).status() == 404
+    expect studio.is_locked("bibi") and studio.editor.get(studio.episode(3)).status() == 404
     voices = (studio.actor_of("bibi") else "open", studio.actor_of("juma") else "open")
     if replies[3].status() == 200 {
       expect voices == (otieno.id, amina.id)
@@ -313,7 +348,7 @@ test "whatever fails, a lock or an assignment that was acknowledged is kept, and
       else => studio.assign("Juma", otieno)
     }))
 
-    if replies[0].end is :status(204) { expect is_locked(studio, "bibi") }
+    if replies[0].end is :status(204) { expect studio.is_locked("bibi") }
     if replies[2].end is :status(200) { expect studio.actor_of("juma") == otieno.id }
     expect studio.actor_of("bibi") == amina.id
     expect studio.editor.get(studio.episode(2)).status() == 404

@@ -108,6 +108,16 @@ pub fn Studio.actor_of(self, character: Str) -> Text? {
   json.decode<Text?>(@editor.get(@part(character)).json_at("actor"))
 }
 
+// The names that `GET /characters` lists.
+pub fn Studio.characters(self) -> List<Text> {
+  listed = @editor.get("{@path}/characters")
+  List.filled_by(listed.int_at("characters.size"), i => listed.text_at("characters.{i}.character"))
+}
+
+pub fn Studio.is_locked(self, character: Str) -> Bool {
+  json.decode<Bool>(@editor.get(@part(character)).json_at("locked"))
+}
+
 pub fn Studio.report(self, actor: Person, episode: Int, short: Str, reference: Str) -> Reply {
   body = json.object().put("line", line(short)).put("reference", reference).finish()
   actor.client.post("{@episode(episode)}/takes", body)

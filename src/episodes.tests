@@ -4,7 +4,7 @@ import server/scenarios { power_loss, start, stored_rows }
 import ./clients {
   expect_bad_field, expect_conflict, expect_script_reply, refusal_of, script_of, sign_up, Studio,
 }
-import ./fixtures { meeting, parted, with_doubled_parts, with_server }
+import ./fixtures { meeting, parted, Troupe, with_doubled_parts, with_server, with_troupe }
 
 with scenarios
 
@@ -43,6 +43,30 @@ test "a bad script is refused" {
     expect studio.editor.put(studio.episode(0), good).status() == 404
     expect studio.editor.put("/serials/none/episodes/1", good).status() == 404
     expect studio.editor.get(studio.episode(1)).status() == 404
+  })
+}
+
+// The JSON of a script of one line, in which each text has this many letters.
+fn sized_script(title: Int, speaker: Int, text: Int) -> Text {
+  script = script_of("l1 {"a".repeat(speaker)} {"a".repeat(text)}")
+  json.encode(Script { ..script, title: "a".repeat(title) })
+}
+
+test "an episode's number, a title, a speaker, a line and a reference may each reach their limit" {
+  with_troupe(troupe => {
+    Troupe { studio, amina, .. } = troupe
+    (editor, last) = (studio.editor, studio.episode(10_000))
+    expect editor.put(last, sized_script(200, 60, 2_000)).status() == 201
+    expect editor.put(studio.episode(10_001), sized_script(200, 60, 2_000)).status() == 404
+    expect_bad_field(editor.put(last, sized_script(201, 60, 2_000)), "title")
+    expect_bad_field(editor.put(last, sized_script(200, 61, 2_000)), "scenes[0].lines[0].speaker")
+    expect_bad_field(editor.put(last, sized_script(200, 60, 2_001)), "scenes[0].lines[0].text")
+
+    speaker = "a".repeat(60)
+    expect studio.claim_part(amina, speaker).status() == 200
+    longest = "l1 {speaker} {"a".repeat(2_000)}"
+    expect_bad_field(studio.report(amina, 10_000, longest, "a".repeat(501)), "reference")
+    expect studio.report(amina, 10_000, longest, "a".repeat(500)).status() == 201
   })
 }
 

@@ -1,10 +1,22 @@
 // Scenes about logging out.
 import tasks
-import server/scenarios { anonymous, checkpoint, power_loss, Reply, start, TestClient, wait }
+import server/scenarios { anonymous, checkpoint, kill, power_loss, Reply, start, TestClient, wait }
 import ./clients { appoint, change_password, log_in, sign_up, token_status, try_login }
-import ./fixtures { one_line_studio, serial_rows, with_server }
+import ./fixtures { one_line_studio, serial_rows, with_server, with_troupe }
 
 with scenarios
+
+test "logging out ends just that session, for good" {
+  with_troupe(troupe => {
+    sessions = [troupe.amina.client, log_in("amina").client]
+    expect sessions[0].post("/logout", "").status() == 204
+    expect sessions.map(token_status) == [401, 200]
+    kill()
+    start([])
+    expect sessions.map(token_status) == [401, 200]
+    expect anonymous().get("/healthz").status() == 200
+  })
+}
 
 fn log_out_everywhere(client: TestClient) -> Reply { client.post("/logout/all", "") }
 

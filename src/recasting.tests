@@ -3,7 +3,7 @@ import json
 import tasks
 import server/scenarios
 import ./clients { Person, Studio }
-import ./fixtures { with_server }
+import ./fixtures { meeting, Troupe, with_server, with_troupe }
 
 with scenarios
 
@@ -85,6 +85,24 @@ test "a recast part goes to the least busy actor who's free for it and speaks it
     expect otieno.client.get("{studio.path}/jobs?mine=true").int_at("jobs.size") == 3
     studio.record(otieno, 1, "c Askari Simama")
     expect studio.heard(1) == "ready: amina/Polepole amina/Ndiyo otieno/Simama"
+  })
+}
+
+test "of stand-ins who tie, one whose name has a capital comes first" {
+  with_troupe(troupe => {
+    Troupe { studio, amina, .. } = troupe
+    zawadi = studio.hire("Zawadi", `["sw"]`)
+    _ = studio.submit(1, "a Bibi Hodi | b Juma Karibu")
+    for part in ["Bibi", "Juma"] { _ = studio.claim_part(amina, part) }
+    expect json.decode<List<Recast>>(studio.submit(2, meeting).json_at("recast")) == [
+      Recast {
+        character: "juma",
+        meets: "bibi",
+        from: amina.id,
+        to: zawadi.id,
+        recorded_lines_lost: 0,
+      },
+    ]
   })
 }
 

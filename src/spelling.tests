@@ -1,10 +1,22 @@
 // Scenes about how a character's name is spelled. upgrade.tests has the names in older data.
 import json
 import server/scenarios
-import ./clients { script_of, Studio }
-import ./fixtures { with_server }
+import ./clients { line, script_of, Studio }
+import ./fixtures { with_server, with_troupe }
+import ./script { Line, Scene, Script }
 
 with scenarios
+
+test "case and extra spaces don't make another character, but a missing space or accent does" {
+  with_troupe(troupe => {
+    studio = troupe.studio
+    speakers = ["Askari 2", "ASKARI  2", "Askari2", "Wanjikũ", "Wanjiku"]
+    lines = List.filled_by(5, i => Line { ..line("l{i} NAME Hodi"), speaker: speakers[i] })
+    script = Script { title: "Siri", scenes: [Scene { lines }] }
+    expect studio.editor.put(studio.episode(1), json.encode(script)).status() == 201
+    expect studio.characters() == ["askari 2", "askari2", "wanjiku", "wanjikũ"]
+  })
+}
 
 test "a name that's typed with two kinds of apostrophe has one voice" {
   with_server(() => {

@@ -199,6 +199,26 @@ test "two parts that were saved with one name stay apart" {
   })
 }
 
+test "of two parts with one name, one that's written out is unlocked only by its exact name" {
+  with_old_build(troupe => {
+    Troupe { studio, amina, baraka } = troupe
+    for (episode, name, actor) in [(1, "ng´ang´a", amina), (2, "ng'ang'a", baraka)] {
+      _ = studio.submit(episode, "n {name} Hodi")
+      _ = studio.claim_part(actor, name)
+    }
+
+    upgrade()
+    for name in ["ng´ang´a", "ng'ang'a"] { expect studio.lock(name).status() == 204 }
+    expect studio.editor.delete(studio.episode(1)).status() == 204
+
+    expect studio.unlock("ng´ang´a").status() == 204
+    expect studio.characters() == ["ng'ang'a"]
+    expect studio.actor_of("ng'ang'a") == baraka.id and studio.is_locked("ng'ang'a")
+    expect studio.unlock("Ng´ang´a").status() == 204
+    expect not studio.is_locked("ng'ang'a")
+  })
+}
+
 // This fails if `character_named` changes in any way that leaves a saved name behind.
 test "a saved name is found however it's now spelled, whichever letter or sign it holds" {
   set_time_limit(120s)
