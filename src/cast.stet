@@ -1,9 +1,7 @@
 // Who plays whom in one serial, and which characters meet.
 import server/store
 import ./clashes { Clash, find_clashes, is_fair, is_lost, Stakes }
-import ./names {
-  ActorId, Character, character_named, may_have_old_spelling, Spellings, spellings_of,
-}
+import ./names { ActorId, Character }
 
 // The characters who speak in one scene.
 pub type Ensemble = List<Character>
@@ -94,7 +92,7 @@ pub fn Cast.plays(self, actor: Str, character: Str) -> Bool {
 // Everyone who speaks in the serial, in order of name.
 pub fn Cast.characters(self) -> List<Character> { @speakers().keys().sorted() }
 
-fn Cast.speakers(self) -> Set<Character> {
+pub fn Cast.speakers(self) -> Set<Character> {
   var found = Set<Character>()
   for _, episode in @scenes {
     for scene in episode { found.extend(scene) }
@@ -117,22 +115,6 @@ pub fn Cast.met_by(self, character: Character) -> List<Character> {
 
 pub fn Cast.has_character(self, character: Character) -> Bool {
   @scenes.any((_, episode) => episode.any(scene => scene.has(character)))
-}
-
-// The character that a request means. A name that's sent back just as it's stored always finds its
-// character, even if an earlier build saved another whose name differs only in its apostrophes.
-pub fn Cast.name_for(self, typed: Str) -> Character {
-  name = character_named(typed)
-  if name != typed and @has_character(typed) { return typed }
-  if not may_have_old_spelling(name) or @voices.has(name) or @has_character(name) { return name }
-  @spellings().get(name) else name
-}
-
-// These include the parts that are written out but still have an actor.
-pub fn Cast.spellings(self) -> Spellings {
-  var parts = @speakers()
-  parts.extend(@voices.keys())
-  spellings_of(parts)
 }
 
 // Whether the actor plays someone else in one of this character's scenes.

@@ -19,13 +19,6 @@ test "the cast knows who meets whom" {
   expect cast.met_by("juma") == ["bibi"] and not cast.has_character("askari")
 }
 
-test "a name is found as it's stored, even if it would now be spelled another way" {
-  var cast = Cast {}
-  cast.set_scenes(1, [["ng`ang`a"], ["ng'ang'a"]])
-  for stored in cast.characters() { expect cast.name_for(stored) == stored }
-  expect cast.name_for("NG´ANG´A") == "ng'ang'a"
-}
-
 test "an actor may play several parts, if they never meet" {
   var cast = two_episodes()
   for part in ["zawadi", "askari", "bibi", "bibi"] { cast.assign(part, "amina") }

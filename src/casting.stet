@@ -9,6 +9,7 @@ import ./names { ActorId, Character, Speaker }
 import ./readiness
 import ./recasting
 import ./rerecording { rerecording }
+import ./spelling { find_part, find_part_to_unlock, name_in_request }
 import ./state { database, State }
 
 pub fn add_routes(edit router: http.Router<Text>) {
@@ -74,19 +75,13 @@ pub fn show_reply(
 ) -> CharacterView {
   _ = access.enter(state, caller, serial)
   cast = state.cast_of(serial)
-  name = find_character(cast, character)
+  name = find_part(cast, character)
   CharacterView {
     character: name,
     actor: cast.voices.get(name),
     meets: cast.met_by(name),
     locked: cast.locks.has(name),
   }
-}
-
-fn find_character(cast: Cast, typed: Speaker) -> Character {
-  name = cast.name_for(typed)
-  if not cast.has_character(name) { fail error.not_found() }
-  name
 }
 
 pub data PartView { character: Character, actor: ActorId? }
@@ -111,7 +106,7 @@ pub fn claim_reply(
 ) -> PartView {
   // Not even an editor takes a part from another actor by claiming it.
   claim if succeeds {
-    result.character == (old state).cast_of(serial).name_for(character)
+    result.character == name_in_request((old state).cast_of(serial), character)
       and state.cast_of(serial).voices.get(result.character) == caller.id
       and ((old state).cast_of(serial).voices.get(result.character) else caller.id) == caller.id
       and keeps_other_voices(old state, state, serial, result.character)
@@ -119,7 +114,7 @@ pub fn claim_reply(
 
   _ = access.enter(state, caller, serial)
   access.check_hired(state, serial, caller.id)
-  name = find_character(state.cast_of(serial), character)
+  name = find_part(state.cast_of(serial), character)
   state.edit_cast(serial, cast => cast.assign(name, caller.id)) catch reason {
     fail refusal(reason)
   }
@@ -154,7 +149,7 @@ pub fn open_reply(
   serial: Str,
   character: Speaker,
 ) -> Response {
-  spec part = (old state).cast_of(serial).name_for(character)
+  spec part = name_in_request((old state).cast_of(serial), character)
   claim if succeeds {
     not state.cast_of(serial).voices.has(part)
       and (caller.role >= 1 or (old state).cast_of(serial).voices.get(part) == caller.id)
@@ -162,7 +157,7 @@ pub fn open_reply(
   }
 
   _ = access.enter(state, caller, serial)
-  name = find_character(state.cast_of(serial), character)
+  name = find_part(state.cast_of(serial), character)
   if not access.is_editor(caller) { access.check_plays(state, serial, caller.id, name) }
   state.edit_cast(serial, cast => cast.vacate(name)) catch reason { fail refusal(reason) }
   prove not state.cast_of(serial).voices.has(name)  // Without this, the search is a long one.
@@ -178,13 +173,13 @@ fn lock(editor: Staff<Text>, request: Request, serial: Str, character: Speaker) 
 
 fn save_lock(edit state: State, serial: Str, character: Speaker) {
   spec was = (old state).cast_of(serial)
-  spec part = was.name_for(character)
+  spec part = name_in_request(was, character)
   claim succeeds == (was.has_character(part) and was.voices.has(part))
   claim if succeeds {
     state.cast_of(serial).locks.has(part) and changes_only_lock(old state, state, serial, part)
   }
 
-  name = find_character(state.cast_of(serial), character)
+  name = find_part(state.cast_of(serial), character)
   state.edit_cast(serial, cast => cast.lock(name)) catch reason { fail refusal(reason) }
 }
 
@@ -196,21 +191,16 @@ fn unlock(editor: Staff<Text>, request: Request, serial: Str, character: Speaker
 }
 
 fn save_unlock(edit state: State, serial: Str, character: Speaker) {
+  // This doesn't call `find_part_to_unlock`, or a slip there would change the claims too.
   spec was = (old state).cast_of(serial)
-  spec part = if was.voices.has(character) { character } else { was.name_for(character) }
+  spec part = if was.voices.has(character) { character } else { name_in_request(was, character) }
   claim succeeds == (was.has_character(part) or was.voices.has(part))
   claim if succeeds {
     not state.cast_of(serial).locks.has(part) and changes_only_lock(old state, state, serial, part)
   }
 
-  name = find_even_if_written_out(state.cast_of(serial), character)
+  name = find_part_to_unlock(state.cast_of(serial), character)
   state.edit_cast(serial, cast => cast.unlock(name))
-}
-
-// A part that's written out is in no scene, but is still known while it has an actor.
-fn find_even_if_written_out(cast: Cast, typed: Speaker) -> Character {
-  name = if cast.voices.has(typed) { typed } else { cast.name_for(typed) }
-  if cast.voices.has(name) { name } else { find_character(cast, typed) }
 }
 
 spec fn changes_only_lock(was: State, now: State, serial: Text, part: Character) -> Bool {
@@ -248,7 +238,7 @@ fn assign(
 
 fn save_assignment(edit state: State, serial: Str, character: Speaker, to: ActorId) -> Assigned {
   spec was = (old state).cast_of(serial)
-  spec part = was.name_for(character)
+  spec part = name_in_request(was, character)
   claim succeeds
     == (was.has_character(part)
       and (old state).actors.row((serial, to)) is not none
@@ -276,7 +266,7 @@ fn save_assignment(edit state: State, serial: Str, character: Speaker, to: Actor
     readiness.lists_set_back(result.no_longer_ready, old state, state, serial)
   }
 
-  name = find_character(state.cast_of(serial), character)
+  name = find_part(state.cast_of(serial), character)
   if not state.actors.has((serial, to)) { fail error.not_found("the serial has no such actor") }
 
   from = state.cast_of(serial).voices.get(name)

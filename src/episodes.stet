@@ -9,6 +9,7 @@ import ./readiness
 import ./recasting { Recast }
 import ./refusals
 import ./script { EpisodeNumber, Script, ScriptError, SentScript }
+import ./spelling
 import ./state { database, State }
 
 pub fn add_routes(edit router: http.Router<Text>) {
@@ -62,7 +63,7 @@ fn save(edit state: State, serial: Str, episode: Int, sent: Script) -> Submitted
 
   _ = error.found(state.serials.get(serial))
   state.check_unreleased(serial, episode)
-  script = sent.respelled(state.spellings_for(serial, sent))
+  script = sent.respelled(spelling.names_in_script(state, serial, sent))
   before = copy state
   recast = recasting.save_script(edit state, serial, episode, script) catch pair {
     fail locked_parts_meet(pair)

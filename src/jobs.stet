@@ -9,6 +9,7 @@ import ./cast { Voices }
 import ./names { ActorId, Character, Speaker }
 import ./playlist { EpisodeTakes }
 import ./script { EpisodeNumber, Line, Script }
+import ./spelling { name_in_request }
 import ./state { by_line, database, DraftRow, State }
 import ./takes { Progress }
 
@@ -121,6 +122,6 @@ pub fn show_reply(
   _ = access.enter(state, caller, serial)
   (script, cast) = (state.draft(serial, episode), state.cast_of(serial))
   jobs = jobs_in(episode, script, cast.voices, state.episode_takes(serial, episode))
-  name = cast.name_for(character)
+  name = name_in_request(cast, character)
   error.found(jobs.first_where(job => job.character == name))
 }

@@ -1,5 +1,6 @@
 // The short texts that name things.
 import unicode
+import ./spelling { character_named }
 
 pub type Title = Text where is_label(it, 200), "must be 1 to 200 bytes on one line"
 
@@ -20,57 +21,8 @@ pub type Speaker = Text
   where is_speaker(it),
     "must be 1 to 60 bytes, with a letter or a digit, and no slash or stray dots"
 
-// A character's name as it's stored. `character_named` spells a new one, but one that an earlier
-// build saved may have another style of apostrophe. It keeps that, since its releases can't change.
+// A character's name as it's stored. spelling.stet says how a `Speaker` becomes one.
 pub type Character = Text
-
-// Gives a name one spelling, since a character who was spelled two ways could get two voices. It
-// ignores case, spacing, invisible marks and the style of an apostrophe, as in Ng'ang'a.
-pub fn character_named(typed: Str) -> Character {
-  var visible = ""
-  for char in typed.chars {
-    if not unicode.is_default_ignorable(char) { visible.push_char(char) }
-  }
-
-  // Apostrophes come last, since a change of case can make one.
-  with_plain_apostrophes(unicode.name_key(unicode.words(visible).join(" ")))
-}
-
-fn with_plain_apostrophes(name: Str) -> Text {
-  var plain = ""
-  for char in name.chars {
-    plain.push_char(if is_apostrophe(char) { '\'' } else { char })
-  }
-
-  plain
-}
-
-// Whether a name from `character_named` could be stored another way.
-pub fn may_have_old_spelling(name: Character) -> Bool { name.has('\'') }
-
-// How each name from `character_named` is stored.
-pub type Spellings = Map<Character, Character>
-
-// A name that's stored in two ways is two characters, so it's left as `character_named` spells it.
-pub fn spellings_of(stored: Set<Character>) -> Spellings {
-  var spellings: Spellings = Map()
-  for spelling in stored {
-    name = with_plain_apostrophes(spelling)
-    spellings[name] = if spellings.has(name) { name } else { spelling }
-  }
-
-  spellings
-}
-
-table is_apostrophe(char: Char) -> Bool {
-  '\u{2018}' or '\u{2019}' or '\u{201b}' => true  // single quotes
-  '`' or '\u{b4}'                        => true  // accent keys
-  '\u{2032}' or '\u{2035}' or '\u{2b9}'  => true  // primes
-  '\u{2bb}'..='\u{2bf}' or '\u{a78c}'    => true  // letters for a glottal stop and the like
-  '\u{2c8}' or '\u{2ca}' or '\u{2cb}'    => true  // marks of stress and tone
-  '\u{384}' or '\u{ff07}' or '\u{ff40}'  => true  // Greek and full-width forms
-  else                                   => false
-}
 
 // A speaker and a line's id each have to work as one segment of a path.
 fn is_speaker(text: Str) -> Bool {
@@ -115,10 +67,5 @@ expect is_label("Mji wa Siri", 11)
 expect not is_label("Mji wa Siri", 10)
 expect not is_label(" ", 10)
 expect not is_label("a\nb", 10)
-
-expect character_named(" MAMA  Njeri ") == "mama njeri"
-expect character_named("Ng’ang’a") == "ng'ang'a"
-expect character_named("Ju\u{200d}ma") == "juma"
-expect character_named("Wanjiku\u{303}") == character_named("WANJIKŨ")
 expect is_speaker("Askari 2") and not is_speaker("..") and not is_speaker("Juma/Zawadi")
 expect is_line_id("s1-07") and not is_line_id("") and not is_line_id("a b")

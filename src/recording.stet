@@ -12,6 +12,7 @@ import ./publishing { has_status, Status }
 import ./readiness
 import ./rerecording { is_recorded }
 import ./script { EpisodeNumber, Line }
+import ./spelling { name_in_request }
 import ./state { database, State }
 import ./takes { is_judged, is_reported, keeps_takes_and_rejections, Takes, Verdict }
 
@@ -114,7 +115,7 @@ pub fn report_reply(
 fn line_read(cast: Cast, sent: ReportedLine) -> Line {
   Line {
     id: sent.id,
-    speaker: cast.name_for(sent.speaker),
+    speaker: name_in_request(cast, sent.speaker),
     language: sent.language,
     text: sent.text,
   }
@@ -319,7 +320,7 @@ fn save_acceptance(edit state: State, serial: Str, episode: Int, character: Text
 fn find_lines(state: State, serial: Str, episode: Int, character: Text?) -> List<Line> {
   lines = state.draft(serial, episode).lines()
   typed = character else return lines
-  name = state.cast_of(serial).name_for(typed)
+  name = name_in_request(state.cast_of(serial), typed)
   own = lines.filter(line => line.speaker == name)
   if own.is_empty() {
     fail error.not_found("the character has no line in this episode")
@@ -362,7 +363,7 @@ spec fn lines_named(state: State, serial: Text, episode: Int, character: Text?) 
   script = state.drafts.row((serial, episode)) else return []
   lines = script.scenes.flat_map(scene => scene.lines)
   typed = character else return lines
-  name = state.cast_of(serial).name_for(typed)
+  name = name_in_request(state.cast_of(serial), typed)
   lines.filter(line => line.speaker == name)
 }
 

@@ -1,9 +1,8 @@
 // An episode's script, and how one is read from what an editor sends.
 import json { Json }
 import ./cast { Ensemble }
-import ./names {
-  Character, character_named, Language, LineId, shows_nothing, Speaker, Spellings, Title,
-}
+import ./names { Character, Language, LineId, shows_nothing, Speaker, Title }
+import ./spelling { character_named, Spellings }
 
 pub const max_lines = 1_000
 pub const max_characters = 100

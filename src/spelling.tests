@@ -1,9 +1,10 @@
-// Scenes about how a character's name is spelled. upgrade.tests has the names in older data.
+// Tests of how a character's name is spelled. upgrade.tests has the names in older data.
 import json
 import server/scenarios
 import ./clients { line, script_of, Studio }
 import ./fixtures { with_server, with_troupe }
-import ./script { Line, Scene, Script }
+import ./names { for_each_char }
+import ./script { Line, Scene }
 
 with scenarios
 
@@ -62,4 +63,30 @@ test "whatever its punctuation, a speaker is accepted just if a path can name th
       }
     }
   })
+}
+
+// What people put in Ng'ang'a: quotes from word processors, the two accent keys, primes, and the
+// letters that linguists and other alphabets use.
+const typed_apostrophes = "'‘’‛`´′\u{2035}ʹʻʼʽʾʿˈˊ\u{02cb}ꞌ"
+
+// Unicode says which other characters are those again, in another case or width.
+fn plain_form(char: Char) -> Text { unicode.lower(unicode.nfkd("{char}")) }
+
+test "just the forms of an apostrophe can stand for one in a name" {
+  set_time_limit(120s)
+  forms = Set.of(typed_apostrophes.char_list().map(plain_form))
+  var wrong = ""
+  for_each_char(char => {
+    is_same = character_named("Ng{char}ang{char}a") == character_named("Ng'ang'a")
+    if is_same != forms.has(plain_form(char)) { wrong.push_char(char) }
+  })
+
+  expect wrong == ""
+}
+
+test "a name is found as it's stored, even if it would now be spelled another way" {
+  var cast = Cast()
+  cast.set_scenes(1, [["ng`ang`a"], ["ng'ang'a"]])
+  for stored in cast.characters() { expect name_in_request(cast, stored) == stored }
+  expect name_in_request(cast, "NG´ANG´A") == "ng'ang'a"
 }

@@ -3,7 +3,7 @@ import error
 import server/saved_state { Tx }
 import server/store
 import ./cast { Cast, Ensemble, Voices }
-import ./names { ActorId, Character, Language, may_have_old_spelling, Spellings, spellings_of }
+import ./names { ActorId, Character, Language }
 import ./playlist { EpisodeTakes }
 import ./release { Release }
 import ./rules
@@ -289,31 +289,6 @@ pub fn State.episode_takes(self, serial: Str, episode: Int) -> EpisodeTakes {
 
 pub fn by_line(rows: [TakesRow]) -> EpisodeTakes {
   Map.of(rows, (((_, _, line), takes)) => (line, takes))
-}
-
-// How the serial already spells the speakers of a script that has just been sent.
-pub fn State.spellings_for(self, serial: Str, script: Script) -> Spellings {
-  names = script.ensembles().flat_map(scene => scene.filter(may_have_old_spelling))
-  if names.is_empty() { return Map() }
-
-  var spellings = @cast_of(serial).spellings()
-  if names.all(name => spellings.has(name)) { return spellings }
-
-  // The cast forgets an open part that's written out, but its takes count again if it returns.
-  for name, stored in spellings_of(@recorded_speakers(serial)) {
-    if not spellings.has(name) { spellings[name] = stored }
-  }
-
-  spellings
-}
-
-fn State.recorded_speakers(self, serial: Str) -> Set<Character> {
-  var found = Set<Character>()
-  for row in @takes.all().under(serial) {
-    for one in row.value().list { found.add(one.line.speaker) }
-  }
-
-  found
 }
 
 // The number of released episodes in which the actor played the character.

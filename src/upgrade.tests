@@ -13,12 +13,12 @@ import ./casting
 import ./clients { expect_conflict, script_of, Studio }
 import ./fixtures { admin_settings, Troupe }
 import ./main
-import ./names { character_named }
 import ./publishing
 import ./recasting { Recast }
 import ./recording
 import ./script { Script }
 import ./serials
+import ./spelling { character_named, name_in_request }
 import ./state { admin_role, database, editor_role }
 
 with scenarios
@@ -228,7 +228,7 @@ test "a saved name is found however it's now spelled, whichever letter or sign i
     if stored == name { continue }
     var cast = Cast()
     cast.set_scenes(1, [[stored]])
-    expect cast.name_for(typed) == stored and cast.name_for(name) == stored
+    expect name_in_request(cast, typed) == stored and name_in_request(cast, name) == stored
   }
 }
 
