@@ -8,7 +8,7 @@ import ./cast { LockedPartsMeet }
 import ./readiness
 import ./recasting { Recast }
 import ./refusals
-import ./script { EpisodeNumber, Script, ScriptError, SentScript }
+import ./script { CheckedScript, EpisodeNumber, Script, ScriptError, SentScript }
 import ./spelling
 import ./state { database, State }
 
@@ -32,12 +32,12 @@ fn submit(
   request: Request,
   serial: Str,
   episode: EpisodeNumber,
-  sent: SentScript,
+  take sent: SentScript,
 ) -> Response {
-  script = sent.to_script() catch problem { fail refusal(problem) }
+  checked = sent.checked() catch problem { fail refusal(problem) }
   database.write(request, editor, (state, _) => {
     is_new = not state.drafts.has((serial, episode))
-    http.json_of(if is_new { 201 } else { 200 }, save(edit state, serial, episode, script))
+    http.json_of(if is_new { 201 } else { 200 }, save(edit state, serial, episode, checked))
   })
 }
 
@@ -46,24 +46,24 @@ fn preview(
   request: Request,
   serial: Str,
   episode: EpisodeNumber,
-  sent: SentScript,
+  take sent: SentScript,
 ) -> Response {
-  script = sent.to_script() catch problem { fail refusal(problem) }
+  checked = sent.checked() catch problem { fail refusal(problem) }
   database.write(request, editor, (state, tx) => {
     // Unlike a rollback or a read, a dry run is held to the rules that have the serial's limits.
     tx.dry_run()
-    http.json_of(200, save(edit state, serial, episode, script))
+    http.json_of(200, save(edit state, serial, episode, checked))
   })
 }
 
-fn save(edit state: State, serial: Str, episode: Int, sent: Script) -> Submitted {
+fn save(edit state: State, serial: Str, episode: Int, checked: CheckedScript) -> Submitted {
   claim if succeeds {
     readiness.lists_set_back(result.no_longer_ready, old state, state, serial)
   }
 
   _ = error.found(state.serials.get(serial))
   state.check_unreleased(serial, episode)
-  script = sent.respelled(spelling.names_in_script(state, serial, sent))
+  script = checked.to_script(spelling.names_in_script(state, serial, checked.speakers))
   before = copy state
   recast = recasting.save_script(edit state, serial, episode, script) catch pair {
     fail locked_parts_meet(pair)

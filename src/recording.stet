@@ -304,7 +304,7 @@ fn save_acceptance(edit state: State, serial: Str, episode: Int, character: Text
     result.episode == episode and has_status(state, serial, episode, result.status)
   }
 
-  // `SentScript.to_script` refuses a script that repeats an id.
+  // No script that's submitted repeats an id, by the claim on `CheckedScript.to_script`.
   claim if succeeds and named.all_distinct(line => line.id) {
     (every line in named { is_settled(old state, state, serial, episode, line) })
       and result.accepted == due_takes(old state, serial, episode, named)

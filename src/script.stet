@@ -2,7 +2,7 @@
 import json { Json }
 import ./cast { Ensemble }
 import ./names { Character, Language, LineId, shows_nothing, Speaker, Title }
-import ./spelling { character_named, Spellings }
+import ./spelling { character_count, StoredNames }
 
 pub const max_lines = 1_000
 pub const max_characters = 100
@@ -40,23 +40,6 @@ pub fn Script.line(self, id: Str) -> Line? {
 pub fn Script.has_no_blank_text(self) -> Bool {
   not shows_nothing(@title)
     and @scenes.all(scene => scene.lines.all(line => not shows_nothing(line.text)))
-}
-
-pub fn Script.respelled(self, spellings: Spellings) -> Script {
-  claim if @has_no_blank_text() { result.has_no_blank_text() }
-  claim result.scenes.flat_map(scene => scene.lines).map(line => line.id)
-    == @scenes.flat_map(scene => scene.lines).map(line => line.id)
-
-  Script { title: @title, scenes: @scenes.map(scene => scene.respelled(spellings)) }
-}
-
-fn Scene.respelled(self, spellings: Spellings) -> Scene {
-  Scene {
-    lines: @lines.map(line => Line {
-      ..line,
-      speaker: spellings.get(line.speaker) else line.speaker,
-    }),
-  }
 }
 
 // Who speaks in each scene.
@@ -100,35 +83,53 @@ pub type NewScript = Script where it.has_no_blank_text()
 
 pub type ScriptError = too_many_lines | too_many_characters | repeated_line_id
 
-fn SentLine.to_line(self) -> Line {
-  claim not shows_nothing(result.text)
-
-  Line { id: @id, speaker: character_named(@speaker), language: @language, text: @text }
-}
-
-fn SentScene.to_scene(self) -> Scene {
-  claim every line in result.lines { not shows_nothing(line.text) }
-
-  Scene { lines: @lines.map(line => line.to_line()) }
-}
-
-pub fn SentScript.to_script(self) -> NewScript {
+// A script that's within the limits. It's checked before its serial is looked up, so its speakers
+// are still as they were typed.
+pub type CheckedScript { sent: SentScript, pub readonly speakers: Set<Text> }
   // Takes are kept by line id, so two lines with one id would share them.
-  claim if succeeds {
-    result.scenes.flat_map(scene => scene.lines).all_distinct(line => line.id)
-  }
+  claim @sent.scenes.flat_map(scene => scene.lines).all_distinct(line => line.id)
 
+pub fn SentScript.checked(take self) -> CheckedScript {
   if @scenes.sum(scene => scene.lines.size) > max_lines { fail ScriptError.too_many_lines }
 
-  scenes = @scenes.map(scene => scene.to_scene())
-  script = Script { title: @title, scenes }
-  prove script.has_no_blank_text()  // So no request fails NewScript's guard.
-  var ids = Set<Text>(), speakers = Set<Character>()
-  for line in script.lines() {
+  var ids = Set<Text>(), speakers = Set<Text>()
+  for line in @scenes.flat_map(scene => scene.lines) {
     if not ids.add(line.id) { fail ScriptError.repeated_line_id }
     speakers.add(line.speaker)
   }
 
-  if speakers.size > max_characters { fail ScriptError.too_many_characters }
+  if character_count(speakers) > max_characters { fail ScriptError.too_many_characters }
+  CheckedScript { sent: self, speakers }
+}
+
+// `names` has to have each of the script's `speakers`.
+pub fn CheckedScript.to_script(self, names: StoredNames) -> NewScript {
+  claim result.scenes.flat_map(scene => scene.lines).map(line => line.id)
+    == @sent.scenes.flat_map(scene => scene.lines).map(line => line.id)
+  claim result.scenes.flat_map(scene => scene.lines).all_distinct(line => line.id)
+
+  var scenes = List<Scene>()
+  for done, next in @sent.scenes {
+    invariant scenes.flat_map(scene => scene.lines).map(line => line.id)
+      == @sent.scenes[..done].flat_map(scene => scene.lines).map(line => line.id)
+
+    scenes.push(next.to_scene(names))
+  }
+
+  script = Script { title: @sent.title, scenes }
+  prove script.has_no_blank_text()  // So no request fails NewScript's guard.
   script
+}
+
+fn SentScene.to_scene(self, names: StoredNames) -> Scene {
+  claim result.lines.map(line => line.id) == @lines.map(line => line.id)
+  claim every line in result.lines { not shows_nothing(line.text) }
+
+  Scene { lines: @lines.map(line => line.to_line(names)) }
+}
+
+fn SentLine.to_line(self, names: StoredNames) -> Line {
+  claim not shows_nothing(result.text)
+
+  Line { id: @id, speaker: names[@speaker], language: @language, text: @text }
 }

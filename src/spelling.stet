@@ -12,13 +12,12 @@
 // - In a path, a query or a take, that finds the twin if it's in a script. Otherwise nobody could
 //   cast or record it.
 // - Unlocking finds it even if it's written out, since its lock outlasts its lines.
-// - A script makes no exception. It decides which characters there are, so its own spellings must
-//   never give one character two parts.
+// - A script makes no exception, so a name is one character throughout it, however it's typed.
+//   Submitting an episode again thus moves a twin's lines to the plain spelling.
 import error
 import unicode
 import ./cast { Cast }
 import ./names { Character, Speaker }
-import ./script { Script }
 import ./state { State }
 
 // Gives a name one spelling, since a character who was spelled two ways could get two voices. It
@@ -66,7 +65,7 @@ pub fn name_in_request(cast: Cast, typed: Str) -> Character {
   // This is only for speed. The last line gives the same answer, but lists every part to do so.
   if not may_have_old_spelling(name) or is_known(cast, name) { return name }
 
-  spellings_in(cast).get(name) else name
+  spellings_in_cast(cast).get(name) else name
 }
 
 // The same, but it gets 404 unless the part is in a script.
@@ -89,13 +88,32 @@ fn is_known(cast: Cast, name: Character) -> Bool {
   cast.voices.has(name) or cast.has_character(name)
 }
 
-// How the serial already spells the speakers of a script that has just been sent.
-pub fn names_in_script(state: State, serial: Str, script: Script) -> Spellings {
-  names = script.ensembles().flat_map(scene => scene.filter(may_have_old_spelling))
-  if names.is_empty() { return Map() }
+// The character that each of a script's speakers means, by the name as it was typed.
+pub type StoredNames = Map<Text, Character>
 
-  var spellings = spellings_in(state.cast_of(serial))
-  if names.all(name => spellings.has(name)) { return spellings }
+pub fn names_in_script(state: State, serial: Str, speakers: Set<Text>) -> StoredNames {
+  plain = Map.of(speakers.keys(), typed => (typed, character_named(typed)))
+  spellings = spellings_in_serial(state, serial, plain.values().filter(may_have_old_spelling))
+  Map.of_pairs(plain.map((typed, name) => (typed, spellings.get(name) else name)))
+}
+
+// How many characters those are. That's the same in any serial, since no two plain names are stored
+// the same way.
+pub fn character_count(speakers: Set<Text>) -> Int {
+  Set.of(speakers.map(typed => character_named(typed))).size
+}
+
+fn may_have_old_spelling(plain: Character) -> Bool { plain.has('\'') }
+
+// How each plain name is stored.
+type Spellings = Map<Character, Character>
+
+// For speed, this only looks as far as it must to find the `wanted` names.
+fn spellings_in_serial(state: State, serial: Str, wanted: [Character]) -> Spellings {
+  if wanted.is_empty() { return Map() }
+
+  var spellings = spellings_in_cast(state.cast_of(serial))
+  if wanted.all(name => spellings.has(name)) { return spellings }
 
   // The cast forgets an open part that's written out, but its takes count again if it returns.
   for name, stored in spellings_of(speakers_in_takes(state, serial)) {
@@ -105,13 +123,8 @@ pub fn names_in_script(state: State, serial: Str, script: Script) -> Spellings {
   spellings
 }
 
-fn may_have_old_spelling(plain: Character) -> Bool { plain.has('\'') }
-
-// How each plain name is stored.
-pub type Spellings = Map<Character, Character>
-
 // The spellings of every part that the cast knows.
-fn spellings_in(cast: Cast) -> Spellings {
+fn spellings_in_cast(cast: Cast) -> Spellings {
   var parts = cast.speakers()
   parts.extend(cast.voices.keys())
   spellings_of(parts)

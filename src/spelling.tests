@@ -4,7 +4,7 @@ import server/scenarios
 import ./clients { line, script_of, Studio }
 import ./fixtures { with_server, with_troupe }
 import ./names { for_each_char }
-import ./script { Line, Scene }
+import ./script { Line, Scene, Script }
 
 with scenarios
 
