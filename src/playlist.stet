@@ -2,8 +2,9 @@
 import json { Json }
 import ./cast { Voices }
 import ./names { ActorId }
+import ./readiness { has_one_accepted_take_in, is_usable }
 import ./script { Line, Script }
-import ./takes { Take, Takes }
+import ./takes { Takes }
 
 // One episode's takes, by line id. A line that has none is left out.
 pub type EpisodeTakes = Map<Text, Frozen<Takes>>
@@ -39,8 +40,6 @@ fn track_for(scene: Int, line: Line, voices: Voices, takes: EpisodeTakes) -> Tra
   Track { scene, line, actor: voices.get(line.speaker), reference }
 }
 
-pub fn is_ready(tracks: [Track]) -> Bool { tracks.all(track => track.reference is not none) }
-
 pub spec fn is_in(track: Track, script: Script) -> Bool {
   1 <= track.scene <= script.scenes.size and script.scenes[track.scene - 1].lines.has(track.line)
 }
@@ -49,18 +48,10 @@ pub spec fn is_in(track: Track, script: Script) -> Bool {
 // and then it has that take's.
 pub spec fn is_filled(track: Track, voices: Voices, takes: EpisodeTakes) -> Bool {
   track.actor == voices.get(track.line.speaker)
-    and (track.reference is not none) == has_one_take(track.line, voices, takes)
+    and (track.reference is not none) == has_one_accepted_take_in(takes, track.line, voices)
     and if takes.get(track.line.id) is some(all) {
       every one in all.list {
         if is_usable(one, track.line, voices) { track.reference == one.reference }
       }
     }
-}
-
-pub spec fn has_one_take(line: Line, voices: Voices, takes: EpisodeTakes) -> Bool {
-  takes.get(line.id) is some(all) and all.list.count(one => is_usable(one, line, voices)) == 1
-}
-
-pub spec fn is_usable(one: Take, line: Line, voices: Voices) -> Bool {
-  one.verdict is :accepted and one.line == line and voices.get(line.speaker) == one.actor
 }

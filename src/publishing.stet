@@ -1,15 +1,18 @@
-// The routes for playlists, and for releasing an episode.
+// The routes for the list of episodes, for playlists, and for releasing an episode.
 import error
 import json { Json }
 import server/http { Request, Response, SignedIn, Staff }
 import server/verbs { Verbs }
 import ./access
 import ./cast { Voices }
-import ./playlist { EpisodeTakes, has_one_take, is_in, is_ready, is_usable, Track, tracks_of }
+import ./playlist { EpisodeTakes, is_in, Track, tracks_of }
+import ./readiness {
+  has_one_accepted_take, has_one_accepted_take_in, has_status, is_usable, Status, status_of_tracks,
+}
 import ./refusals
 import ./release { Obstacle, Release, shares_no_reference }
 import ./rules
-import ./script { EpisodeNumber, Line, Script }
+import ./script { EpisodeNumber, Script }
 import ./state { by_line, database, DraftRow, State }
 
 pub fn add_routes(edit router: http.Router<Text>) {
@@ -20,35 +23,12 @@ pub fn add_routes(edit router: http.Router<Text>) {
   })
 }
 
-pub type Status = recording | ready | released
-
-fn status_of_draft(tracks: [Track]) -> Status {
-  claim result is not :released
-  claim (result is :ready) == every track in tracks { track.reference is not none }
-
-  if is_ready(tracks) { :ready } else { :recording }
-}
-
-// The line has exactly one accepted take of its wording, by whoever now plays its speaker.
-spec fn is_recorded(state: State, serial: Text, episode: Int, line: Line) -> Bool {
-  state.takes.row((serial, episode, line.id)) is some(takes)
-    and takes.list.count(one => is_usable(one, line, state.cast_of(serial).voices)) == 1
-}
-
-pub spec fn has_status(state: State, serial: Text, episode: Int, status: Status) -> Bool {
-  if status is :released { return state.releases.row((serial, episode)) is not none }
-  state.drafts.row((serial, episode)) is some(script)
-    and (status is :ready) == every line in script.scenes.flat_map(scene => scene.lines) {
-      is_recorded(state, serial, episode, line)
-    }
-}
-
 fn draft_tracks(state: State, serial: Str, episode: Int, script: Script) -> List<Track> {
   claim result.map(track => track.line) == script.lines()
   claim every track in result {
     is_in(track, script)
       and track.actor == state.cast_of(serial).voices.get(track.line.speaker)
-      and (track.reference is not none) == is_recorded(state, serial, episode, track.line)
+      and (track.reference is not none) == has_one_accepted_take(state, serial, episode, track.line)
       and every one in state.takes_of(serial, episode, track.line.id).list {
         if is_usable(one, track.line, state.cast_of(serial).voices) {
           track.reference == one.reference
@@ -103,11 +83,11 @@ pub fn draft_views(state: State, serial: Str) -> List<EpisodeView> {
 fn draft_view(row: DraftRow, voices: Voices, takes: EpisodeTakes) -> EpisodeView {
   claim result.episode == row.0.1 and result.status is not :released
   claim (result.status is :ready) == every line in row.1.scenes.flat_map(scene => scene.lines) {
-    has_one_take(line, voices, takes)
+    has_one_accepted_take_in(takes, line, voices)
   }
 
   ((_, episode), script) = row
-  status = status_of_draft(tracks_of(script, voices, takes))
+  status = status_of_tracks(tracks_of(script, voices, takes))
   EpisodeView { episode, title: script.title, status }
 }
 
@@ -174,7 +154,7 @@ pub fn playlist_reply(
   PlaylistView {
     episode,
     title: script.title,
-    status: status_of_draft(tracks),
+    status: status_of_tracks(tracks),
     released_at: none,
     tracks,
   }
@@ -193,7 +173,7 @@ fn save_release(edit state: State, serial: Str, episode: Int, now: Moment) -> Fr
       and (old state).drafts.row((serial, episode)) is some(draft)
       and shares_no_reference(draft_tracks(old state, serial, episode, draft))
       and every line in draft.scenes.flat_map(scene => scene.lines) {
-        is_recorded(old state, serial, episode, line)
+        has_one_accepted_take(old state, serial, episode, line)
       })
 
   claim if succeeds {

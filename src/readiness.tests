@@ -3,7 +3,6 @@ import json
 import server/scenarios
 import ./clients { expect_script_reply, line, Studio }
 import ./fixtures { meeting, Troupe, with_doubled_parts, with_server }
-import ./playlist { Track }
 
 with scenarios
 

@@ -8,9 +8,8 @@ import server/verbs { Verbs }
 import ./access
 import ./cast { Cast, Voices }
 import ./names { ActorId, Language, LineId, Reference, Speaker }
-import ./publishing { has_status, Status }
-import ./readiness
-import ./rerecording { is_recorded }
+import ./readiness { has_status, Status, status_of_draft }
+import ./rerecording { has_unrejected_take }
 import ./script { EpisodeNumber, Line }
 import ./spelling { name_in_request }
 import ./state { database, State }
@@ -143,7 +142,7 @@ fn save_take(
   // Whatever takes came before, an actor can report a line of theirs that still needs recording.
   claim if open_line(old state, serial, episode, line.id) == line
       and (old state).cast_of(serial).voices.get(line.speaker) == actor {
-    succeeds or is_recorded((old state).takes, (serial, episode), line, actor)
+    succeeds or has_unrejected_take((old state).takes, (serial, episode), line, actor)
   }
 
   wording = find_line(state, serial, episode, line.id)
@@ -312,8 +311,7 @@ fn save_acceptance(edit state: State, serial: Str, episode: Int, character: Text
 
   lines = find_lines(state, serial, episode, character)
   accepted = accept_lines(edit state, serial, episode, lines)
-  is_ready = readiness.is_ready(state, serial, episode)
-  Acceptance { episode, accepted, status: if is_ready { :ready } else { :recording } }
+  Acceptance { episode, accepted, status: status_of_draft(state, serial, episode) }
 }
 
 // The character's lines, or everyone's if none is named.

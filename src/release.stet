@@ -1,7 +1,8 @@
 // A released episode. It keeps its own playlist, so no later edit or recast reaches it.
 import server/store
 import ./cast { is_apart, Voices }
-import ./playlist { EpisodeTakes, has_one_take, is_filled, is_in, is_ready, Track, tracks_of }
+import ./playlist { EpisodeTakes, is_filled, is_in, Track, tracks_of }
+import ./readiness { has_one_accepted_take_in, status_of_tracks }
 import ./script { Line, Scene, Script }
 
 // Only `Release.new` makes one, and nothing edits one.
@@ -19,11 +20,11 @@ pub type Obstacle = not_ready | shared_reference(one: Text, other: Text)
 pub fn Release.new(script: Script, voices: Voices, takes: EpisodeTakes, now: Moment) -> Release {
   require is_apart(voices, script.ensembles())
 
-  spec is_recorded = every line in script.scenes.flat_map(scene => scene.lines) {
-    has_one_take(line, voices, takes)
+  spec has_every_take = every line in script.scenes.flat_map(scene => scene.lines) {
+    has_one_accepted_take_in(takes, line, voices)
   }
 
-  claim succeeds == (is_recorded and shares_no_reference(tracks_of(script, voices, takes)))
+  claim succeeds == (has_every_take and shares_no_reference(tracks_of(script, voices, takes)))
 
   claim if succeeds {
     result.tracks.map(track => track.line) == script.scenes.flat_map(scene => scene.lines)
@@ -51,8 +52,11 @@ pub fn Release.new(script: Script, voices: Voices, takes: EpisodeTakes, now: Mom
   }
 
   tracks = tracks_of(script, voices, takes)
-  if not is_ready(tracks) { fail Obstacle.not_ready }
+  if status_of_tracks(tracks) is not :ready { fail Obstacle.not_ready }
   check_references(tracks)
+
+  // Each speaker is in their scene's ensemble, whose actors are apart. This shortens the search.
+  prove every track in tracks { script.ensembles()[track.scene - 1].has(track.line.speaker) }
   Release { title: script.title, at: now, tracks }
 }
 

@@ -60,11 +60,13 @@ pub spec fn recorded_in_lines(
   character: Character,
   actor: ActorId,
 ) -> Int {
-  lines.count(line => line.speaker == character and is_recorded(takes, episode, line, actor))
+  lines.count(
+    line => line.speaker == character and has_unrejected_take(takes, episode, line, actor)
+  )
 }
 
 // The actor has a take of the line as it's now worded, which is accepted or awaits a verdict.
-pub spec fn is_recorded(
+pub spec fn has_unrejected_take(
   takes: TakesTable,
   episode: (Text, Int),
   line: Line,
