@@ -4,7 +4,7 @@ import tasks
 import server/scenarios { anonymous, BodyType, kill, Reply, start, stored_rows, TestClient }
 import ./clients { expect_conflict, line, sign_up, Studio }
 import ./fixtures { Troupe, with_a_part_each }
-import ./recording { TakeList }
+import ./reporting { TakeList }
 
 with scenarios
 

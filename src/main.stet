@@ -9,13 +9,15 @@ import server/config
 import server/http
 import server/members
 import server/saved_state
+import ./accepting
 import ./accounts
 import ./casting
 import ./episodes
 import ./jobs
+import ./judging
 import ./privacy
 import ./publishing
-import ./recording
+import ./reporting
 import ./serials
 import ./state { admin_role, database, editor_role }
 
@@ -24,7 +26,9 @@ fn add_routes(edit router: http.Router<Text>) {
   serials.add_routes(edit router)
   episodes.add_routes(edit router)
   casting.add_routes(edit router)
-  recording.add_routes(edit router)
+  reporting.add_routes(edit router)
+  judging.add_routes(edit router)
+  accepting.add_routes(edit router)
   jobs.add_routes(edit router)
   publishing.add_routes(edit router)
   router.health("/healthz", () => true)

@@ -8,7 +8,8 @@ import ./episodes
 import ./jobs { Job, JobList, Wanted }
 import ./names { ActorId, Speaker }
 import ./publishing { EpisodeList, PlaylistView }
-import ./recording { NewTake, TakeList, TakeView }
+import ./recording { TakeView }
+import ./reporting { NewTake, TakeList }
 import ./script { Script }
 import ./serials { ActorList }
 import ./state { State }
@@ -59,9 +60,9 @@ fn reply_to(edit state: State, caller: SignedIn<Text>, serial: Str, call: Call) 
     :show_playlist(episode) => :playlist(publishing.playlist_reply(state, caller, serial, episode))
     :list_jobs(wanted) => :jobs(jobs.list_reply(state, caller, serial, wanted))
     :show_job(episode, name) => :job(jobs.show_reply(state, caller, serial, episode, name))
-    :list_takes(episode, line) => :takes(recording.list_reply(state, caller, serial, episode, line))
+    :list_takes(episode, line) => :takes(reporting.list_reply(state, caller, serial, episode, line))
     :report_take(actor, episode, new) =>
-      :reported(recording.report_reply(edit state, caller, actor, serial, episode, new))
+      :reported(reporting.report_reply(edit state, caller, actor, serial, episode, new))
   }
 }
 

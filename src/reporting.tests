@@ -1,7 +1,10 @@
-// Scenes about reporting a take.
+// Tests of reporting a take.
+import server/saved_state
 import server/scenarios
-import ./clients { expect_bad_field, expect_conflict, Studio }
+import ./clients { expect_bad_field, expect_conflict, line, Studio, script_of }
 import ./fixtures { one_line_studio, with_server }
+import ./script { Script }
+import ./state { actor_role, Serial }
 
 with scenarios
 
@@ -33,4 +36,28 @@ test "a former actor's takes don't keep the next one from recording a line" {
     _ = studio.judge(1, "a/51", "accepted")
     expect studio.heard(1) == "ready: new.wav"
   })
+}
+
+// No request can save these rows any longer, so a scene can't test them.
+test "a blank line that's already saved can be recorded as it's worded" {
+  (blank, short) = ("\u{200b}", "l1 bibi \u{200b}\u{0}")
+  var before = State {}
+  before.serials.put("s", Serial { title: blank })
+  before.drafts.put(("s", 1), Frozen.of(Script { ..script_of(short), title: blank }))
+  before.edit_cast("s", cast => cast.assign("bibi", "amina"))
+
+  body = json.object().put("line", line(short)).put("reference", "1.wav").finish()
+  new = json.decode<NewTake>(body)
+  var after = copy before, tx = saved_state.fake_tx("amina", Moment.epoch(), actor_role)
+  _ = save_take(
+    edit after,
+    "s",
+    1,
+    line_read(before.cast_of("s"), new.line),
+    "amina",
+    new.reference,
+  )
+  saved_state.run_rules(before, after, edit tx)
+  expect tx.broken_rule is none
+  expect after.takes_of("s", 1, "l1").list.map(one => one.line) == [line(short)]
 }

@@ -12,10 +12,11 @@ import ./cast { Cast }
 import ./casting
 import ./clients { expect_conflict, script_of, Studio }
 import ./fixtures { admin_settings, Troupe }
+import ./judging
 import ./main
 import ./publishing
 import ./recasting { Recast }
-import ./recording
+import ./reporting
 import ./script { Script }
 import ./serials
 import ./spelling { character_named, name_in_request }
@@ -60,7 +61,8 @@ fn add_old_routes(edit router: http.Router<Text>) {
   accounts.add_routes(edit router)
   serials.add_routes(edit router)
   casting.add_routes(edit router)
-  recording.add_routes(edit router)
+  reporting.add_routes(edit router)
+  judging.add_routes(edit router)
   publishing.add_routes(edit router)
 }
 
