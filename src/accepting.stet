@@ -34,22 +34,26 @@ fn accept(
   episode: EpisodeNumber,
   whose: Whose,
   body: http.Body,
-  empty_object: http.Later<NoFields>,
+  body_as_json: http.Later<NoFields>,
 ) -> Response {
-  // A character who's named in any other way would be ignored, and everyone's takes accepted.
-  if not body.bytes.is_empty() { _ = empty_object.read() }
-  if query_names(request).any(name => name != "character") {
-    fail error.bad_request("the query may only have `character`")
-  }
-
+  refuse_stray_input(request, body, body_as_json)
   database.write(request, editor, (state, _) => {
     http.json_of(200, save_acceptance(edit state, serial, episode, whose.character))
   })
 }
 
-fn query_names(request: Request) -> List<Text> {
+// The query may have only `character`, and the body has to be empty or `{}`. A character who's
+// named in any other way would be ignored, and everyone's takes accepted.
+//
+// No one input reads JSON that may be left out, so the bytes say whether to read it. Decoding them
+// here would give other codes and messages than the library's, which every other route has.
+fn refuse_stray_input(request: Request, body: http.Body, body_as_json: http.Later<NoFields>) {
+  if not body.bytes.is_empty() { _ = body_as_json.read() }
+
   (_, query) = request.target().cut('?')
-  url.parse_query(query else "").map(param => param.name)
+  if url.parse_query(query else "").any(param => param.name != "character") {
+    fail error.bad_request("the query may only have `character`")
+  }
 }
 
 fn save_acceptance(edit state: State, serial: Str, episode: Int, character: Text?) -> Acceptance {

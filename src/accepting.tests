@@ -205,6 +205,14 @@ test "a slip in naming the character accepts nobody's takes" {
   })
 }
 
+test "a stray field gets the code that it would on any route, even beside a stray query name" {
+  with_a_part_each(first_episode, troupe => {
+    studio = troupe.studio
+    reply = post_accept(studio.editor, studio, "?x=1", `{"character": "Bibi"}`)
+    expect reply.text_at("error") == "unknown_name" and reply.text_at("field") == "character"
+  })
+}
+
 test "stray input is refused before the episode is looked up" {
   with_a_part_each(first_episode, troupe => {
     studio = troupe.studio
