@@ -33,7 +33,6 @@ pub data TooManyTakes {}
 pub fn Takes.report(edit self, line: Line, actor: ActorId, reference: Str) -> Size {
   claim succeeds == (old self).has_room_for(line, actor, reference)
   claim if succeeds { is_reported(old self, self, result, line, actor, reference) }
-  claim if succeeds { result < @list.size }
   claim if fails { identical(self, old self) }
   claim @list.size >= (old @list).size and @list[..(old @list).size] == old @list
 
@@ -89,8 +88,6 @@ pub spec fn is_reported(
 // Accepting a take sends the one that was accepted before back to pending.
 pub fn Takes.judge(edit self, position: Size, verdict: Verdict) {
   require position < @list.size
-  claim @list.size == (old @list).size
-    and @list[position] == Take { ..(old @list)[position], verdict }
   claim is_judged(old self, self, position, verdict)
 
   if verdict is :accepted and @list.find_where(one => one.verdict is :accepted) is some(earlier) {
