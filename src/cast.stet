@@ -134,7 +134,7 @@ pub fn Cast.appearance_count(self) -> Int {
 pub type Refusal = already_cast | shares_scene | locked | not_cast
 
 // Gives an open part to an actor. It does nothing if the part is theirs already.
-pub fn Cast.assign(edit self, character: Character, actor: ActorId) {
+pub fn Cast.claim_part(edit self, character: Character, actor: ActorId) {
   claim if succeeds { @plays(actor, character) }
   claim succeeds
     == ((old self).plays(actor, character)
@@ -153,7 +153,7 @@ pub fn Cast.assign(edit self, character: Character, actor: ActorId) {
 }
 
 // Gives a part to an actor, whether it's open or someone else's.
-pub fn Cast.hand_over(edit self, character: Character, actor: ActorId) {
+pub fn Cast.assign(edit self, character: Character, actor: ActorId) {
   claim if succeeds { @plays(actor, character) }
   claim succeeds
     == ((old self).plays(actor, character)

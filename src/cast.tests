@@ -21,23 +21,23 @@ test "the cast knows who meets whom" {
 
 test "an actor may play several parts, if they never meet" {
   var cast = two_episodes()
-  for part in ["zawadi", "askari", "bibi", "bibi"] { cast.assign(part, "amina") }
-  expect cast.assign("juma", "amina") fails :shares_scene
-  expect cast.assign("bibi", "otieno") fails :already_cast
+  for part in ["zawadi", "askari", "bibi", "bibi"] { cast.claim_part(part, "amina") }
+  expect cast.claim_part("juma", "amina") fails :shares_scene
+  expect cast.claim_part("bibi", "otieno") fails :already_cast
 
   cast.vacate("zawadi")
-  expect cast.assign("juma", "amina") fails :shares_scene
+  expect cast.claim_part("juma", "amina") fails :shares_scene
   cast.vacate("askari")
-  expect cast.assign("juma", "amina") succeeds
+  expect cast.claim_part("juma", "amina") succeeds
 
-  cast.assign("askari", "otieno")
+  cast.claim_part("askari", "otieno")
   cast.vacate_parts_of("amina")
   expect cast.voices == Map.of_pairs([("askari", "otieno")])
 }
 
 test "a new scene opens the part with less at stake" {
   var cast = two_episodes()
-  for part in ["zawadi", "bibi"] { cast.assign(part, "amina") }
+  for part in ["zawadi", "bibi"] { cast.claim_part(part, "amina") }
   stakes = Map.of_pairs<Text, Stake>([("bibi", Stake { recorded_lines: 1 })])
   expect cast.set_scenes(3, [["zawadi", "bibi"]], stakes)
     == [Clash { kept: "bibi", lost: "zawadi" }]
@@ -48,13 +48,13 @@ test "a locked part stays with its actor until it's unlocked, or they leave" {
   var cast = two_episodes()
   expect cast.lock("bibi") fails :not_cast
   for (part, actor) in [("bibi", "amina"), ("zawadi", "amina"), ("juma", "otieno")] {
-    cast.assign(part, actor)
+    cast.claim_part(part, actor)
     cast.lock(part)
   }
 
   expect cast.vacate("bibi") fails :locked
-  expect cast.hand_over("zawadi", "otieno") fails :locked
-  expect cast.hand_over("zawadi", "amina") succeeds
+  expect cast.assign("zawadi", "otieno") fails :locked
+  expect cast.assign("zawadi", "amina") succeeds
   expect cast.set_scenes(3, [["zawadi", "bibi"]]) fails LockedPartsMeet {
     one: "zawadi",
     other: "bibi",

@@ -84,8 +84,7 @@ pub fn show_reply(
   }
 }
 
-pub data PartView { character: Character, actor: ActorId? }
-pub PartView is Json { writes_null = true }
+pub data Claimed is Json { character: Character, actor: ActorId }
 
 fn claim_part(
   caller: SignedIn<Text>,
@@ -103,7 +102,7 @@ pub fn claim_reply(
   caller: SignedIn<Text>,
   serial: Str,
   character: Speaker,
-) -> PartView {
+) -> Claimed {
   // Not even an editor takes a part from another actor by claiming it.
   claim if succeeds {
     result.character == name_in_request((old state).cast_of(serial), character)
@@ -115,11 +114,11 @@ pub fn claim_reply(
   _ = access.enter(state, caller, serial)
   access.check_hired(state, serial, caller.id)
   name = find_part(state.cast_of(serial), character)
-  state.edit_cast(serial, cast => cast.assign(name, caller.id)) catch reason {
+  state.edit_cast(serial, cast => cast.claim_part(name, caller.id)) catch reason {
     fail refusal(reason)
   }
 
-  PartView { character: name, actor: caller.id }
+  Claimed { character: name, actor: caller.id }
 }
 
 fn refusal(reason: Refusal, player: Literal = "you play") -> error.Error {
@@ -273,7 +272,7 @@ fn save_assignment(edit state: State, serial: Str, character: Speaker, to: Actor
   is_taken = from is some(actor) and actor != to
   recorded_lines_lost = if is_taken { recasting.recorded_lines(state, serial, name) } else { 0 }
   before = copy state
-  state.edit_cast(serial, cast => cast.hand_over(name, to)) catch reason {
+  state.edit_cast(serial, cast => cast.assign(name, to)) catch reason {
     fail refusal(reason, player: "that actor plays")
   }
 

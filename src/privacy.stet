@@ -3,7 +3,7 @@
 // serials.stet has the claim on `GET /serials`.
 import error
 import server/http { Response, SignedIn }
-import ./casting { CharacterView, PartList, PartView }
+import ./casting { CharacterView, PartList, Claimed }
 import ./episodes
 import ./jobs { Job, JobList, Wanted }
 import ./names { ActorId, Speaker }
@@ -33,7 +33,7 @@ type Outcome =
   | actors(ActorList)
   | parts(PartList)
   | part(CharacterView)
-  | claimed(PartView)
+  | claimed(Claimed)
   | opened(Response)
   | episodes(EpisodeList)
   | script(Script)

@@ -90,7 +90,7 @@ pub fn save_script(
     character = clash.lost
     to = stand_in(state, serial, cast, character, languages[character])
     if to is some(actor) {
-      cast.assign(character, actor) catch _ { panic("a stand-in is free to play an open part") }
+      cast.claim_part(character, actor) catch _ { panic("a stand-in is free to play an open part") }
     }
 
     recasts.push(Recast {

@@ -44,7 +44,7 @@ test "a blank line that's already saved can be recorded as it's worded" {
   var before = State {}
   before.serials.put("s", Serial { title: blank })
   before.drafts.put(("s", 1), Frozen.of(Script { ..script_of(short), title: blank }))
-  before.edit_cast("s", cast => cast.assign("bibi", "amina"))
+  before.edit_cast("s", cast => cast.claim_part("bibi", "amina"))
 
   body = json.object().put("line", line(short)).put("reference", "1.wav").finish()
   new = json.decode<NewTake>(body)

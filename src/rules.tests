@@ -59,7 +59,7 @@ fn in_production() -> State {
   var state = State {}
   add_actors(edit state, 2)
   add_draft(edit state, 1, "a juma Hodi, b zawadi Karibu")
-  state.edit_cast("s", cast => cast.assign("juma", "0"))
+  state.edit_cast("s", cast => cast.claim_part("juma", "0"))
   state
 }
 
@@ -74,8 +74,10 @@ fn broken_by_actor(id: Str, make_edit: fn(edit State)) -> Text {
 test "an actor claims and gives up only their own parts" {
   rule = "an actor claims and gives up only their own parts"
   for (id, broken) in [("1", ""), ("0", rule)] {
-    expect broken_by_actor(id, state => state.edit_cast("s", cast => cast.assign("zawadi", "1")))
-      == broken
+    expect broken_by_actor(
+      id,
+      state => state.edit_cast("s", cast => cast.claim_part("zawadi", "1")),
+    ) == broken
   }
 
   for (id, broken) in [("0", ""), ("1", rule)] {
@@ -193,7 +195,7 @@ test "the cast knows every scene" {
 // broken if episode 2 is given this script, and the cast is then edited.
 fn broken_by_script(short: Str, make_edit: fn(edit Cast)) -> Text {
   var before = in_production()
-  before.edit_cast("s", cast => cast.assign("bibi", "0"))
+  before.edit_cast("s", cast => cast.claim_part("bibi", "0"))
   broken_rule(before, "ed", editor_role, state => {
     add_draft(edit state, 2, short)
     state.edit_cast("s", cast => make_edit(edit cast))
@@ -204,11 +206,11 @@ test "a script only recasts parts that it brings together" {
   rule = "a script only recasts parts that it brings together"
   (meeting, parted) = ("a juma Hodi, b bibi Karibu", "a juma Hodi | b bibi Karibu")
   expect broken_by_script(meeting, _ => {}) == ""
-  expect broken_by_script(meeting, cast => cast.assign("bibi", "1")) == ""
+  expect broken_by_script(meeting, cast => cast.claim_part("bibi", "1")) == ""
   expect broken_by_script(meeting, cast => cast.vacate("juma")) == rule
   expect broken_by_script(parted, _ => {}) == ""
   expect broken_by_script(parted, cast => cast.vacate("bibi")) == rule
-  expect broken_by_script(parted, cast => cast.assign("zawadi", "1")) == rule
+  expect broken_by_script(parted, cast => cast.claim_part("zawadi", "1")) == rule
 
   expect broken_by_editor(state => {
     state.remove_draft("s", 1)
@@ -250,7 +252,7 @@ test "a locked part keeps its actor, unless they're dismissed" {
   rule = "a locked part keeps its actor"
   expect broken_with_lock(state => state.edit_cast("s", cast => {
     cast.unlock("juma")
-    cast.hand_over("juma", "1")
+    cast.assign("juma", "1")
     cast.lock("juma")
   })) == rule
 
@@ -276,7 +278,8 @@ test "only a serial's actors have its parts" {
   rule = "only a serial's actors have its parts"
   expect broken_by_editor(state => state.actors.remove(("s", "1"))) == ""
   expect broken_by_editor(state => state.actors.remove(("s", "0"))) == rule
-  expect broken_by_editor(state => state.edit_cast("s", cast => cast.assign("zawadi", "2"))) == rule
+  expect broken_by_editor(state => state.edit_cast("s", cast => cast.claim_part("zawadi", "2")))
+    == rule
 }
 
 const two_scenes = "a juma Hodi, b zawadi Karibu | c juma Asante"
@@ -293,7 +296,7 @@ fn record(edit state: State, number: Int, short: Str, reference: Str) {
 // Episodes 1 and 2 are ready, and differ only in their recordings.
 fn ready() -> State {
   var state = in_production()
-  state.edit_cast("s", cast => cast.assign("zawadi", "1"))
+  state.edit_cast("s", cast => cast.claim_part("zawadi", "1"))
   for number in 1..=2 {
     add_draft(edit state, number, two_scenes)
     record(edit state, number, "a juma Hodi", "{number}.wav")
