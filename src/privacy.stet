@@ -3,7 +3,7 @@
 // serials.stet has the claim on `GET /serials`.
 import error
 import server/http { Response, SignedIn }
-import ./casting { CharacterView, PartList, Claimed }
+import ./casting { CharacterView, Claimed, PartList }
 import ./episodes
 import ./jobs { Job, JobList, Wanted }
 import ./names { ActorId, Speaker }

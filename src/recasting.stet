@@ -1,7 +1,7 @@
 // Saves a script, and recasts the parts that it brings together.
 import json { Json }
-import ./cast { Cast, is_apart, is_doubled }
-import ./clashes { is_lost, Stake, stake_of, Stakes }
+import ./cast { Cast, Ensemble, is_apart, is_doubled, Voices }
+import ./clashes { Clash, is_lost, Stake, stake_of, Stakes }
 import ./names { ActorId, Character, Language }
 import ./rerecording {
   gives_way, recorded_in_drafts, recorded_in_lines, recorded_in_scenes, rerecording,
@@ -56,73 +56,36 @@ pub fn save_script(
     }
   }
 
-  ensembles = script.ensembles()
-
   // The script goes in first, so that a take whose wording it changes isn't counted as a stake.
+  ensembles = script.ensembles()
   state.drafts.put((serial, episode), Frozen.of(script))
   Survey { stakes, languages } = survey(state, serial)
+
   before = state.cast_of(serial)
-  var cast = copy before.value, recasts = List<Recast>()
+  var cast = copy before.value
   clashes = cast.set_scenes(episode, ensembles, stakes)
-  spec opened = cast
+  cast_stand_ins(state, serial, edit cast, clashes, languages)
+  recasts = list_recasts(clashes, before.voices, cast.voices, stakes)
+  proof lost_parts_change_hands(clashes, before.voices, cast.voices, ensembles)
+  state.casts.put(serial, Frozen.of(cast))
+
+  // The stakes were counted before the cast was saved, which changes no part's rerecording.
+  prove every part: Character {
+    if before.voices.get(part) is some(actor) {
+      stake_of(stakes, part).recorded_lines == rerecording(state, serial, part, actor)
+    }
+  }
+
+  // The claims on `set_scenes` speak of ensembles and stakes. These say the same of the script and
+  // the takes, as the rules do.
   prove every clash in clashes {
     any scene in (old script).scenes {
       scene.has_speaker(clash.lost) and scene.has_speaker(clash.kept)
     }
   }
 
-  prove every clash in clashes { not is_lost(clashes, clash.kept) }
-  for done, clash in clashes {
-    invariant identical(cast.scenes, opened.scenes)
-    invariant recasts.size == done
-    invariant every part: Character {
-      is_lost(clashes[..done], part) or cast.voices.get(part) == opened.voices.get(part)
-    }
-
-    invariant every at in 0..done {
-      recasts[at].character == clashes[at].lost
-        and recasts[at].meets == clashes[at].kept
-        and before.voices.get(clashes[at].lost) == recasts[at].from
-        and cast.voices.get(clashes[at].lost) == recasts[at].to
-        and recasts[at].recorded_lines_lost == stake_of(stakes, clashes[at].lost).recorded_lines
-    }
-
-    character = clash.lost
-    to = stand_in(state, serial, cast, character, languages[character])
-    if to is some(actor) {
-      cast.claim_part(character, actor) catch _ { panic("a stand-in is free to play an open part") }
-    }
-
-    recasts.push(Recast {
-      character,
-      meets: clash.kept,
-      from: before.voices[character],
-      to,
-      recorded_lines_lost: stake_of(stakes, character).recorded_lines,
-    })
-  }
-
-  prove every clash in clashes { cast.voices.get(clash.kept) == before.voices.get(clash.kept) }
-  prove cast.scenes.get(episode) is some(known)
-    and known.value == ensembles
-    and is_apart(cast.voices, known)
-  prove is_apart(cast.voices, ensembles)
-  prove every clash in clashes {
-    any scene in ensembles { scene.has(clash.lost) and scene.has(clash.kept) }
-  }
-
-  prove every clash in clashes { not is_doubled(cast.voices, clash.lost, clash.kept) }
-  prove every clash in clashes { cast.voices.get(clash.lost) != before.voices.get(clash.lost) }
-  prove recasts.size == clashes.size
   prove every part: Character {
-    (any recast in recasts { recast.character == part }) == is_lost(clashes, part)
-  }
-
-  state.casts.put(serial, Frozen.of(cast))
-  prove every part: Character {
-    if before.voices.get(part) is some(actor) {
-      stake_of(stakes, part).recorded_lines == rerecording(state, serial, part, actor)
-    }
+    is_lost(clashes, part) or state.cast_of(serial).voices.get(part) == was.get(part)
   }
 
   prove every clash in clashes {
@@ -130,6 +93,85 @@ pub fn save_script(
   }
 
   recasts
+}
+
+// Gives each part that a clash has opened to a stand-in, or leaves it open if none suits. Each
+// choice allows for those before it.
+fn cast_stand_ins(
+  state: State,
+  serial: Str,
+  edit cast: Cast,
+  clashes: [Clash],
+  languages: PartLanguages,
+) {
+  claim identical(cast.scenes, (old cast).scenes) and identical(cast.locks, (old cast).locks)
+  claim every part: Character {
+    is_lost(clashes, part) or cast.voices.get(part) == (old cast).voices.get(part)
+  }
+
+  for clash in clashes {
+    actor = stand_in(state, serial, cast, clash.lost, languages[clash.lost]) else continue
+    cast.claim_part(clash.lost, actor) catch _ { panic("a stand-in is free to play an open part") }
+  }
+}
+
+// Picks an actor who speaks the part's languages, and plays nobody that it meets. It prefers a
+// voice that listeners know in the part, and then the actor with the fewest parts, who is the least
+// likely to be recast again.
+fn stand_in(
+  state: State,
+  serial: Str,
+  cast: Cast,
+  character: Character,
+  languages: [Language],
+) -> ActorId? {
+  busy = Set.of(cast.met_by(character).filter_map(other => cast.voices.get(other)))
+  var part_counts = Map<ActorId, Int>()
+  for _, actor in cast.voices { part_counts.increment(actor) }
+
+  suitable = state.actors_of(serial).filter((((_, id), actor)) => {
+    not busy.has(id) and languages.all(language => actor.languages.has(language))
+  })
+
+  ((_, chosen), _) = try suitable.min_by((((_, id), actor)) => {
+    (-state.times_heard(serial, character, id), part_counts.get(id) else 0, actor.name[..])
+  })
+
+  chosen
+}
+
+fn list_recasts(clashes: [Clash], was: Voices, now: Voices, stakes: Stakes) -> List<Recast> {
+  claim every part: Character {
+    (any recast in result { recast.character == part }) == is_lost(clashes, part)
+  }
+
+  claim every recast in result {
+    clashes.has(Clash { kept: recast.meets, lost: recast.character })
+      and was.get(recast.character) == recast.from
+      and now.get(recast.character) == recast.to
+      and recast.recorded_lines_lost == stake_of(stakes, recast.character).recorded_lines
+  }
+
+  clashes.map(clash => Recast {
+    character: clash.lost,
+    meets: clash.kept,
+    from: was[clash.lost],
+    to: now.get(clash.lost),
+    recorded_lines_lost: stake_of(stakes, clash.lost).recorded_lines,
+  })
+}
+
+// A lost part never ends up with its old actor, who still plays the part that it meets. So nothing
+// has to be proved of how a stand-in is chosen.
+proof fn lost_parts_change_hands(clashes: [Clash], was: Voices, now: Voices, scenes: [Ensemble]) {
+  require is_apart(now, scenes)
+  require every clash in clashes {
+    is_doubled(was, clash.lost, clash.kept)
+      and now.get(clash.kept) == was.get(clash.kept)
+      and any scene in scenes { scene.has(clash.lost) and scene.has(clash.kept) }
+  }
+
+  claim every clash in clashes { now.get(clash.lost) != was.get(clash.lost) }
 }
 
 // The number of unreleased lines that would have to be recorded again if the part changed hands.
@@ -141,8 +183,10 @@ pub fn recorded_lines(state: State, serial: Str, character: Character) -> Int {
   stake_of(survey(state, serial).stakes, character).recorded_lines
 }
 
+type PartLanguages = Map<Character, List<Language>>
+
 // What the unreleased episodes say about each character who has an actor and a line in them.
-data Survey { stakes: Stakes = Map(), languages: Map<Character, List<Language>> = Map() }
+data Survey { stakes: Stakes = Map(), languages: PartLanguages = Map() }
 
 fn survey(state: State, serial: Str) -> Survey {
   claim every part: Character {
@@ -206,29 +250,4 @@ fn survey(state: State, serial: Str) -> Survey {
   }
 
   found
-}
-
-// Picks an actor who speaks the part's languages, and plays nobody that it meets. It prefers a
-// voice that listeners know in the part, and then the actor with the fewest parts, who is the least
-// likely to be recast again.
-fn stand_in(
-  state: State,
-  serial: Str,
-  cast: Cast,
-  character: Character,
-  languages: [Language],
-) -> ActorId? {
-  busy = Set.of(cast.met_by(character).filter_map(other => cast.voices.get(other)))
-  var part_counts = Map<ActorId, Int>()
-  for _, actor in cast.voices { part_counts.increment(actor) }
-
-  suitable = state.actors_of(serial).filter((((_, id), actor)) => {
-    not busy.has(id) and languages.all(language => actor.languages.has(language))
-  })
-
-  ((_, chosen), _) = try suitable.min_by((((_, id), actor)) => {
-    (-state.times_heard(serial, character, id), part_counts.get(id) else 0, actor.name[..])
-  })
-
-  chosen
 }
