@@ -1,8 +1,11 @@
-// The stored data. rules.stet has the rules that every change to it follows.
+// The stored tables. queries.stet reads and edits them.
+part queries
+
 import error
 import server/saved_state { Tx }
 import server/store
-import ./cast { Cast, Ensemble, Voices }
+import ./cast { Cast }
+import ./meetings { casts_know_drafts, casts_know_only_episodes, casts_know_releases }
 import ./names { ActorId, Character, Language }
 import ./playlist { EpisodeTakes }
 import ./release { Release }
@@ -100,204 +103,14 @@ pub State is saved_state.Stored {
     if not tx.skips_proof {
       proved require rules.releases_no_shared_reference(before, after)
       proved require rules.recasts_only_cheaper_parts(before, after)
-      proved require if before.casts_know_drafts() { after.casts_know_drafts() }
-      proved require if before.casts_know_drafts() and before.casts_know_releases() {
-        after.casts_know_releases()
+      proved require if casts_know_drafts(before) { casts_know_drafts(after) }
+      proved require if casts_know_drafts(before) and casts_know_releases(before) {
+        casts_know_releases(after)
       }
 
-      proved require if before.casts_know_only_episodes() { after.casts_know_only_episodes() }
+      proved require if casts_know_only_episodes(before) { casts_know_only_episodes(after) }
     }
   }
 }
 
 fn State.is_both(self, key: (Text, Int)) -> Bool { @drafts.has(key) and @releases.has(key) }
-
-// Each unreleased script's scenes are in its serial's Cast, whose own claim keeps their actors
-// apart.
-spec fn State.casts_know_drafts(self) -> Bool {
-  every serial: Text {
-    every episode: Int {
-      if @drafts.row((serial, episode)) is some(script) {
-        @casts.row(serial) is some(cast)
-          and cast.scenes.get(episode) is some(scenes)
-          and scenes.value == script.ensembles()
-      }
-    }
-  }
-}
-
-// So are each released episode's, for good.
-spec fn State.casts_know_releases(self) -> Bool {
-  every serial: Text {
-    every episode: Int {
-      if @releases.row((serial, episode)) is some(release) {
-        @casts.row(serial) is some(cast)
-          and cast.scenes.get(episode) is some(scenes)
-          and has_every_speaker(scenes, release)
-      }
-    }
-  }
-}
-
-spec fn has_every_speaker(scenes: [Ensemble], release: Release) -> Bool {
-  every track in release.tracks {
-    1 <= track.scene <= scenes.size and scenes[track.scene - 1].has(track.line.speaker)
-  }
-}
-
-// A withdrawn episode's meetings keep nobody apart.
-spec fn State.casts_know_only_episodes(self) -> Bool {
-  every serial: Text {
-    every episode: Int {
-      if @casts.row(serial) is some(cast) and cast.scenes.has(episode) {
-        @drafts.row((serial, episode)) is not none or @releases.row((serial, episode)) is not none
-      }
-    }
-  }
-}
-
-pub proof fn new_state_is_valid() {
-  claim State {}.casts_know_drafts() and State {}.casts_know_releases()
-  claim State {}.casts_know_only_episodes()
-}
-
-// No actor now plays two characters who speak in one scene, whether or not its episode has been
-// released.
-pub proof fn nobody_answers_themselves(state: State, serial: Text, episode: Int) {
-  require state.casts_know_drafts(), state.casts_know_releases()
-
-  spec voices = state.cast_of(serial).voices
-  claim if state.drafts.row((serial, episode)) is some(script) {
-    every scene in script.scenes {
-      every one in scene.lines {
-        every other in scene.lines { are_distinct(voices, one.speaker, other.speaker) }
-      }
-    }
-  }
-
-  claim if state.releases.row((serial, episode)) is some(release) {
-    every one in release.tracks {
-      every other in release.tracks {
-        one.scene != other.scene or are_distinct(voices, one.line.speaker, other.line.speaker)
-      }
-    }
-  }
-}
-
-// If these are two characters, no actor has both.
-spec fn are_distinct(voices: Voices, one: Character, other: Character) -> Bool {
-  if one != other and voices.get(one) is some(actor) { voices.get(other) != actor }
-}
-
-// A serial's cast is empty until it has a script.
-pub fn State.cast_of(self, serial: Str) -> Frozen<Cast> {
-  claim if @casts.row(serial) is some(cast) {
-    identical(result, cast)
-  } else {
-    result.voices.is_empty() and result.scenes.is_empty()
-  }
-
-  @casts.get(serial) else Frozen.of(Cast.new())
-}
-
-pub fn State.edit_cast<E>(edit self, serial: Str, make_edit: fn(edit Cast) fails E) fails E {
-  var cast = copy @cast_of(serial).value
-  make_edit(edit cast)
-  @casts.put(serial, Frozen.of(cast))
-}
-
-pub fn State.check_unreleased(self, serial: Str, episode: Int) {
-  if @releases.has((serial, episode)) {
-    fail error.conflict("the episode has been released", code: "released")
-  }
-}
-
-pub fn State.draft(self, serial: Str, episode: Int) -> Frozen<Script> {
-  @check_unreleased(serial, episode)
-  error.found(@drafts.get((serial, episode)))
-}
-
-pub type DraftRow = ((Text, Int), Frozen<Script>)
-pub type TakesRow = ((Text, Int, Text), Frozen<Takes>)
-
-// These list one serial's rows, in the order of their keys.
-pub fn State.actors_of(self, serial: Str) -> List<((Text, Text), Actor)> {
-  spec wanted = @actors.entries().filter(row => row.0.0 == serial)
-  claim identical(result, wanted)
-
-  rows = @actors.all().under(serial).to_list()
-  proof same_members_sorted(rows, wanted, (a, b) => a.0 < b.0)
-  rows
-}
-
-pub fn State.releases_of(self, serial: Str) -> List<((Text, Int), Frozen<Release>)> {
-  spec wanted = @releases.entries().filter(row => row.0.0 == serial)
-  claim identical(result, wanted)
-
-  rows = @releases.all().under(serial).to_list()
-  proof same_members_sorted(rows, wanted, (a, b) => a.0 < b.0)
-  rows
-}
-
-pub fn State.drafts_of(self, serial: Str) -> List<DraftRow> {
-  spec wanted = @drafts.entries().filter(row => row.0.0 == serial)
-  claim identical(result, wanted)
-
-  rows = @drafts.all().under(serial).to_list()
-  proof same_members_sorted(rows, wanted, (a, b) => a.0 < b.0)
-  rows
-}
-
-pub spec fn State.take_rows(self, serial: Text, episode: Int) -> [TakesRow] {
-  @takes.entries().filter(row => row.0.0 == serial and row.0.1 == episode)
-}
-
-pub fn State.takes_in(self, serial: Str, episode: Int) -> List<TakesRow> {
-  spec wanted = @take_rows(serial, episode)
-  claim identical(result, wanted)
-
-  rows = @takes.all().under((serial, episode)).to_list()
-  prove every row in rows {
-    row.0.0 == serial and row.0.1 == episode and identical(@takes.row(row.0), some(row.1))
-  }
-
-  prove every row in rows {
-    any other in wanted { identical(row, other) }
-  }
-
-  prove every row in wanted {
-    any other in rows { identical(row, other) }
-  }
-
-  proof same_members_sorted(rows, wanted, (a, b) => a.0 < b.0)
-  rows
-}
-
-pub fn State.takes_of(self, serial: Str, episode: Int, line: Str) -> Frozen<Takes> {
-  claim result.list
-    == if @takes.row((serial, episode, line)) is some(takes) { takes.list } else { [] }
-
-  @takes.get((serial, episode, line)) else Frozen.of(Takes())
-}
-
-pub fn State.episode_takes(self, serial: Str, episode: Int) -> EpisodeTakes {
-  claim every line: Text { result.get(line) == @takes.row((serial, episode, line)) }
-  claim identical(result, by_line(@take_rows(serial, episode)))
-
-  by_line(@takes_in(serial, episode))
-}
-
-pub fn by_line(rows: [TakesRow]) -> EpisodeTakes {
-  Map.of(rows, (((_, _, line), takes)) => (line, takes))
-}
-
-// The number of released episodes in which the actor played the character.
-pub fn State.times_heard(self, serial: Str, character: Str, actor: Str) -> Int {
-  @releases.count_by(it => it.credits, (serial, character, actor))
-}
-
-// Removes an unreleased episode's script and its takes.
-pub fn State.remove_draft(edit self, serial: Str, episode: Int) {
-  @drafts.remove((serial, episode))
-  _ = @takes.remove_range(:under((serial, episode)))
-}
