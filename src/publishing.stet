@@ -11,9 +11,8 @@ import ./readiness {
 }
 import ./refusals
 import ./release { Obstacle, Release, shares_no_reference }
-import ./rules
 import ./script { EpisodeNumber, Script }
-import ./state { by_line, database, DraftRow, State }
+import ./state { by_line, database, DraftRow, is_release_of, State }
 
 pub fn add_routes(edit router: http.Router<Text>) {
   router.read("GET /serials/:serial/episodes", list)
@@ -178,7 +177,7 @@ fn save_release(edit state: State, serial: Str, episode: Int, now: Moment) -> Fr
 
   claim if succeeds {
     state.releases.row((serial, episode)) == result
-      and rules.is_release_of(result, old state, serial, episode)
+      and is_release_of(result, old state, serial, episode)
   }
 
   claim if fails { identical(state, old state) }
@@ -196,7 +195,7 @@ fn save_release(edit state: State, serial: Str, episode: Int, now: Moment) -> Fr
     fail refusal(obstacle)
   }
 
-  prove rules.is_release_of(release, state, serial, episode)  // This shortens the search.
+  prove is_release_of(release, state, serial, episode)  // This shortens the search.
   state.remove_draft(serial, episode)
   state.releases.insert((serial, episode), release)
   release

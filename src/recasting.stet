@@ -6,9 +6,8 @@ import ./names { ActorId, Character, Language }
 import ./rerecording {
   gives_way, recorded_in_drafts, recorded_in_lines, recorded_in_scenes, rerecording,
 }
-import ./rules
 import ./script { Script }
-import ./state { State }
+import ./state { spares_other_parts, State }
 
 // `character` has been taken from the actor `from`, who also plays `meets`. If `to` is none, the
 // part is open.
@@ -32,7 +31,7 @@ pub fn save_script(
   claim if succeeds {
     state.drafts.row((serial, episode)) is some(saved)
       and saved.value == old script
-      and rules.spares_other_parts((old state).cast_of(serial), state.cast_of(serial), old script)
+      and spares_other_parts((old state).cast_of(serial), state.cast_of(serial), old script)
   }
 
   claim identical(state.takes, (old state).takes)

@@ -1,19 +1,21 @@
-// The stored tables. queries.stet reads and edits them.
-part queries
+// The stored tables. queries.stet reads and edits them, and rules.stet has the rules that every
+// change to them follows. Both are parts of this module, since only it can give State its methods.
+part queries, rules
 
 import error
 import server/saved_state { Tx }
 import server/store
-import ./cast { Cast }
+import ./cast { Cast, Voices }
 import ./meetings { casts_know_drafts, casts_know_only_episodes, casts_know_releases }
-import ./names { ActorId, Character, Language }
-import ./playlist { EpisodeTakes }
-import ./release { Release }
-import ./rules
+import ./names { ActorId, Character, Language, shows_nothing }
+import ./playlist { EpisodeTakes, Track }
+import ./release { Release, shares_no_reference }
+import ./rerecording { gives_way }
 import ./script { Script }
-import ./takes { Takes }
+import ./takes { Take, Takes }
 
-// A member's role, which includes the lower ones. Signing up gives the lowest.
+// A member's role, which includes the lower ones. Signing up gives the lowest. Claims write the
+// bare numbers on purpose, so that a slip in one of these can't change a claim along with the code.
 pub const actor_role = 0
 pub const editor_role = 1
 pub const admin_role = 2
@@ -58,59 +60,3 @@ pub type State {
 pub State is store.Tables
 
 pub const database = saved_state.Database<State>.new()
-
-pub State is saved_state.Stored {
-  keeps_members = true
-  fn rules(before: State, after: State, edit tx: Tx) {
-    rules.enforce(before, after, edit tx)
-
-    is_final = after.releases.all_old_rows(before.releases, _ => false)
-    kept_final = tx.keeps_rule("a released episode never changes", is_final)
-    proved require kept_final
-
-    not_both = after.drafts.all_changes(before.drafts, (key, _, _) => not after.is_both(key))
-      and after.releases.all_changes(before.releases, (key, _, _) => not after.is_both(key))
-    kept_not_both = tx.keeps_rule("a released episode has no draft", not_both)
-    proved require kept_not_both
-
-    is_faithful = rules.releases_only_ready_drafts(before, after, tx.now)
-    kept_faithful = tx.keeps_rule("a release is its draft, with its accepted takes", is_faithful)
-    proved require kept_faithful
-
-    kept_old_takes =
-      tx.keeps_rule("a take stays as it was reported", rules.keeps_old_takes(before, after))
-    proved require kept_old_takes
-
-    are_own = rules.adds_only_own_takes(before, after, tx.user_id)
-    kept_own = tx.keeps_rule("a new take is pending, current and the caller's", are_own)
-    proved require kept_own
-
-    kept_visible = tx.keeps_rule("no new text is blank", rules.adds_no_blank_text(before, after))
-    proved require kept_visible
-
-    spares_others = rules.recasts_only_on_meeting(before, after)
-    kept_others =
-      tx.keeps_rule("a script only recasts parts that it brings together", spares_others)
-    proved require kept_others
-
-    kept_locked =
-      tx.keeps_rule("a locked part keeps its actor", rules.keeps_locked_parts(before, after))
-    proved require kept_locked
-
-    kept_locks = tx.keeps_rule("a script changes no lock", rules.scripts_keep_locks(before, after))
-    proved require kept_locks
-
-    if not tx.skips_proof {
-      proved require rules.releases_no_shared_reference(before, after)
-      proved require rules.recasts_only_cheaper_parts(before, after)
-      proved require if casts_know_drafts(before) { casts_know_drafts(after) }
-      proved require if casts_know_drafts(before) and casts_know_releases(before) {
-        casts_know_releases(after)
-      }
-
-      proved require if casts_know_only_episodes(before) { casts_know_only_episodes(after) }
-    }
-  }
-}
-
-fn State.is_both(self, key: (Text, Int)) -> Bool { @drafts.has(key) and @releases.has(key) }
