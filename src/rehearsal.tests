@@ -2,7 +2,7 @@
 import json
 import random
 import server/scenarios { kill, start }
-import ./clients { Person, sign_up, Studio }
+import ./clients { expect_conflict, Person, sign_up, Studio }
 import ./model { Acceptance, Assigned, Episode, Job, JobLine, Model, Recast, Spoken, Track }
 
 // With so few of each, parts often clash and a line often gets its old wording back.
@@ -135,7 +135,7 @@ fn Rehearsal.submit(edit self, episode: Int, take lines: List<Spoken>) {
     expect json.decode<List<Int>>(reply.json_at("no_longer_ready"))
       == @model.no_longer_ready(before)
   } else if not @model.released.has(episode) {
-    expect reply.text_at("error") == "locked_parts_meet"
+    expect_conflict(reply, "locked_parts_meet")
     expect @model.locked_pairs(lines).any(((one, other)) => reply.contains("{one} and {other}"))
   }
 }
@@ -187,7 +187,7 @@ fn Rehearsal.release(edit self, episode: Int) {
   reply = @studio.release(episode)
   expect reply.status() == @model.release(episode)
   if reply.status() == 409 and @model.status(episode) == "ready" {
-    expect reply.text_at("error") == "shared_reference"
+    expect_conflict(reply, "shared_reference")
     expect @model.sharing_pairs(episode).any(((one, other)) => reply.contains("{one} and {other}"))
   }
 }
