@@ -1,20 +1,41 @@
 # Voices for a Serial
 
-An HTTP service that splits serial fiction into recording jobs for voice actors. Editors submit
-scripts in English or Swahili, actors claim characters and report a recording for each line, and
-the service returns each episode's playlist. One actor may play several parts. When a script brings
-two of them together, the one that needs less rerecording goes to another actor. An editor can
-preview that, lock a part to its actor, or choose who gets it. NOTES.md has the rules, and the
-choices made where SPEC.md is silent.
+This is an HTTP service for a publisher who adds audio to serial fiction. Editors submit scripts in
+English or Swahili, and the service splits them into recording jobs. Voice actors claim characters,
+and report a recording, or *take*, of each line. Editors accept the takes and release the episode,
+and the service returns its playlist.
+
+One actor may play several parts. When a script brings two of them together, the one that needs less
+rerecording goes to another actor. An editor can preview that, lock a part to its actor, or choose
+who gets it. NOTES.md has the rules that must always hold, and the choices made where SPEC.md is
+silent.
+
+## Its three promises
+
+1. **No actor plays two characters in the same scene.** The service knows who meets whom. It refuses
+   a claim or an assignment that would give an actor both, and it recasts one of them when a new
+   script brings them together.
+2. **A released episode never changes, and within an episode each character has one voice.** A
+   release keeps its own copy of the playlist, which no later edit or recast reaches. Until then,
+   a playlist only has the takes of whoever now plays each character.
+3. **An episode is ready only when every line has exactly one accepted take of its current
+   wording.** Each take keeps the wording that was read, and readiness is worked out from the takes
+   whenever it's needed. Only a ready episode can be released.
+
+The compiler proves all three, within the limits given under
+[Where the proofs stop](#where-the-proofs-stop). One to know from the start is that a name that's
+misspelled in a script is a second character, who can get a second voice.
 
 ## Running it
+
+Build the server, and start it with the name and password of its admin, who is the first editor:
 
     stet build
     ADMIN_NAME=admin ADMIN_PASSWORD='a long password' tmp/main
 
 It listens on `HOST` and `PORT` (127.0.0.1:8080), and keeps its data in the folder `DATA` (data/).
-The admin is the first editor. `ADMIN_PASSWORD` is only their first password, so a restart never
-resets it. In another shell, take one episode from script to release:
+`ADMIN_PASSWORD` is only the admin's first password, so a restart never resets it. In another shell,
+take one episode from script to release:
 
 ```sh
 call() { curl -s -X "$2" "127.0.0.1:8080$3" -H "Authorization: Bearer $1" ${4:+--json "$4"}; echo; }
@@ -36,41 +57,12 @@ call "$editor" POST "$serial/episodes/1/release"
 call "$amina" GET "$serial/episodes/1/playlist"
 ```
 
-An account's name may be an email address, but nothing checks whose address it is. Anyone can sign
-up with one that's free, so ask the person before you hire or appoint it.
-
-### If a token is stolen
-
-Call `POST /logout/all` with any of the account's tokens, or log in for a new one first. It needs no
-password, and ends them all, including the caller's. Then log in and change the password. A thief's
-wrong guesses at `POST /password` never hold up logging out, but the change may get 429 for up to 30
-seconds after their last one.
-
-### If a password leaks
-
-Its holder replaces it with `POST /password`. If an actor or editor has forgotten theirs, or a thief
-changed it first, an admin sets another with `PUT /accounts/:name/password`. Both take JSON. The
-admin can then sign in as that person, until they change it themselves.
-
-An admin can't be removed, and nobody else can set their password, not even another admin. If the
-first is lost, start another by restarting on the same data with a name that no account has:
-
-    ADMIN_NAME=admin2 ADMIN_PASSWORD='another long one' tmp/main
-
-That doesn't shut out whoever holds the first admin's password.
-
-### Names in older data
-
-Early builds took `Ng´ang´a` and `Ng'ang'a` for two names. If a serial was saved with just one of
-them, he stays one character, in any case or style of apostrophe.
-
-If it already has two such parts, even if one is written out but still has an actor, they aren't
-merged, and can have two voices. A path, a query or a take then finds the oddly spelled one only by
-its exact name in `GET /characters`. Any other spelling means the one with plain apostrophes. So
-does every spelling in a script, so resubmitting an episode moves the odd one's lines to the plain
-one, and they need new takes.
+`stet prove` runs the proofs, and `stet test --scripts` runs the tests. AGENTS.md says where things
+are in the code.
 
 ## Routes
+
+A caller signs in by sending their token as `Authorization: Bearer TOKEN`.
 
 | Route | Who | What it does |
 |-|-|-|
@@ -116,20 +108,25 @@ A refusal is `{"error": CODE, "message": …}`. The codes of a 409 include `alre
 `not_ready`, `shared_reference` and `released`. A write that's retried with the same
 `idempotency-key` header is done once, apart from `POST /logout/all`, which is done each time.
 
-## What's proved
+## What's proved, and what's only tested
 
-A take *counts* if it's of its line's current wording, by the actor who now plays the speaker. A
-*draft* is an episode that isn't released yet.
+A *proof* covers every input, while a test covers only those that it tries. In short:
 
-Of the saved data, for every route, including any that's added later:
+- The rules on saved data are proved for every route, including any that's added later. They cover
+  meetings, recasts, locks, takes and releases.
+- For today's routes, proofs also cover what a playlist holds, that an actor is shown nothing of
+  another serial, and most of what casting, reporting, judging, accepting and releasing do.
+- Who may change what, and a serial's limits, are checked on every change, but aren't proved.
+- Signing in and out, the matching of names, the choice of a stand-in, the jobs and most other
+  lists, and reading and writing HTTP are only tested.
+
+The rest of this section gives the details. In it, a *draft* is an episode that isn't released yet.
+A take *counts* if it's of its line's current wording, by the actor who now plays the speaker.
+
+### Proved for every route
 
 - No actor has two characters who share a scene, in an unreleased episode or a released one. A
   withdrawn episode's scenes no longer count.
-- No request edits or removes a released episode, or gives it a new script.
-- A new release has the title, lines and scenes of the draft that it replaces. Each line has that
-  episode's own accepted take of its wording, by whoever plays its speaker at that moment.
-- In a new release, two lines with exactly the same reference have the same speaker, language and
-  text. The service can't tell if two references lead to one recording.
 - A new script takes a part from its actor only if it puts the part in a scene with another that
   they keep, and that one is locked or has at least as many lines to rerecord. A part's lines to
   rerecord are its unreleased lines, as worded with the new script in place, of which that actor
@@ -139,11 +136,18 @@ Of the saved data, for every route, including any that's added later:
 - A new take is pending, and is the caller's reading of their own line as it's now worded. After
   that only its verdict changes, and it's only removed along with its draft. A line never has two
   accepted takes.
+- No request edits or removes a released episode, or gives it a new script.
+- A new release has the title, lines and scenes of the draft that it replaces. Each line has that
+  episode's own accepted take of its wording, by whoever plays its speaker at that moment.
+- In a new release, two lines with exactly the same reference have the same speaker, language and
+  text. The service can't tell if two references lead to one recording.
 - No new serial or script has a blank title, no new script has a blank line, and no new take has a
   blank reference. Which characters count as blank is only tested, on each one in Unicode. A release
   may still copy blank text that's older than this rule.
 
-Of today's routes:
+### Proved of today's routes
+
+These are about casting:
 
 - Claiming a part gives it to the caller, and never takes it from another actor. Only its actor or
   an editor opens a part. Neither changes a lock, or any other part's voice.
@@ -153,8 +157,13 @@ Of today's routes:
   it's theirs already, or it's unlocked and isn't found to meet a part of theirs. It gives them the
   part, and changes no other voice, no lock and no take. Its reply has the true former actor and
   number of lines lost.
+- A script's `recast` lists just the parts that left their actors, with the true former actor, new
+  actor and number of lines lost.
 - `no_longer_ready` lists just the episodes that were ready before the script or the assignment and
   aren't after it, in rising order.
+
+These are about takes:
+
 - Reporting a take succeeds just when the line is unreleased, is the actor's, has that wording and
   has room, which a line that still needs recording always has. It saves the wording, actor and
   reference that it's given, or finds the same take and changes nothing.
@@ -168,6 +177,9 @@ Of today's routes:
   leaves a line alone if there's none, or if a take that counts is accepted already. `accepted`
   lists just the takes that it accepted, in the script's order. This relies on no two lines having
   the same id, which is proved of every script that's submitted.
+
+These are about playlists and releases:
+
 - A draft's playlist has every line once, in the script's order, with its speaker's actor. A line
   has a recording just when it has exactly one accepted take that counts, and the recording is that
   take's. A released episode's playlist is the one that was saved. Editors and the serial's actors
@@ -176,15 +188,16 @@ Of today's routes:
   it's ready and no two wordings in its playlist have one reference. In a release each character has
   one voice, and no two in a scene share one. Releasing leaves other episodes' scripts and takes
   alone, and a refusal changes nothing.
-- A script's `recast` lists just the parts that left their actors, with the true former actor, new
-  actor and number of lines lost.
+
+These are about access:
+
 - Under `/serials/:serial`, the twelve routes that actors may call give the same 404 to anyone who's
   neither hired nor an editor, whatever the serial holds and whether or not it exists. What they
   give anyone else doesn't depend on any other serial. `GET /serials` lists no serial that an actor
   isn't hired for.
 - `PUT /accounts/:name/password` sets no password unless its caller is an admin.
 
-Where the proofs stop:
+### Where the proofs stop
 
 - They trust the store's library, and say nothing of a request that panics.
 - Those of today's routes are about the functions that the handlers call. Signing in, keeping others
@@ -193,8 +206,8 @@ Where the proofs stop:
   which it may still refuse, as when the disk is full.
 - Finding a part in the scripts is only tested. So is that a claim or an assignment gets
   `shares_scene` only if the parts really meet. That it's refused when they do meet is proved.
-- The first rule is proved to hold in an empty store and after each change. It would not cover data
-  that another program wrote.
+- The first promise is proved to hold in an empty store and after each change. That would not cover
+  data that another program wrote.
 - They take two names to be two characters. A name that's misspelled in a script is a second part,
   and can get a second voice.
 - They wouldn't stop a new route for editors from changing a lock, a verdict or an unlocked part's
@@ -203,7 +216,7 @@ Where the proofs stop:
   how long a reply takes. For `GET /serials`, it leaves out the cursor and which page a serial is
   on.
 
-## What's checked at run time, or only tested
+### Checked on every change
 
 Every change is checked before it's saved: only editors change scripts, locks, verdicts and
 releases, an actor changes only their own parts and takes, only hired actors have parts, and a
@@ -211,27 +224,63 @@ serial stays within its limits. The proved rules on the saved data are checked t
 which of two parts is kept when neither is locked, the forgetting of withdrawn scenes, and shared
 references, which are checked as a release is made.
 
-A preview runs the same function as a submission, under the same checks, and the store then discards
-the change. That it saves nothing, and gets the same reply or refusal, is only tested.
+### Only tested
 
-These are only tested too:
-
-- What's shown: the jobs, the lists of characters and takes, whom a character meets, the pages of
-  `GET /serials`, a released episode's script, and that the list of episodes leaves none out.
-- Casting: the matching of names, including those in older data, the breaking of ties, the choice of
-  a stand-in, that a fair claim is granted, and what hiring and dismissing do.
-- Scripts: that a valid one is accepted and read as it was sent, and that submitting or withdrawing
-  one leaves the other drafts in place.
-- Refusals: which code each has, which pair `locked_parts_meet` or `shared_reference` names, and
-  that accepting refuses a stray query name or body.
-- Replacing a password, most of which the accounts library does: that its holder needs the old one,
-  which new ones are refused, that the old password and tokens stop working, and that no serial is
-  changed or shown.
-- Logging out everywhere: that it ends just that account's tokens, for good, and changes no password
-  or serial.
+- Of what's shown, the tests alone cover the jobs, the lists of characters and takes, whom a
+  character meets, the pages of `GET /serials`, a released episode's script, and that the list of
+  episodes leaves none out.
+- In casting, they cover the matching of names, including those in older data, the breaking of ties,
+  the choice of a stand-in, that a fair claim is granted, and what hiring and dismissing do.
+- They check that a valid script is accepted and read as it was sent, and that submitting or
+  withdrawing one leaves the other drafts in place.
+- They check that a preview saves nothing, and gets the same reply or refusal as a submission. It
+  runs the same function under the same checks, and the store then discards the change.
+- They check which code each refusal has, which pair `locked_parts_meet` or `shared_reference`
+  names, and that accepting refuses a stray query name or body.
+- The accounts library does most of replacing a password. The tests check that its holder needs the
+  old one, which new ones are refused, that the old password and tokens stop working, and that no
+  serial is changed or shown.
+- They check that logging out ends just that session, and that logging out everywhere ends just that
+  account's tokens, for good, and changes no password or serial.
 
 The tests compare the server with a plain model, including its jobs, playlists, recasts, locks,
 assignments and accepted takes, and compare an actor's replies with and without another serial. They
 also cover racing requests, crashes and disk faults, that an episode's takes are accepted whole or
 not at all despite those, and the largest serial through the built server. Older names are tested on
 data from a stand-in for the old build, which spells them as that did.
+
+## Looking after accounts
+
+An account's name may be an email address, but nothing checks whose address it is. Anyone can sign
+up with one that's free, so ask the person before you hire or appoint it.
+
+### If a token is stolen
+
+Call `POST /logout/all` with any of the account's tokens, or log in for a new one first. It needs no
+password, and ends them all, including the caller's. Then log in and change the password. A thief's
+wrong guesses at `POST /password` never hold up logging out, but the change may get 429 for up to 30
+seconds after their last one.
+
+### If a password leaks
+
+Its holder replaces it with `POST /password`. If an actor or editor has forgotten theirs, or a thief
+changed it first, an admin sets another with `PUT /accounts/:name/password`. Both take JSON. The
+admin can then sign in as that person, until they change it themselves.
+
+An admin can't be removed, and nobody else can set their password, not even another admin. If the
+first is lost, start another by restarting on the same data with a name that no account has:
+
+    ADMIN_NAME=admin2 ADMIN_PASSWORD='another long one' tmp/main
+
+That doesn't shut out whoever holds the first admin's password.
+
+## Names in older data
+
+Early builds took `Ng´ang´a` and `Ng'ang'a` for two names. If a serial was saved with just one of
+them, he stays one character, in any case or style of apostrophe.
+
+If it already has two such parts, even if one is written out but still has an actor, they aren't
+merged, and can have two voices. A path, a query or a take then finds the oddly spelled one only by
+its exact name in `GET /characters`. Any other spelling means the one with plain apostrophes. So
+does every spelling in a script, so resubmitting an episode moves the odd one's lines to the plain
+one, and they need new takes.
