@@ -63,7 +63,7 @@ fn save(edit state: State, serial: Str, episode: Int, checked: CheckedScript) ->
 
   _ = error.found(state.serials.get(serial))
   state.check_unreleased(serial, episode)
-  script = checked.to_script(spelling.names_in_script(state, serial, checked.speakers))
+  script = checked.to_script(spelling.names_in_script(state, serial, checked.plain_names))
   before = copy state
   recast = recasting.save_script(edit state, serial, episode, script) catch pair {
     fail locked_parts_meet(pair)

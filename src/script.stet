@@ -2,7 +2,7 @@
 import json { Json }
 import ./cast { Ensemble }
 import ./names { Character, Language, LineId, shows_nothing, Speaker, Title }
-import ./spelling { character_count, StoredNames }
+import ./spelling { plain_names, ScriptNames }
 
 pub const max_lines = 1_000
 pub const max_characters = 100
@@ -83,9 +83,9 @@ pub type NewScript = Script where it.has_no_blank_text()
 
 pub type ScriptError = too_many_lines | too_many_characters | repeated_line_id
 
-// A script that's within the limits. It's checked before its serial is looked up, so its speakers
-// are still as they were typed.
-pub type CheckedScript { sent: SentScript, pub readonly speakers: Set<Text> }
+// A script that's within the limits. It's checked before its serial is looked up, so its lines
+// still have their speakers as they were typed.
+pub type CheckedScript { sent: SentScript, pub readonly plain_names: ScriptNames }
   // Takes are kept by line id, so two lines with one id would share them.
   claim @sent.scenes.flat_map(scene => scene.lines).all_distinct(line => line.id)
 
@@ -98,12 +98,13 @@ pub fn SentScript.checked(take self) -> CheckedScript {
     speakers.add(line.speaker)
   }
 
-  if character_count(speakers) > max_characters { fail ScriptError.too_many_characters }
-  CheckedScript { sent: self, speakers }
+  names = plain_names(speakers)
+  if Set.of(names.values()).size > max_characters { fail ScriptError.too_many_characters }
+  CheckedScript { sent: self, plain_names: names }
 }
 
-// `names` has to have each of the script's `speakers`.
-pub fn CheckedScript.to_script(self, names: StoredNames) -> NewScript {
+// `names` has to have every speaker that `plain_names` has.
+pub fn CheckedScript.to_script(self, names: ScriptNames) -> NewScript {
   claim result.scenes.flat_map(scene => scene.lines).map(line => line.id)
     == @sent.scenes.flat_map(scene => scene.lines).map(line => line.id)
   claim result.scenes.flat_map(scene => scene.lines).all_distinct(line => line.id)
@@ -121,14 +122,14 @@ pub fn CheckedScript.to_script(self, names: StoredNames) -> NewScript {
   script
 }
 
-fn SentScene.to_scene(self, names: StoredNames) -> Scene {
+fn SentScene.to_scene(self, names: ScriptNames) -> Scene {
   claim result.lines.map(line => line.id) == @lines.map(line => line.id)
   claim every line in result.lines { not shows_nothing(line.text) }
 
   Scene { lines: @lines.map(line => line.to_line(names)) }
 }
 
-fn SentLine.to_line(self, names: StoredNames) -> Line {
+fn SentLine.to_line(self, names: ScriptNames) -> Line {
   claim not shows_nothing(result.text)
 
   Line { id: @id, speaker: names[@speaker], language: @language, text: @text }

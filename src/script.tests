@@ -12,7 +12,8 @@ fn sent(line_count: Int, character_count: Int) -> SentScript {
 
 test "a script has at most 1,000 lines and 100 characters" {
   largest = sent(1_000, 100).checked()
-  expect largest.to_script(names_in_script(State {}, "s", largest.speakers)).lines().size == 1_000
+  expect largest.to_script(names_in_script(State {}, "s", largest.plain_names)).lines().size
+    == 1_000
   expect sent(1_001, 100).checked() fails :too_many_lines
   expect sent(1_000, 101).checked() fails :too_many_characters
 }

@@ -89,18 +89,18 @@ fn is_known(cast: Cast, name: Character) -> Bool {
 }
 
 // The character that each of a script's speakers means, by the name as it was typed.
-pub type StoredNames = Map<Text, Character>
+pub type ScriptNames = Map<Text, Character>
 
-pub fn names_in_script(state: State, serial: Str, speakers: Set<Text>) -> StoredNames {
-  plain = Map.of(speakers.keys(), typed => (typed, character_named(typed)))
-  spellings = spellings_in_serial(state, serial, plain.values().filter(may_have_old_spelling))
-  Map.of_pairs(plain.map((typed, name) => (typed, spellings.get(name) else name)))
+// A script's names are made plain first, since its characters are counted before its serial is
+// looked up.
+pub fn plain_names(typed: Set<Text>) -> ScriptNames {
+  Map.of(typed.keys(), speaker => (speaker, character_named(speaker)))
 }
 
-// How many characters those are. That's the same in any serial, since no two plain names are stored
-// the same way.
-pub fn character_count(speakers: Set<Text>) -> Int {
-  Set.of(speakers.map(typed => character_named(typed))).size
+// They then take the serial's spellings. That keeps the count, since no two get the same one.
+pub fn names_in_script(state: State, serial: Str, plain: ScriptNames) -> ScriptNames {
+  spellings = spellings_in_serial(state, serial, plain.values().filter(may_have_old_spelling))
+  Map.of_pairs(plain.map((typed, name) => (typed, spellings.get(name) else name)))
 }
 
 fn may_have_old_spelling(plain: Character) -> Bool { plain.has('\'') }
