@@ -276,6 +276,7 @@ fn save_assignment(edit state: State, serial: Str, character: Speaker, to: Actor
     fail refusal(reason, player: "that actor plays")
   }
 
+  prove keeps_other_voices(old state, state, serial, name)  // This shortens the search.
   no_longer_ready = readiness.no_longer_ready(before, state, serial)
   Assigned { character: name, from, to, recorded_lines_lost, no_longer_ready }
 }
